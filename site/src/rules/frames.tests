@@ -1,7 +1,4 @@
-// Small numbers make generated ranges overlap and touch often.
-pub type Small = Int where 0 <= it <= 24
-
-pub fn between(a: Int, b: Int) -> Span { Span { first: min(a, b), last: max(a, b) } }
+import ./helpers { Small, between }
 
 fn listed(spans: [Span]) -> List<Int> {
   List.filled_by(25, frame => Int(frame)).filter(frame => includes(spans, frame))

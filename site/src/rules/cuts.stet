@@ -1,0 +1,45 @@
+// A cut, such as the feature or a trailer, and the frames that it uses.
+import json { Json }
+import ./frames { Span }
+
+// One use of a shot. A cut may use the same shot several times.
+pub data Clip { code: Text, frames: Span }
+
+pub data Cut { name: Text, is_active: Bool = true, clips: List<Clip> = [] }
+pub Cut is Json
+
+// A frame that's shown twice counts twice here.
+pub fn length(clips: [Clip]) -> Int { clips.sum(it => it.frames.count()) }
+
+pub fn Cut.frames_of(self, code: Str) -> List<Span> {
+  @clips.filter(it => it.code == code).map(it => it.frames)
+}
+
+// This is what the rules mean by a frame that's "now used".
+pub spec fn is_used(cuts: [Cut], code: Str, frame: Int) -> Bool {
+  any cut in cuts {
+    cut.is_active and any clip in cut.clips {
+      clip.code == code and clip.frames.first <= frame <= clip.frames.last
+    }
+  }
+}
+
+pub spec fn is_in_use(cuts: [Cut], code: Str) -> Bool {
+  any cut in cuts {
+    cut.is_active and any clip in cut.clips { clip.code == code }
+  }
+}
+
+// Returns each range of a shot that an active cut uses. They may overlap.
+pub fn used_frames(cuts: [Cut], code: Str) -> List<Span> {
+  claim every range: Span {
+    result.has(range) == any cut in cuts {
+      cut.is_active and any clip in cut.clips { clip.code == code and clip.frames == range }
+    }
+  }
+
+  claim every frame: Int { frames.includes(result, frame) == is_used(cuts, code, frame) }
+  claim result.is_empty() == not is_in_use(cuts, code)
+
+  cuts.filter(it => it.is_active).flat_map(it => it.frames_of(code))
+}

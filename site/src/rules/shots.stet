@@ -1,0 +1,75 @@
+// A shot, the versions that were delivered for it, and its history.
+import json { Json }
+import time
+import unicode
+import ./frames { Frame, Span }
+
+const code_characters = ascii_set_where(c => c is 'A'..='Z' | '0'..='9' | '_' | '-' | '.')
+
+// Codes are kept in capitals, so that "hbr_010" in a cut list finds HBR_010.
+pub fn read_code(typed: Str) -> Text? {
+  code = unicode.trim(typed).upper_ascii()
+  if code.is_empty() or not code.bytes.all(it => code_characters.has(it)) { return none }
+  code
+}
+
+pub table Review | label: Str {
+  pending        | "Awaiting review"
+  approved       | "Approved"
+  rejected       | "Rejected"
+}
+
+pub table Status  | label: Str {
+  needs_extension | "Needs extension"
+  in_review       | "In review"
+  in_progress     | "In progress"
+  approved        | "Approved"
+  dropped         | "Dropped"
+  not_cut_in      | "Not in a cut"
+}
+
+// `artist` is the name of whoever had the shot when this was delivered.
+pub data Version {
+  key number: Int,
+  frames: Span,
+  day: time.Date,
+  review: Review = :pending,
+  artist: Text? = none,
+  note: Text = "",
+}
+
+pub type Event =
+  | ordered(frames: Span)
+  | assigned(artist: Text)
+  | unassigned
+  | delivered(number: Int, frames: Span)
+  | reviewed(number: Int, review: Review)
+  | recut(cut: Text, label: Text, before: List<Span>, after: List<Span>)
+  | cut_switched(cut: Text, is_active: Bool)
+  | status_changed(before: Status, after: Status)
+
+pub data Entry { day: time.Date, event: Event }
+
+// What the effects house was asked for. `frames` doesn't include the handles.
+pub data Brief { frames: Span, handles: Frame, description: Text = "", artist: Int? = none }
+
+pub fn Brief.ordered(self) -> Span { @frames.with_handles(@handles) }
+
+// A shot stores no status. That's always worked out from its versions and the cuts, so it can't go
+// stale.
+pub data Shot {
+  key code: Text,
+  brief: Brief,
+  versions: List<Version> = [],
+  history: List<Entry> = [],
+}
+
+pub Shot is Json
+
+pub fn Shot.was_ever_cut_in(self) -> Bool { @history.any(it => it.event is :recut(..)) }
+
+pub fn version_name(number: Int) -> Text { "v{number.zero_pad(3)}" }
+
+expect read_code(" hbr_010 ") == "HBR_010"
+expect read_code("HBR 010") is none
+expect read_code("") is none
