@@ -43,3 +43,10 @@ pub fn used_frames(cuts: [Cut], code: Str) -> List<Span> {
 
   cuts.filter(it => it.is_active).flat_map(it => it.frames_of(code))
 }
+
+pub fn Cut.uses(self, code: Str) -> Bool { @clips.any(it => it.code == code) }
+
+// Returns the names of the active cuts that use a shot.
+pub fn names_using(cuts: [Cut], code: Str) -> List<Text> {
+  cuts.filter(it => it.is_active and it.uses(code)).map(it => it.name)
+}

@@ -98,10 +98,37 @@ pub fn count(spans: [Span]) -> Int { merged(spans).sum(it => it.count()) }
 
 // Returns the frames of `spans` that aren't in `others`.
 pub fn difference(spans: [Span], others: [Span]) -> List<Span> {
-  var left = merged(spans)
-  for other in others { left = left.flat_map(it => it.without(other)) }
+  claim every frame: Int {
+    includes(result, frame) == (includes(spans, frame) and not includes(others, frame))
+  }
+
+  var left: List<Span> = spans
+  for at, other in others {
+    invariant every frame: Int {
+      includes(left, frame) == (includes(spans, frame) and not includes(others[..at], frame))
+    }
+
+    left = left.flat_map(it => it.without(other))
+  }
 
   left
+}
+
+fn are_within(spans: [Span], others: [Span]) -> Bool {
+  claim result == every frame: Int {
+    if includes(spans, frame) { includes(others, frame) }
+  }
+
+  outside = difference(spans, others)
+  prove outside.is_empty() or includes(outside, outside[0].first)
+  outside.is_empty()
+}
+
+// Whether two lists have the same frames, however those are divided into ranges.
+pub fn are_same(a: [Span], b: [Span]) -> Bool {
+  claim result == every frame: Int { includes(a, frame) == includes(b, frame) }
+
+  are_within(a, b) and are_within(b, a)
 }
 
 pub fn text(spans: [Span]) -> Text { spans.map(it => it.text()).join(", ") }
