@@ -1,11 +1,16 @@
 // A cut, such as the feature or a trailer, and the frames that it uses.
 import json { Json }
+import time
 import ./frames { Span }
 
 // One use of a shot. A cut may use the same shot several times.
 pub data Clip { code: Text, frames: Span }
 
-pub data Cut { name: Text, is_active: Bool = true, clips: List<Clip> = [] }
+// A summary of one list that was applied to a cut. Each shot's history has the details.
+pub data Edit { label: Text, day: time.Date, length: Int, extensions: Int, drops: Int }
+
+// `clips` is the latest list, in the order of the film.
+pub data Cut { name: Text, is_active: Bool = true, clips: List<Clip> = [], edits: List<Edit> = [] }
 pub Cut is Json
 
 // A frame that's shown twice counts twice here.

@@ -132,3 +132,7 @@ pub fn are_same(a: [Span], b: [Span]) -> Bool {
 }
 
 pub fn text(spans: [Span]) -> Text { spans.map(it => it.text()).join(", ") }
+
+pub fn in_words(total: Int) -> Text {
+  "{total.with_commas()} {if total == 1 { "frame" } else { "frames" }}"
+}

@@ -66,7 +66,28 @@ pub data Shot {
 
 pub Shot is Json
 
+pub fn Shot.new(code: Str, brief: Brief, day: time.Date) -> Shot {
+  Shot { code, brief, history: [Entry { day, event: :ordered(brief.ordered()) }] }
+}
+
 pub fn Shot.was_ever_cut_in(self) -> Bool { @history.any(it => it.event is :recut(..)) }
+
+// Such a shot may have been entered by mistake, and has no work to remember.
+pub fn Shot.is_untouched(self) -> Bool { @versions.is_empty() and not @was_ever_cut_in() }
+
+// The history has only been added to, and no version has changed apart from its review.
+pub spec fn Shot.remembers(self, earlier: Shot) -> Bool {
+  @history.size >= earlier.history.size
+    and @versions.size >= earlier.versions.size
+    and (every i in 0..earlier.history.size { @history[i] == earlier.history[i] })
+    and every i in 0..earlier.versions.size {
+      @versions[i] == Version { ..earlier.versions[i], review: @versions[i].review }
+    }
+}
+
+pub fn Shot.log(edit self, day: time.Date, take event: Event) {
+  @history.push(Entry { day, event })
+}
 
 pub fn version_name(number: Int) -> Text { "v{number.zero_pad(3)}" }
 

@@ -1,0 +1,167 @@
+// Reads a pasted cut list. A line that was skipped would look like a dropped shot, so every line
+// that isn't blank, a comment or the header has to give either a clip or a problem.
+import csv
+import unicode
+import ./cuts { Clip }
+import ./frames { Frame }
+import ./shots
+
+pub data Problem { key line: Size, message: Text }
+pub data Reading { clips: List<Clip> = [], problems: List<Problem> = [] }
+
+type Unreadable { message: Text }
+
+type Separator = tab | semicolon | comma | spaces
+
+table Column | label: Str {
+  code       | "the shot"
+  first      | "the first frame"
+  last       | "the last frame"
+  count      | "the frame count"
+}
+
+table column_named(heading: Str) -> Column? {
+  "shot" or "shot code" or "shot name" or "code" or "vfx id" => :code
+  "first" or "first frame" or "in" or "cut in" or "start" => :first
+  "last" or "last frame" or "out" or "cut out" or "end" => :last
+  "frames" or "count" or "duration" or "cut duration" or "length" => :count
+  else => none
+}
+
+// A column that the page has no use for is none.
+data Header { separator: Separator, columns: List<Column?> }
+
+fn separator_in(line: Str) -> Separator {
+  if line.trim().has('\t') { return :tab }
+  if line.has(';') { :semicolon } else if line.has(',') { :comma } else { :spaces }
+}
+
+fn cells_of(line: Str, separator: Separator) -> List<Text> {
+  cells: List<Text> = match separator {
+    :tab => line.split('\t').list().map(it => Text(it))
+    :spaces => line.words().list().map(it => Text(it))
+    :semicolon => csv_cells(line, ';')
+    :comma => csv_cells(line, ',')
+  }
+
+  var trimmed = cells.map(it => Text(unicode.trim(it)))
+  while trimmed.last() == "" { _ = trimmed.pop() }
+
+  trimmed
+}
+
+fn csv_cells(line: Str, separator: csv.Separator) -> List<Text> {
+  rows = csv.rows(line, separator) catch _ {
+    fail Unreadable { message: "A quotation mark is out of place." }
+  }
+
+  rows.first() else []
+}
+
+// Returns none if the line doesn't name the columns that a clip needs.
+fn read_header(line: Str) -> Header? {
+  separator = separator_in(line)
+  columns = cells_of(line, separator).map(it => column_named(it.lower_ascii().replace("_", " ")))
+  if not (columns.has(:code) and columns.has(:first) and columns.has(:last)) { return none }
+  for column in Column.all {
+    if columns.count(it => it == column) > 1 {
+      fail Unreadable { message: "More than one column could be {column.label}." }
+    }
+  }
+
+  Header { separator, columns }
+}
+
+fn Header.read_clip(self, line: Str) -> Clip {
+  cells = cells_of(line, @separator)
+  if cells.size > @columns.size {
+    fail Unreadable { message: "There are more cells here than in the header." }
+  }
+
+  to_clip(@cell(cells, :code), @cell(cells, :first), @cell(cells, :last), @cell(cells, :count))
+}
+
+fn Header.cell(self, cells: [Text], column: Column) -> Text {
+  position = @columns.find(column) else return ""
+  cells.get(position) else ""
+}
+
+// Reads "HBR_010 1009 1056" or "HBR_010 1009-1056", either of which may end with a count.
+fn read_plain_clip(line: Str) -> Clip {
+  tidy = line.trim().replace("–", "-").replace(" - ", "-")
+  var cells = cells_of(tidy, separator_in(tidy))
+  if cells.size >= 2 and cells[1].cut('-') is (first, some(last)) and not first.is_empty() {
+    cells = [cells[0], first, last] + cells[2..]
+  }
+
+  match cells {
+    [code, first, last] => to_clip(code, first, last, "")
+    [code, first, last, count] => to_clip(code, first, last, count)
+    else => fail Unreadable { message: "Expected a shot, its first frame and its last frame." }
+  }
+}
+
+fn to_clip(typed_code: Str, first: Str, last: Str, count: Str) -> Clip {
+  code = shots.read_code(typed_code) else fail not_a("shot code", typed_code)
+  range = frames.span(read_frame(first), read_frame(last))
+    else fail Unreadable { message: "The last frame, {last}, comes before the first, {first}." }
+  if not count.is_empty() { check_count(range, count) }
+  Clip { code, frames: range }
+}
+
+fn read_frame(cell: Str) -> Frame {
+  Frame.of(cell.to_int() else fail not_a("frame number", cell))
+    else fail not_a("frame number", cell)
+}
+
+// Editing systems often give the frame after the last as the out point, and a count reveals that.
+fn check_count(range: frames.Span, cell: Str) {
+  count = cell.to_int() else fail not_a("frame count", cell)
+  if count == range.count() { return }
+  hint = if count == range.count() - 1 {
+    " Both the first frame and the last are counted."
+  } else {
+    ""
+  }
+
+  fail Unreadable {
+    message: "{range.text()} is {frames.in_words(range.count())}, not {count}.{hint}",
+  }
+}
+
+fn not_a(thing: Str, cell: Str) -> Unreadable {
+  Unreadable {
+    message: if cell.is_empty() { "A {thing} is missing." } else { "“{cell}” isn't a {thing}." },
+  }
+}
+
+pub fn lines_of(text: Str) -> List<Text> {
+  text.replace("\u{feff}", "").replace("\r\n", "\n").replace("\r", "\n").lines().map(it => Text(it))
+}
+
+pub fn read_list(text: Str) -> Reading {
+  var reading = Reading {}, header: Header? = none
+  for index, line in lines_of(text) {
+    if line.bytes.all(it => it is ' ' | '\t' | ',' | ';') or line.trim().starts_with("# ") {
+      continue
+    }
+
+    {
+      if header is some(known) {
+        reading.clips.push(known.read_clip(line))
+      } else if read_header(line) is some(found) {
+        header = found
+      } else {
+        reading.clips.push(read_plain_clip(line))
+      }
+    } catch e {
+      reading.problems.push(Problem { line: index + 1, message: e.message })
+    }
+  }
+
+  reading
+}
+
+pub fn write_list(clips: [Clip]) -> Text {
+  clips.map(it => "{it.code}  {it.frames.first}  {it.frames.last}").join("\n")
+}

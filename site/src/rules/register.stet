@@ -1,0 +1,214 @@
+// One film's shots, artists and cuts. Only the methods here can change them.
+import json { Json }
+import time { Date }
+import unicode
+import ./approval
+import ./cuts { Clip, Cut, Edit }
+import ./frames { Frame, Span }
+import ./recut
+import ./shots { Brief, Review, Shot, Status, Version }
+
+pub table Refusal | message: Str {
+  blank_name      | "Give it a name."
+  name_taken      | "That name is already in use."
+  bad_code        | "A shot code has only letters, digits, dots, hyphens and underscores."
+  code_taken      | "That shot is already in the register."
+  has_history     | "A shot that has been delivered or cut in is kept for its history."
+  retired         | "That cut is retired. Make it active before you give it a new list."
+  missing         | "That's no longer in the register. It may have been changed in another tab."
+}
+
+// A cut is known by its position, since cuts are retired and never removed.
+pub type Register {
+  pub readonly title: Text,
+  pub readonly shots: Map<Text, Shot> = Map(),
+  pub readonly cuts: List<Cut> = [],
+  pub readonly artists: Map<Int, Text> = Map(),
+  next_artist: Int = 1,
+}
+  claim every method { keeps_history(old @shots, @shots) }
+
+pub Register is Json
+
+spec fn keeps_history(before: Map<Text, Shot>, after: Map<Text, Shot>) -> Bool {
+  every code, earlier in before {
+    match after.get(code) {
+      some(shot) => shot.remembers(earlier)
+      none => earlier.is_untouched()
+    }
+  }
+}
+
+pub fn Register.new(title: Str) -> Register { Register { title, cuts: [Cut { name: "Feature" }] } }
+
+fn unused_name(typed: Str, taken: [Text]) -> Text {
+  name = unicode.trim(typed)
+  if name.is_empty() { fail Refusal.blank_name }
+  if taken.any(it => unicode.lower(it) == unicode.lower(name)) { fail Refusal.name_taken }
+  name
+}
+
+pub fn Register.rename(edit self, title: Str) { @title = unused_name(title, []) }
+
+fn log_status(edit shot: Shot, before: Status, all_cuts: [Cut], day: Date) {
+  after = approval.status(shot, all_cuts)
+  if after != before { shot.log(day, :status_changed(before, after)) }
+}
+
+// Artists
+
+pub fn Register.artist_name(self, id: Int?) -> Text? { @artists.get(try id) }
+
+pub fn Register.add_artist(edit self, name: Str) {
+  @artists[@next_artist] = unused_name(name, @artists.values())
+  @next_artist += 1
+}
+
+pub fn Register.rename_artist(edit self, id: Int, name: Str) {
+  present = @artist_name(id) else fail Refusal.missing
+  @artists[id] = unused_name(name, @artists.values().filter(it => it != present))
+}
+
+// Their shots become unassigned, and the versions that they delivered keep their name.
+pub fn Register.remove_artist(edit self, id: Int, day: Date) {
+  @artists.retain((other, _) => other != id)
+  for _, edit shot in @shots {
+    if shot.brief.artist != id { continue }
+    shot.brief.artist = none
+    shot.log(day, :unassigned)
+  }
+}
+
+// Shots
+
+// Returns the code as it's kept.
+pub fn Register.add_shot(edit self, typed_code: Str, brief: Brief, day: Date) -> ignorable Text {
+  code = shots.read_code(typed_code) else fail Refusal.bad_code
+  if @shots.has(code) { fail Refusal.code_taken }
+  artist = @artist_name(brief.artist)
+  if artist is none and brief.artist is not none { fail Refusal.missing }
+
+  var shot = Shot(code, brief, day)
+  if artist is some(name) { shot.log(day, :assigned(name)) }
+  @shots[code] = shot
+  code
+}
+
+pub fn Register.set_brief(edit self, code: Str, brief: Brief, day: Date) {
+  artist = @artist_name(brief.artist)
+  if artist is none and brief.artist is not none { fail Refusal.missing }
+  edit shot = @shots.get(code) else fail Refusal.missing
+
+  before = approval.status(shot, @cuts)
+  if brief.ordered() != shot.brief.ordered() { shot.log(day, :ordered(brief.ordered())) }
+  if brief.artist != shot.brief.artist {
+    shot.log(day, if artist is some(name) { :assigned(name) } else { :unassigned })
+  }
+
+  shot.brief = brief
+  log_status(edit shot, before, @cuts, day)
+}
+
+pub fn Register.remove_shot(edit self, code: Str) {
+  shot = @shots.get(code) else fail Refusal.missing
+  if not shot.is_untouched() { fail Refusal.has_history }
+  _ = @shots.swap_remove(code)
+}
+
+// Returns the new version's number. It awaits review, whatever was decided about earlier ones.
+pub fn Register.deliver(edit self, code: Str, range: Span, note: Str, day: Date) -> ignorable Int {
+  artist = @artist_name(@shots.get(code)?.brief.artist)
+  edit shot = @shots.get(code) else fail Refusal.missing
+
+  before = approval.status(shot, @cuts)
+  number = shot.versions.size + 1
+  shot.versions.push(Version { number, frames: range, day, artist, note: unicode.trim(note) })
+  shot.log(day, :delivered(number, range))
+  log_status(edit shot, before, @cuts, day)
+  number
+}
+
+pub fn Register.review(edit self, code: Str, number: Int, review: Review, day: Date) {
+  edit shot = @shots.get(code) else fail Refusal.missing
+  position = shot.versions.find_where(it => it.number == number) else fail Refusal.missing
+  if shot.versions[position].review == review { return }
+
+  before = approval.status(shot, @cuts)
+  shot.versions[position].review = review
+  shot.log(day, :reviewed(number, review))
+  log_status(edit shot, before, @cuts, day)
+}
+
+// Cuts
+
+pub fn Register.add_cut(edit self, name: Str) {
+  @cuts.push(Cut { name: unused_name(name, @cuts.map(it => it.name)) })
+}
+
+pub fn Register.rename_cut(edit self, index: Size, name: Str) {
+  if index >= @cuts.size { fail Refusal.missing }
+  others = @cuts.map(it => it.name).filter(it => it != @cuts[index].name)
+  @cuts[index].name = unused_name(name, others)
+}
+
+pub fn Register.set_active(edit self, index: Size, is_active: Bool, day: Date) {
+  if index >= @cuts.size { fail Refusal.missing }
+  if @cuts[index].is_active == is_active { return }
+
+  before = copy @cuts
+  @cuts[index].is_active = is_active
+  for code, edit shot in @shots {
+    if not before[index].uses(code) { continue }
+    shot.log(day, :cut_switched(before[index].name, is_active))
+    log_status(edit shot, approval.status(shot, before), @cuts, day)
+  }
+}
+
+// Makes `clips` the cut's list. Any unknown shot is added, with this many frames in each handle.
+pub fn Register.apply_edit(
+  edit self,
+  index: Size,
+  label: Str,
+  clips: [Clip],
+  handles: Frame,
+  day: Date,
+) {
+  claim if succeeds { @cuts[index].clips == clips }
+  claim if fails { identical(self, old self) }
+
+  if index >= @cuts.size { fail Refusal.missing }
+  if not @cuts[index].is_active { fail Refusal.retired }
+  name = unused_name(label, [])
+
+  changes = recut.compare(@shots, @cuts, index, clips, handles)
+  before = copy @cuts
+  @cuts[index].clips = clips
+  @cuts[index].edits.push(Edit {
+    label: name,
+    day,
+    length: cuts.length(clips),
+    extensions: changes.count(it => it.outcome == :extension),
+    drops: changes.count(it => it.outcome == :dropped),
+  })
+
+  @add_new_shots(clips, handles, day)
+  for _, edit shot in @shots { log_recut(edit shot, before, @cuts, index, name, day) }
+}
+
+fn Register.add_new_shots(edit self, clips: [Clip], handles: Frame, day: Date) {
+  for shot in recut.new_shots(@shots, clips, handles) {
+    invariant every code, earlier in old @shots { @shots.get(code) == earlier }
+
+    _ = @shots.get_or_insert(shot.code, Shot(shot.code, shot.brief, day))
+  }
+}
+
+fn log_recut(edit shot: Shot, before: [Cut], after: [Cut], index: Size, label: Str, day: Date) {
+  claim shot.remembers(old shot)
+
+  (was, now) = (before[index].frames_of(shot.code), after[index].frames_of(shot.code))
+  if frames.are_same(was, now) { return }
+  status = approval.status(shot, before)
+  shot.log(day, :recut(after[index].name, label, frames.merged(was), frames.merged(now)))
+  log_status(edit shot, status, after, day)
+}

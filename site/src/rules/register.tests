@@ -1,0 +1,127 @@
+import ./helpers { Small, between, clip, day }
+
+const brief = Brief { frames: between(1009, 1056), handles: 8, artist: 1 }
+
+// Ines has delivered shot A, which is approved and in the feature.
+fn finished() -> Register {
+  var film = Register("Film")
+  film.add_artist("Ines")
+  film.add_shot("a", brief, day)
+  film.apply_edit(0, "Week 1", [clip("A", 1009, 1056)], 8, day)
+  film.deliver("A", between(1001, 1064), "", day)
+  film.review("A", 1, :approved, day)
+  film
+}
+
+fn Register.shot(self, code: Str) -> Shot { @shots.get(code) else panic("no such shot") }
+
+fn Register.status(self, code: Str) -> Status { approval.status(@shot(code), @cuts) }
+
+test "a dropped shot keeps its history, and is approved again when it returns" {
+  var film = finished()
+  film.apply_edit(0, "Week 2", [clip("B", 1, 10)], 8, day)
+  film.apply_edit(0, "Week 3", [clip("A", 1001, 1010)], 8, day)
+  expect film.shot("A").history.map(it => it.event) == [
+    :ordered(between(1001, 1064)),
+    :assigned("Ines"),
+    :recut("Feature", "Week 1", [], [between(1009, 1056)]),
+    :status_changed(:not_cut_in, :in_progress),
+    :delivered(1, between(1001, 1064)),
+    :status_changed(:in_progress, :in_review),
+    :reviewed(1, :approved),
+    :status_changed(:in_review, :approved),
+    :recut("Feature", "Week 2", [between(1009, 1056)], []),
+    :status_changed(:approved, :dropped),
+    :recut("Feature", "Week 3", [], [between(1001, 1010)]),
+    :status_changed(:dropped, :approved),
+  ]
+}
+
+test "retiring a trailer restores an approval, and drops what only it used" {
+  var film = finished()
+  film.add_cut("Trailer")
+  film.apply_edit(1, "First", [clip("A", 1060, 1070), clip("B", 1, 10)], 8, day)
+  expect (film.status("A"), film.status("B")) == (:needs_extension, :in_progress)
+  film.set_active(1, false, day)
+  expect (film.status("A"), film.status("B")) == (:approved, :dropped)
+  expect film.apply_edit(1, "Second", [clip("C", 1, 10)], 8, day) fails Refusal.retired
+}
+
+test "only an untouched shot can be removed" {
+  var film = finished()
+  film.apply_edit(0, "Week 2", [clip("B", 1, 10)], 8, day)
+  expect film.remove_shot("A") fails Refusal.has_history
+  expect film.remove_shot("B") fails Refusal.has_history
+  film.add_shot("C", brief, day)
+  film.remove_shot("C")
+  expect film.shots.keys() == ["A", "B"]
+}
+
+test "names and codes can't be blank or used twice" {
+  var film = finished()
+  expect film.add_shot(" a ", brief, day) fails Refusal.code_taken
+  expect film.add_shot("a b", brief, day) fails Refusal.bad_code
+  expect film.add_artist("INES") fails Refusal.name_taken
+  expect film.add_cut(" ") fails Refusal.blank_name
+  film.rename_cut(0, "FEATURE")
+  film.rename_artist(1, "ines")
+}
+
+test "an artist who leaves keeps the credit for their versions" {
+  var film = finished()
+  film.remove_artist(1, day)
+  expect film.shot("A").brief.artist is none
+  expect film.shot("A").versions[0].artist == "Ines"
+  expect film.set_brief("A", brief, day) fails Refusal.missing
+}
+
+type Step =
+  | paste(is_trailer: Bool, clips: List<(Bool, Small, Small)>)
+  | switch(is_trailer: Bool, is_active: Bool)
+  | deliver(is_a: Bool, from: Small, to: Small, review: Review)
+
+fn code_for(is_a: Bool) -> Text {
+  if is_a { "A" } else { "B" }
+}
+
+test "an edit does what its comparison said, and a history ends at the present status" (
+  steps: List<Step>,
+) {
+  var film = Register("Film")
+  film.add_cut("Trailer")
+  for step in steps {
+    match step {
+      :paste(is_trailer, listed) => {
+        (index, clips) =
+          (if is_trailer { 1 } else { 0 }, listed.map(((is_a, a, b)) => clip(code_for(is_a), a, b)))
+        if not film.cuts[index].is_active {
+          expect film.apply_edit(index, "Edit", clips, 2, day) fails Refusal.retired
+          continue
+        }
+
+        changes = recut.compare(film.shots, film.cuts, index, clips, 2)
+        film.apply_edit(index, "Edit", clips, 2, day)
+        for change in changes { expect film.status(change.shot.code) == change.after.status }
+      }
+      :switch(is_trailer, is_active) =>
+        film.set_active(if is_trailer { 1 } else { 0 }, is_active, day)
+      :deliver(is_a, a, b, review) => if film.shots.has(code_for(is_a)) {
+        number = film.deliver(code_for(is_a), between(a, b), "", day)
+        film.review(code_for(is_a), number, review, day)
+      }
+    }
+  }
+
+  for code, shot in film.shots {
+    var status = Status.not_cut_in
+    for entry in shot.history {
+      :status_changed(before, after) = entry.event else continue
+      expect before == status
+      status = after
+    }
+
+    expect status == film.status(code)
+  }
+
+  expect json.try_decode<Register>(json.encode(film)) == film
+}
