@@ -2,7 +2,8 @@
 import ./approval
 import ./cuts { Clip, Cut }
 import ./frames { Frame, Span }
-import ./shots { Brief, Shot, Status }
+import ./shots { Brief, Shot }
+import ./standing { Standing }
 import ./work { Job }
 
 // These are in the order in which they need a coordinator's attention.
@@ -40,17 +41,6 @@ pub fn outcome(shot: Shot, before: [Cut], after: [Cut]) -> Outcome {
   if used.is_empty() { return :dropped }
   if not approval.fits(shot, used) { return :extension }
   if frames.are_same(cuts.used_frames(before, shot.code), used) { :unchanged } else { :absorbed }
-}
-
-// Where a shot stands on one side of an edit.
-pub data Standing { used: List<Span>, status: Status, job: Job? }
-
-fn standing(shot: Shot, all_cuts: [Cut]) -> Standing {
-  Standing {
-    used: frames.merged(cuts.used_frames(all_cuts, shot.code)),
-    status: approval.status(shot, all_cuts),
-    job: work.job_for(shot, all_cuts),
-  }
 }
 
 // If the shot has left this cut, `kept_by` names the active cuts that still use it.
@@ -109,8 +99,8 @@ pub fn compare(
   listed.sorted_by(it => it.code).map(shot => Change {
     shot,
     outcome: if known.has(shot.code) { outcome(shot, before, after) } else { :new_shot },
-    before: standing(shot, before),
-    after: standing(shot, after),
+    before: Standing(shot, before),
+    after: Standing(shot, after),
     kept_by: if after[index].uses(shot.code) { [] } else { cuts.names_using(after, shot.code) },
   })
 }
