@@ -1,0 +1,21 @@
+// The frame around every screen.
+import icons { Icon }
+import router
+import widgets/tooltips
+
+pub view Layout(children: view()) {
+  live section = router.segments().first() else ""
+
+  <div class="shell">
+    <header class="dark">
+      <a class="brand" href="/"><Icon name={icons.clapperboard}/>"Shot Register"</a>
+      <nav>
+        <a href="/" aria-current={if @section == "" { "page" }}>
+          <Icon name={icons.layout_list}/>"Shots"
+        </a>
+      </nav>
+    </header>
+    <main class="flow">children()</main>
+    <tooltips.Tooltips/>
+  </div>
+}

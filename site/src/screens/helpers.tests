@@ -1,0 +1,5 @@
+// Steps and questions that the page tests share.
+import test_tabs { BrowserTab, css }
+
+// Returns the counts along the top of a screen, from left to right.
+pub fn tally(tab: BrowserTab) -> Text { tab.texts(css(".tally dd")).join(" ") }
