@@ -4,6 +4,7 @@
 
 :root {
   --radius: 8px;
+  --monitor: light-dark(#16191e, #08090b);
   --mono: ui-monospace, "SF Mono", Menlo, Consolas, "Liberation Mono", monospace;
 }
 
@@ -27,7 +28,7 @@
   text-decoration: none;
 }
 
-a.shot-code:hover { text-decoration: underline }
+button.shot-code:hover { text-decoration: underline }
 
 /* A row of counts, which is also the key to the colors below it. */
 .tally { display: grid; grid-template-columns: repeat(auto-fit, minmax(6.5rem, 1fr)); gap: .75rem }

@@ -2,6 +2,9 @@
 import icons { Icon }
 import router
 import widgets/tooltips
+import ./shot/panel { ShotPanel }
+import ./state/opened
+import ./state/store
 
 pub view Layout(children: view()) {
   live section = router.segments().first() else ""
@@ -16,6 +19,9 @@ pub view Layout(children: view()) {
       </nav>
     </header>
     <main class="flow">children()</main>
+    if opened.code is some(code) and store.film.shots.get(code) is some(shot) {
+      <ShotPanel key={code} shot={shot}/>
+    }
     <tooltips.Tooltips/>
   </div>
 }

@@ -2,7 +2,7 @@
 import fields
 import extra/data_table { DataTable, FilterOption }
 import ../parts/frame_bar { BarKey, FrameBar }
-import ../parts/labels { StatusBadge }
+import ../parts/labels { ShotLink, StatusBadge }
 import ../parts/words
 import ../rules/cuts
 import ../rules/frames
@@ -50,7 +50,7 @@ pub view ShotTable() {
       standing = store.standings.get(row.code) else return
       match field {
         "code" => <div class="shot">
-          <span class="shot-code">{row.code}</span><small class="muted">{row.description}</small>
+          <ShotLink code={row.code}/><small class="muted">{row.description}</small>
         </div>
         "status" => <StatusBadge status={row.status}/>
         "coverage" => <FrameBar standing={standing}/>
