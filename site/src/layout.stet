@@ -1,6 +1,7 @@
 // The frame around every screen.
 import icons { Icon }
 import router
+import widgets/toasts
 import widgets/tooltips
 import ./shot/panel { ShotPanel }
 import ./state/opened
@@ -22,6 +23,7 @@ pub view Layout(children: view()) {
     if opened.code is some(code) and store.film.shots.get(code) is some(shot) {
       <ShotPanel key={code} shot={shot}/>
     }
+    <toasts.ToastList/>
     <tooltips.Tooltips/>
   </div>
 }

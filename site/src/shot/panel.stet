@@ -9,6 +9,7 @@ import ../rules/standing { Standing }
 import ../state/opened
 import ../state/store
 import ./chart { Chart }
+import ./versions { Versions }
 
 pub view ShotPanel(shot: Shot) {
   live standing = Standing(shot, store.film.cuts)
@@ -32,6 +33,7 @@ pub view ShotPanel(shot: Shot) {
         <p class="verdict" role="status">{words.verdict(@standing)}</p>
         <Chart shot={shot} all_cuts={store.film.cuts}/>
       </div>
+      <Versions shot={shot} expected={@standing.job?.deliver else @standing.available}/>
       <History entries={shot.history}/>
     </div>
   </dialog.Sheet>

@@ -2,7 +2,8 @@
 import locale
 import storage
 import time { Date }
-import ../rules/register { Register }
+import widgets/toasts
+import ../rules/register { Refusal, Register }
 import ../rules/sample
 import ../rules/standing { Standing }
 
@@ -15,7 +16,14 @@ pub live standings = Map.of(@film.shots.values(), it => (it.code, Standing(it, @
 pub fn today() -> Date { locale.local_date(Clock.now()) else time.date(Clock.now()) }
 
 // Gives `make_change` the newest register and today's date, and saves the result unless it fails.
-pub fn change<E>(make_change: pure fn(edit Register, Date) fails E) fails E {
-  day = today()
-  @slot.change(it => make_change(edit it, day))
+pub fn change(make_change: fn(edit Register, Date) fails Refusal) {
+  @slot.read_again()
+  var changed = copy @slot.value
+  make_change(edit changed, today())
+  @slot.set(changed)
+}
+
+// This is for a control that has nowhere of its own to show a refusal.
+pub fn change_or_warn(make_change: fn(edit Register, Date) fails Refusal) {
+  change(make_change) catch refusal { toasts.show(refusal.message, kind: :error) }
 }

@@ -1,0 +1,99 @@
+// A shot's versions, with the controls for logging and reviewing them.
+import icons { Icon }
+import locale
+import ../parts/forms { FormDialog, RangeFields, TypedRange }
+import ../rules/frames { Span }
+import ../rules/shots { Review, Shot, Version, version_name }
+import ../state/store
+
+// `expected` is the range that the next delivery is likely to have.
+pub view Versions(shot: Shot, expected: Span) {
+  var is_logging = false
+
+  <section class="stack">
+    <div class="row">
+      <h3>"Versions"</h3>
+      <button class="end" on.click={@is_logging = true}>
+        <Icon name={icons.plus}/>"Log a delivery"
+      </button>
+    </div>
+    if shot.versions.is_empty() {
+      <p class="muted">"Nothing has been delivered yet."</p>
+    } else {
+      <ul class="list versions" tabindex="-1">
+        for version in shot.versions.reversed() { <VersionRow code={shot.code} version={version}/> }
+      </ul>
+    }
+    if @is_logging {
+      <DeliveryForm code={shot.code} expected={expected} on.close={@is_logging = false}/>
+    }
+  </section>
+}
+
+view VersionRow(code: Str, version: Version) {
+  live name = version_name(version.number)
+  live details = [
+    version.frames.text(),
+    locale.date(version.day),
+    version.artist else "",
+    version.note,
+  ]
+
+  fn decide(review: Review) {
+    store.change_or_warn((film, day) => film.review(code, version.number, review, day))
+  }
+
+  <li>
+    <div>
+      <span>
+        <strong>{@name}</strong> " "
+        <span class="badge toned tone-{version.review.name}">{version.review.label}</span>
+      </span>
+      <small>{@details.filter(it => not it.is_empty()).join(" · ")}</small>
+    </div>
+    if version.review == :pending {
+      <button class="small" aria-label="Reject {@name}" on.click={decide(:rejected)}>
+        "Reject"
+      </button>
+      <button class="small primary" aria-label="Approve {@name}" on.click={decide(:approved)}>
+        "Approve"
+      </button>
+    } else {
+      <button class="small ghost" aria-label="Reopen {@name}" on.click={decide(:pending)}>
+        "Reopen"
+      </button>
+    }
+  </li>
+}
+
+view DeliveryForm(code: Str, expected: Span, on.close) {
+  var range = TypedRange(expected)
+  var note = ""
+  var problem = ""
+
+  fn save() {
+    delivered = @range.span() else {
+      @problem = forms.bad_range
+      return
+    }
+
+    store.change((film, day) => film.deliver(code, delivered, @note, day)) catch refusal {
+      @problem = refusal.message
+      return
+    }
+
+    on.close()
+  }
+
+  <FormDialog
+    title="A new version of {code}"
+    accept="Log it"
+    problem={@problem}
+    on.submit={save()}
+    on.close={on.close()}
+  >
+    <p class="muted">"Give the whole range that was delivered, including its handles."</p>
+    <RangeFields range={edit @range}/>
+    <label>"Note" <input value={edit @note}/></label>
+  </FormDialog>
+}

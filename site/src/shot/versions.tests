@@ -1,0 +1,47 @@
+import test_tabs { css, open_tab, role }
+import ../screens/helpers { tally, verdict }
+
+with test_tabs
+
+test "an extension is delivered, approved, and still there after a reload" {
+  tab = open_tab("/?shot=STM_040")
+  tab.click("Log a delivery")
+  expect (tab.value("First frame"), tab.value("Last frame")) == ("1001", "1058")
+  expect tab.texts(css("output")) == ["58 frames"]
+  tab.type("Note", "Longer strike")
+  tab.click("Log it")
+  expect verdict(tab) == "v002 has every frame in use, and is awaiting review."
+  expect tab.texts(css(".versions small"))[0].ends_with("Kofi Mensah · Longer strike")
+  tab.click("Approve v002")
+  tab.reload()
+  expect verdict(tab) == "v002 has every frame in use, with 8 spare at the head and 8 at the tail."
+  tab.click("Close")
+  expect tally(tab) == "11 0 1 1 1"
+}
+
+test "approving just the missing frames doesn't approve the shot" {
+  tab = open_tab("/?shot=STM_040")
+  tab.click("Log a delivery")
+  tab.type("First frame", "1045")
+  tab.click("Log it")
+  tab.click("Approve v002")
+  expect verdict(tab) == "v001 lacks 6 frames in use: 1045–1050."
+}
+
+test "a backward or blank range is refused, and a canceled form logs nothing" {
+  tab = open_tab("/?shot=STM_040")
+  tab.click("Log a delivery")
+  tab.type("Last frame", each("1000", ""))
+  tab.click("Log it")
+  expect tab.is_visible(forms.bad_range)
+  tab.click("Cancel")
+  expect tab.count(css(".versions li")) == 1
+}
+
+test "reopening or rejecting the only approved version takes the approval away" {
+  tab = open_tab("/?shot=HBR_020")
+  tab.click("Reopen v001")
+  expect verdict(tab) == "v001 has every frame in use, and is awaiting review."
+  tab.click("Reject v001")
+  expect verdict(tab) == "Nothing usable has been delivered yet. The order has every frame in use."
+}
