@@ -81,8 +81,7 @@ pub fn Register.remove_artist(edit self, id: Int, day: Date) {
 
 // Shots
 
-// Returns the code as it's kept.
-pub fn Register.add_shot(edit self, typed_code: Str, brief: Brief, day: Date) -> ignorable Text {
+pub fn Register.add_shot(edit self, typed_code: Str, brief: Brief, day: Date) {
   code = shots.read_code(typed_code) else fail Refusal.bad_code
   if @shots.has(code) { fail Refusal.code_taken }
   artist = @artist_name(brief.artist)
@@ -91,7 +90,6 @@ pub fn Register.add_shot(edit self, typed_code: Str, brief: Brief, day: Date) ->
   var shot = Shot(code, brief, day)
   if artist is some(name) { shot.log(day, :assigned(name)) }
   @shots[code] = shot
-  code
 }
 
 pub fn Register.set_brief(edit self, code: Str, brief: Brief, day: Date) {

@@ -4,6 +4,8 @@ import time
 import unicode
 import ./frames { Frame, Span }
 
+pub const usual_handles: Frame = 8
+
 const code_characters = ascii_set_where(c => c is 'A'..='Z' | '0'..='9' | '_' | '-' | '.')
 
 // Codes are kept in capitals, so that "hbr_010" in a cut list finds HBR_010.

@@ -1,12 +1,16 @@
 // The first screen, which shows where every shot stands.
+import icons { Icon }
 import ../layout { Layout }
 import ../rules/shots { Status }
+import ../shot/brief_form { BriefForm }
 import ../state/store
 import ./shot_table { ShotTable }
 
 const counted: List<Status> = [:approved, :needs_extension, :in_review, :in_progress, :dropped]
 
 view Overview() at "/" in Layout {
+  var is_adding = false
+
   <title>"Shots · {store.film.title}"</title>
   <header>
     <hgroup>
@@ -15,6 +19,7 @@ view Overview() at "/" in Layout {
         "A shot stays approved only while one approved version has every frame that the cuts use."
       </p>
     </hgroup>
+    <button on.click={@is_adding = true}><Icon name={icons.plus}/>"Add a shot"</button>
   </header>
   <dl class="tally">
     for status in counted {
@@ -25,4 +30,7 @@ view Overview() at "/" in Layout {
     }
   </dl>
   <ShotTable/>
+  if @is_adding {
+    <BriefForm key="new" shot={none} on.close={@is_adding = false}/>
+  }
 }

@@ -8,12 +8,19 @@ import ../rules/shots { Entry, Shot }
 import ../rules/standing { Standing }
 import ../state/opened
 import ../state/store
+import ./brief_form { BriefForm }
 import ./chart { Chart }
 import ./versions { Versions }
 
 pub view ShotPanel(shot: Shot) {
+  var is_editing = false
   live standing = Standing(shot, store.film.cuts)
   live artist = store.film.artist_name(shot.brief.artist) else "Unassigned"
+
+  fn remove() {
+    store.change_or_warn((film, _) => film.remove_shot(shot.code))
+    opened.close()
+  }
 
   <dialog.Sheet side={:right} class="panel" aria-label="Shot {shot.code}" on.close={opened.close()}>
     <div class="stack sections">
@@ -21,7 +28,13 @@ pub view ShotPanel(shot: Shot) {
         <div class="row">
           <h2 class="shot-code">{shot.code}</h2>
           <StatusBadge status={@standing.status}/>
-          <button class="ghost icon end" aria-label="Close" autofocus on.click={opened.close()}>
+          <button class="ghost end" on.click={@is_editing = true}>
+            <Icon name={icons.pencil}/>"Edit"
+          </button>
+          if shot.is_untouched() {
+            <button class="ghost" on.click={remove()}>"Remove"</button>
+          }
+          <button class="ghost icon" aria-label="Close" autofocus on.click={opened.close()}>
             <Icon name={icons.x}/>
           </button>
         </div>
@@ -36,6 +49,7 @@ pub view ShotPanel(shot: Shot) {
       <Versions shot={shot} expected={@standing.job?.deliver else @standing.available}/>
       <History entries={shot.history}/>
     </div>
+    if @is_editing { <BriefForm shot={shot} on.close={@is_editing = false}/> }
   </dialog.Sheet>
 }
 

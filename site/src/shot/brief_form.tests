@@ -1,0 +1,47 @@
+import test_tabs { BrowserTab, css, open_tab }
+import ../screens/helpers { history, verdict }
+
+with test_tabs
+
+fn fill_in(tab: BrowserTab, code: Str) {
+  tab.click("Add a shot")
+  tab.type("Shot code", code)
+  tab.type("First frame", "1009")
+  tab.type("Last frame", "1032")
+}
+
+test "a shot is added with its handles, and can be removed while it's untouched" {
+  tab = open_tab("/")
+  fill_in(tab, "hbr_050")
+  tab.type("Assigned to", "Priya Nair")
+  expect tab.is_visible("With handles, the order is 1001–1040, or 40 frames.")
+  tab.click("Save")
+  expect tab.address() == "/?shot=HBR_050"
+  expect history(tab) == ["Assigned to Priya Nair.", "Ordered as 1001–1040, including handles."]
+  tab.click("Remove")
+  expect tab.count(css("tbody tr")) == 14
+  tab.click("STM_060")
+  expect not tab.is_visible("Remove")
+}
+
+test "a code that's taken is refused, and the form keeps what was typed" {
+  tab = open_tab("/")
+  fill_in(tab, "hbr_010")
+  tab.click("Save")
+  expect tab.is_visible("That shot is already in the register.")
+  expect tab.value("Last frame") == "1032"
+}
+
+test "changing an order can leave an undelivered shot short" {
+  tab = open_tab("/?shot=TWR_020")
+  tab.click("Edit")
+  tab.type("Last frame", "1060")
+  tab.type("Handles at each end", "")
+  tab.click("Save")
+  expect tab.is_visible("Give the handles, or 0 for none.")
+  tab.type("Handles at each end", "1")
+  tab.type("Assigned to", "Nobody")
+  tab.click("Save")
+  expect verdict(tab) == "The order lacks 1 frame in use: 1062."
+  expect history(tab)[..2] == ["In progress → Needs extension", "No longer assigned to anyone."]
+}
