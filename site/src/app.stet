@@ -1,5 +1,6 @@
 // A register of visual effects shots, which checks each new edit against the delivered frames.
 import calls { CallError }
+import ./edit/new_edit
 import ./layout { Layout }
 import ./screens/overview
 

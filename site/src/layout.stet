@@ -8,15 +8,16 @@ import ./state/opened
 import ./state/store
 
 pub view Layout(children: view()) {
-  live section = router.segments().first() else ""
+  fn current(screen: Str) -> Literal? {
+    if (router.segments().first() else "") == screen { "page" } else { none }
+  }
 
   <div class="shell">
     <header class="dark">
       <a class="brand" href="/"><Icon name={icons.clapperboard}/>"Shot Register"</a>
       <nav>
-        <a href="/" aria-current={if @section == "" { "page" }}>
-          <Icon name={icons.layout_list}/>"Shots"
-        </a>
+        <a href="/" aria-current={current("")}><Icon name={icons.layout_list}/>"Shots"</a>
+        <a href="/edit" aria-current={current("edit")}><Icon name={icons.scissors}/>"New edit"</a>
       </nav>
     </header>
     <main class="flow">children()</main>

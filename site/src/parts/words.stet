@@ -1,5 +1,7 @@
 // The page's sentences about the rules' values.
+import ../rules/cuts { Cut }
 import ../rules/frames { Span }
+import ../rules/recut { Change }
 import ../rules/shots { Event, version_name }
 import ../rules/standing { Standing }
 
@@ -41,15 +43,35 @@ pub fn event(happened: Event) -> Text {
     :delivered(number, range) => "{version_name(number)} delivered, with frames {range.text()}."
     :reviewed(number, :pending) => "{version_name(number)} reopened for review."
     :reviewed(number, review) => "{version_name(number)} {review.name}."
-    :recut(cut, label, before, after) => "{cut}, {label}: {recut(before, after)}."
+    :recut(cut, label, before, after) => "{cut}, {label}: {new_use(before, after)}."
     :cut_switched(cut, true) => "{cut} was made active again."
     :cut_switched(cut, false) => "{cut} was retired."
     :status_changed(before, after) => "{before.label} → {after.label}"
   }
 }
 
-fn recut(before: [Span], after: [Span]) -> Text {
+fn new_use(before: [Span], after: [Span]) -> Text {
   if before.is_empty() { return "cut in at {frames.text(after)}" }
   if after.is_empty() { return "cut out, after using {frames.text(before)}" }
   "recut from {frames.text(before)} to {frames.text(after)}"
+}
+
+// Says what an edit does to the frames that a shot uses.
+pub fn movement(change: Change) -> Text {
+  (before, after) = (frames.text(change.before.used), frames.text(change.after.used))
+  if not change.kept_by.is_empty() {
+    return "Out of this cut, but kept by {change.kept_by.join(" and ")}"
+  }
+
+  if after.is_empty() { return "Cut out, after using {before}" }
+  if change.before.status == :dropped { return "Back in at {after}" }
+  if before.is_empty() { return "Cut in at {after}" }
+  if before == after { "Still uses {after}" } else { "{before} → {after}" }
+}
+
+// Suggests "Week 14" after "Week 13".
+pub fn next_label(cut: Cut) -> Text {
+  (stem, ending) = (cut.edits.last()?.label else "").cut_last(' ')
+  number = u16.of(ending?.to_int() else -1) else return "Edit {cut.edits.size + 1}"
+  "{stem} {Int(number) + 1}"
 }

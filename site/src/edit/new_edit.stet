@@ -1,0 +1,194 @@
+// The screen on which a new cut list is pasted, compared and applied.
+import icons { Icon }
+import router
+import uploads
+import extra/code_view { CodeField, Mark }
+import widgets/toasts
+import ../layout { Layout }
+import ../parts/frame_bar { BarKey }
+import ../parts/words
+import ../rules/cut_list
+import ../rules/cuts { Cut }
+import ../rules/frames { Frame }
+import ../rules/recut { Outcome }
+import ../rules/shots
+import ../state/store
+import ./piles { Piles }
+
+const problems_shown = 20
+
+// These are outside the screen's view, so that a list outlasts a look at another screen.
+var chosen_cut: Size = 0
+var list = ""
+var typed_label = ""
+var handles: Frame = shots.usual_handles
+
+live reading = cut_list.read_list(@list)
+
+// This is none if the cut has been retired since it was chosen. The list then waits for another
+// choice, since it would be wrong for any other cut.
+live active_cut: Cut? = if store.film.cuts.get(@chosen_cut) is some(cut) and cut.is_active {
+  cut
+} else {
+  none
+}
+
+// Opens the screen with this list for this cut.
+pub fn start(cut: Size, text: Str) {
+  (@chosen_cut, @list, @typed_label) = (cut, text, "")
+  router.push("/edit")
+}
+
+action open_file(file: File) {
+  restart if running
+
+  @list = await Files.read_text(file) else {
+    toasts.show("That file isn't plain text. Save it as CSV, or paste its cells.", kind: :error)
+    return
+  }
+}
+
+fn apply(label: Str) {
+  store.change(
+    (film, day) => film.apply_edit(@chosen_cut, label, @reading.clips, @handles, day)
+  ) catch refusal {
+    toasts.show(refusal.message, kind: :error)
+    return
+  }
+
+  toasts.show("{label} is now in the register.", kind: :success)
+  (@list, @typed_label) = ("", "")
+  router.push("/")
+}
+
+view NewEdit() at "/edit" in Layout {
+  <title>"New edit · {store.film.title}"</title>
+  <header>
+    <hgroup>
+      <h1>"Compare a new edit"</h1>
+      <p>"Paste the whole list for one cut. Nothing changes until you apply it."</p>
+    </hgroup>
+  </header>
+  <div class="desk">
+    <ListFields/>
+    <div class="stack results">
+      match @active_cut {
+        none => <p class="empty">"Choose an active cut to compare the list with."</p>
+        some(_) if not @reading.problems.is_empty() => <Problems/>
+        some(cut) if @reading.clips.is_empty() => <Instructions cut={cut}/>
+        some(cut) => <Comparison cut={cut}/>
+      }
+    </div>
+  </div>
+}
+
+view ListFields() {
+  live lines = cut_list.lines_of(@list)
+  live marks =
+    @reading.problems.map(it => Mark { line: it.line, start: 0, end: @lines[it.line - 1].size })
+
+  <uploads.DropZone
+    class="stack fields"
+    on.files={if value.first() is some(file) { open_file(file) }}
+  >
+    <div class="pair">
+      <label>
+        "Cut"
+        <select value={edit @chosen_cut}>
+          for index, cut in store.film.cuts if cut.is_active key index {
+            <option value="{index}">{cut.name}</option>
+          }
+        </select>
+      </label>
+      <label>
+        "Name of this edit"
+        <input placeholder={@active_cut.map(it => words.next_label(it))} value={edit @typed_label}/>
+      </label>
+    </div>
+    <CodeField
+      aria-label="Cut list"
+      placeholder="Paste the cut list here"
+      marks={@marks}
+      value={edit @list}
+    />
+    <div class="pair">
+      <label>"Handles for new shots" <input inputmode="numeric" value={edit @handles}/></label>
+      <uploads.FileButton
+        accept=".csv,.tsv,.txt"
+        multiple={false}
+        on.files={if value.first() is some(file) { open_file(file) }}
+      >
+        <Icon name={icons.upload}/>"Open a file"
+      </uploads.FileButton>
+    </div>
+  </uploads.DropZone>
+}
+
+view Instructions(cut: Cut) {
+  <div class="card stack">
+    <h2>"One line for each use of a shot"</h2>
+    <p>
+      "Give the shot's code, its first frame and its last frame. Both are counted, so 1009 to 1056 is 48 frames. Any of these will do:"
+    </p>
+    <pre>"HBR_020 1009 1056\nHBR_020 1009-1056\nHBR_020, 1009, 1056, 48"</pre>
+    <p>
+      "Cells from a spreadsheet work too, in any order, under headings such as Shot, Cut In and Cut Out. A frame count is checked if there is one."
+    </p>
+    if not cut.clips.is_empty() {
+      <div>
+        <button on.click={@list = cut_list.write_list(cut.clips)}>
+          "Start from the current list"
+        </button>
+      </div>
+    }
+  </div>
+}
+
+view Problems() {
+  live count = @reading.problems.size
+
+  <div class="card stack" role="alert">
+    <h2 class="danger">"{@count.with_noun("line", "lines")} can't be read"</h2>
+    <p>
+      "Leaving a line out could drop a shot by mistake, so the comparison waits for every line."
+    </p>
+    <ul class="problems">
+      for problem in @reading.problems[..min(@count, problems_shown)] {
+        <li>"Line {problem.line}: {problem.message}"</li>
+      }
+    </ul>
+  </div>
+}
+
+view Comparison(cut: Cut) {
+  live changes =
+    recut.compare(store.film.shots, store.film.cuts, @chosen_cut, @reading.clips, @handles)
+  live label: Text = if @typed_label.is_blank() {
+    words.next_label(cut)
+  } else {
+    @typed_label.trim()
+  }
+
+  live lost = @changes.count(it => it.loses_approval())
+
+  <div class="row">
+    <h2 class="headline">
+      if @lost == 0 {
+        "This edit costs no approvals."
+      } else {
+        "This edit costs {@lost.with_noun("approval", "approvals")}."
+      }
+    </h2>
+    <button class="primary end" on.click={apply(@label)}>"Apply {@label}"</button>
+  </div>
+  <dl class="tally">
+    for outcome in Outcome.all {
+      <div class="tone-{outcome.name}">
+        <dt>{outcome.label}</dt>
+        <dd>"{@changes.count(it => it.outcome == outcome)}"</dd>
+      </div>
+    }
+  </dl>
+  <BarKey shows_earlier={true}/>
+  <Piles changes={@changes}/>
+}

@@ -1,0 +1,92 @@
+import test_tabs { BrowserTab, css, open_tab }
+import ../rules/sample { week_14 }
+import ../screens/helpers { history, tally }
+
+with test_tabs
+
+fn with_list(text: Str) -> BrowserTab {
+  tab = open_tab("/edit")
+  tab.type("Cut list", text)
+  tab
+}
+
+fn pile(tab: BrowserTab, outcome: Outcome, part: Str) -> List<Text> {
+  tab.texts(css(".pile.tone-{outcome.name} {part}"))
+}
+
+test "a pasted list is sorted into piles" {
+  tab = with_list(week_14)
+  expect tally(tab) == "3 1 1 4 6"
+  expect pile(tab, :extension, ".shot-code") == ["STM_020", "STM_040", "TWR_010"]
+  expect pile(tab, :new_shot, ".shot-code") == ["STM_070"]
+  expect pile(tab, :dropped, ".shot-code") == ["HBR_030"]
+  expect pile(tab, :absorbed, ".shot-code") == ["HBR_020", "HBR_040", "STM_030", "STM_060"]
+  expect pile(tab, :unchanged, ".shot-code")
+    == ["HBR_010", "STM_010", "STM_050", "TWR_020", "TWR_030", "TWR_040"]
+}
+
+test "each row says what moved, and whether the approval stands" {
+  tab = with_list(week_14)
+  expect tab.is_visible("This edit costs 2 approvals.")
+  expect pile(tab, :extension, ".badge") == ["Approval lost", "Needs extension", "Approval lost"]
+  expect pile(tab, :extension, ".verdict") == [
+    "v003 lacks 13 frames in use: 1089–1101.",
+    "v001 lacks 6 frames in use: 1045–1050.",
+    "v001 lacks 6 frames in use: 995–1000.",
+  ]
+  expect pile(tab, :absorbed, ".badge") == List.filled(4, "Approval stands")
+  expect pile(tab, :absorbed, ".movement") == [
+    "1009–1056 → 1009–1064",
+    "1009–1070 → 1003–1060",
+    "Out of this cut, but kept by Trailer",
+    "Back in at 1020–1090",
+  ]
+}
+
+test "nothing changes until the list is applied, and it waits while another screen is open" {
+  tab = with_list(week_14)
+  tab.click("Shots")
+  expect tally(tab) == "10 1 1 1 1"
+  tab.click("New edit")
+  tab.click("Apply Week 14")
+  tab.click("Shots")
+  expect tally(tab) == "8 3 1 2 1"
+  tab.click("STM_020")
+  expect history(tab)[..2]
+    == ["Approved → Needs extension", "Feature, Week 14: recut from 1009–1080 to 1009–1101."]
+}
+
+test "the same list a second time changes nothing, though the short shots are still short" {
+  tab = with_list(week_14)
+  tab.click("Apply Week 14")
+  tab.click("New edit")
+  expect tab.value("Cut list") == ""
+  tab.click("Start from the current list")
+  expect tally(tab) == "3 0 0 0 10"
+  expect tab.is_visible("This edit costs no approvals.") and tab.is_visible("Apply Week 15")
+}
+
+test "a trailer can cost an approval, and can't drop a shot that the feature has" {
+  tab = with_list("stm_010 1130-1137")
+  tab.type("Cut", "Trailer")
+  tab.type("Name of this edit", " Festival ")
+  expect tally(tab) == "1 0 0 1 3"
+  tab.click("Apply Festival")
+  tab.visit("/?shot=STM_010")
+  expect history(tab)[1] == "Trailer, Festival: recut from 1040–1087 to 1130–1137."
+}
+
+test "a list with a bad line can't be applied" {
+  tab = with_list(week_14.replace("1003", "1OO3"))
+  expect tab.texts(css(".problems li")) == ["Line 3: “1OO3” isn't a frame number."]
+  expect not tab.is_visible("Apply Week 14")
+  tab.type("Cut list", "Shot First Last")
+  expect not tab.is_visible("Apply Week 14")
+}
+
+test "a list can come from a file" {
+  tab = open_tab("/edit")
+  tab.add_file("list.csv", "text/csv", "Shot,Cut In,Cut Out\r\nHBR_010,1009,1104\r\n".bytes)
+  tab.drop_files(css(".drop-zone"), ["list.csv"])
+  expect pile(tab, :dropped, ".shot-code").size == 7
+}
