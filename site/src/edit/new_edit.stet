@@ -6,6 +6,7 @@ import extra/code_view { CodeField, Mark }
 import widgets/toasts
 import ../layout { Layout }
 import ../parts/frame_bar { BarKey }
+import ../parts/timeline { EditTimeline }
 import ../parts/words
 import ../rules/cut_list
 import ../rules/cuts { Cut }
@@ -189,6 +190,7 @@ view Comparison(cut: Cut) {
       </div>
     }
   </dl>
+  <EditTimeline cut={cut} label={@label} clips={@reading.clips} changes={@changes}/>
   <BarKey shows_earlier={true}/>
   <Piles changes={@changes}/>
 }

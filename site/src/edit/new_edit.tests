@@ -90,3 +90,12 @@ test "a list can come from a file" {
   tab.drop_files(css(".drop-zone"), ["list.csv"])
   expect pile(tab, :dropped, ".shot-code").size == 7
 }
+
+test "the sample's invitation compares the two edits on a timeline" {
+  tab = open_tab("/")
+  tab.click("Compare Week 14")
+  expect tab.texts(css(".caption .muted")) == ["13 clips, 940 frames", "13 clips, 1,016 frames"]
+  expect tab.name_of(css(".clip.tone-dropped")) == "HBR_030 in the current edit"
+  expect tab.name_of(css(".clip.tone-new_shot")) == "STM_070 in the new edit"
+  expect tab.count(css(".monitor path")) == 11
+}

@@ -5,6 +5,7 @@ import ./frames { Span }
 import ./register { Register }
 import ./shots { Brief, Review }
 
+const title = "The Lantern Keeper"
 const handles = 8
 const artists = ["Ines Duarte", "Kofi Mensah", "Priya Nair", "Tomas Berg"]
 
@@ -80,7 +81,7 @@ fn paste(edit film: Register, cut: Size, label: Str, list: Str, on_day: Date) {
 }
 
 fn build() -> Register {
-  var film = Register("The Lantern Keeper")
+  var film = Register(title)
   for name in artists { film.add_artist(name) }
   for (code, description, last, artist, _) in turnover {
     film.add_shot(
@@ -111,6 +112,10 @@ fn build() -> Register {
 
 pub fn film() -> Register {
   build() catch _ { panic("the sample breaks a rule") }
+}
+
+pub fn awaits_week_14(shown: Register) -> Bool {
+  shown.title == title and shown.cuts.first()?.edits.last()?.label == "Week 13"
 }
 
 test "the sample's lists all read" {

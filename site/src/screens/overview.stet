@@ -1,6 +1,9 @@
 // The first screen, which shows where every shot stands.
 import icons { Icon }
+import ../edit/new_edit
 import ../layout { Layout }
+import ../parts/timeline { Timelines }
+import ../rules/sample
 import ../rules/shots { Status }
 import ../shot/brief_form { BriefForm }
 import ../state/store
@@ -10,6 +13,7 @@ const counted: List<Status> = [:approved, :needs_extension, :in_review, :in_prog
 
 view Overview() at "/" in Layout {
   var is_adding = false
+  live active_cuts = store.film.cuts.filter(it => it.is_active and not it.clips.is_empty())
 
   <title>"Shots · {store.film.title}"</title>
   <header>
@@ -20,7 +24,9 @@ view Overview() at "/" in Layout {
       </p>
     </hgroup>
     <button on.click={@is_adding = true}><Icon name={icons.plus}/>"Add a shot"</button>
+    <a class="button primary" href="/edit"><Icon name={icons.scissors}/>"Paste a cut list"</a>
   </header>
+  if sample.awaits_week_14(store.film) { <Invitation/> }
   <dl class="tally">
     for status in counted {
       <div class="tone-{status.name}">
@@ -29,8 +35,21 @@ view Overview() at "/" in Layout {
       </div>
     }
   </dl>
+  if not @active_cuts.is_empty() { <Timelines shown={@active_cuts}/> }
   <ShotTable/>
   if @is_adding {
     <BriefForm key="new" shot={none} on.close={@is_adding = false}/>
   }
+}
+
+view Invitation() {
+  <div class="invitation row">
+    <p>
+      <strong>"This is a sample film, and its editor has just recut the storm."</strong>
+      " See which approvals survive."
+    </p>
+    <button class="end" on.click={new_edit.start(0, sample.week_14)}>
+      "Compare Week 14"<Icon name={icons.arrow_right}/>
+    </button>
+  </div>
 }

@@ -27,3 +27,12 @@ test "a short shot's bar shows its missing frames" {
   expect tab.attribute(css(".frame-bar"), "aria-label") == "Uses 1009–1050 of 1001–1044"
   expect tab.attribute(css(".segment.fill-missing"), "style") == "left: 88%; width: 12%;"
 }
+
+test "each active cut has a timeline, whose clips show their status and open their shot" {
+  tab = open_tab("/")
+  expect tab.texts(css(".caption span"))
+    == ["Feature · Week 13", "13 clips, 940 frames", "Trailer · Trailer 1", "5 clips, 209 frames"]
+  expect tab.name_of(css(".clip.tone-needs_extension")) == "STM_040 in Feature"
+  tab.click("STM_030 in Trailer")
+  expect tab.address() == "/?shot=STM_030"
+}

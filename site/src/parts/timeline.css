@@ -1,0 +1,28 @@
+.monitor { padding: .6rem 1rem; border-radius: var(--radius); background: var(--monitor); print-color-adjust: exact }
+.caption { display: flex; justify-content: space-between; gap: 1rem; margin: 0; padding-block: .4rem; font-size: .85rem }
+
+.strip { position: relative; height: 2.6rem }
+.strip:last-child, .strip:has(+ .caption + .strip) { margin-bottom: .5rem }
+
+.clip {
+  position: absolute;
+  inset-block: 0;
+  min-width: 0;
+  min-height: 0;
+  padding: 0;
+  overflow: hidden;
+  container-type: inline-size;
+  /* The gap between clips shrinks with them, so that a long film doesn't turn into all gaps. */
+  clip-path: inset(0 min(1px, 8%) round 4px);
+  background: var(--tone);
+  color: #0c0e12;
+  font: 700 .7rem/1.15 var(--mono);
+}
+.clip:hover { filter: brightness(1.15) }
+.clip span { display: block; width: min-content; margin: auto; text-align: center }
+@container (max-width: 1.5rem) {
+  .clip span { display: none }
+}
+
+svg { display: block; width: 100%; height: 4.5rem }
+path { fill: var(--tone); fill-opacity: .3; stroke: var(--monitor); stroke-width: .6; vector-effect: non-scaling-stroke }
