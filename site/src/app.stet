@@ -1,6 +1,7 @@
 // A register of visual effects shots, which checks each new edit against the delivered frames.
 import calls { CallError }
 import ./edit/new_edit
+import ./jobs/work_list
 import ./layout { Layout }
 import ./screens/overview
 

@@ -18,6 +18,7 @@ pub view Layout(children: view()) {
       <nav>
         <a href="/" aria-current={current("")}><Icon name={icons.layout_list}/>"Shots"</a>
         <a href="/edit" aria-current={current("edit")}><Icon name={icons.scissors}/>"New edit"</a>
+        <a href="/work" aria-current={current("work")}><Icon name={icons.list_checks}/>"Work"</a>
       </nav>
     </header>
     <main class="flow">children()</main>

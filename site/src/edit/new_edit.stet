@@ -5,16 +5,14 @@ import uploads
 import extra/code_view { CodeField, Mark }
 import widgets/toasts
 import ../layout { Layout }
-import ../parts/frame_bar { BarKey }
-import ../parts/timeline { EditTimeline }
 import ../parts/words
 import ../rules/cut_list
 import ../rules/cuts { Cut }
 import ../rules/frames { Frame }
-import ../rules/recut { Outcome }
+import ../rules/recut
 import ../rules/shots
 import ../state/store
-import ./piles { Piles }
+import ./comparison { Comparison }
 
 const problems_shown = 20
 
@@ -59,7 +57,7 @@ fn apply(label: Str) {
 
   toasts.show("{label} is now in the register.", kind: :success)
   (@list, @typed_label) = ("", "")
-  router.push("/")
+  router.push("/work")
 }
 
 view NewEdit() at "/edit" in Layout {
@@ -77,7 +75,22 @@ view NewEdit() at "/edit" in Layout {
         none => <p class="empty">"Choose an active cut to compare the list with."</p>
         some(_) if not @reading.problems.is_empty() => <Problems/>
         some(cut) if @reading.clips.is_empty() => <Instructions cut={cut}/>
-        some(cut) => <Comparison cut={cut}/>
+        some(cut) => {
+          label: Text = if @typed_label.is_blank() {
+            words.next_label(cut)
+          } else {
+            @typed_label.trim()
+          }
+          <Comparison
+            cut={cut}
+            label={label}
+            clips={@reading.clips}
+            on.apply={apply(label)}
+            changes={recut.compare(
+              store.film.shots, store.film.cuts, @chosen_cut, @reading.clips, @handles,
+            )}
+          />
+        }
       }
     </div>
   </div>
@@ -159,38 +172,4 @@ view Problems() {
       }
     </ul>
   </div>
-}
-
-view Comparison(cut: Cut) {
-  live changes =
-    recut.compare(store.film.shots, store.film.cuts, @chosen_cut, @reading.clips, @handles)
-  live label: Text = if @typed_label.is_blank() {
-    words.next_label(cut)
-  } else {
-    @typed_label.trim()
-  }
-
-  live lost = @changes.count(it => it.loses_approval())
-
-  <div class="row">
-    <h2 class="headline">
-      if @lost == 0 {
-        "This edit costs no approvals."
-      } else {
-        "This edit costs {@lost.with_noun("approval", "approvals")}."
-      }
-    </h2>
-    <button class="primary end" on.click={apply(@label)}>"Apply {@label}"</button>
-  </div>
-  <dl class="tally">
-    for outcome in Outcome.all {
-      <div class="tone-{outcome.name}">
-        <dt>{outcome.label}</dt>
-        <dd>"{@changes.count(it => it.outcome == outcome)}"</dd>
-      </div>
-    }
-  </dl>
-  <EditTimeline cut={cut} label={@label} clips={@reading.clips} changes={@changes}/>
-  <BarKey shows_earlier={true}/>
-  <Piles changes={@changes}/>
 }

@@ -10,7 +10,7 @@ fn with_list(text: Str) -> BrowserTab {
   tab
 }
 
-fn pile(tab: BrowserTab, outcome: Outcome, part: Str) -> List<Text> {
+fn pile(tab: BrowserTab, outcome: recut.Outcome, part: Str) -> List<Text> {
   tab.texts(css(".pile.tone-{outcome.name} {part}"))
 }
 
@@ -27,7 +27,7 @@ test "a pasted list is sorted into piles" {
 
 test "each row says what moved, and whether the approval stands" {
   tab = with_list(week_14)
-  expect tab.is_visible("This edit costs 2 approvals.")
+  expect tab.is_visible("This edit costs 2 approvals and 95 frames of work.")
   expect pile(tab, :extension, ".badge") == ["Approval lost", "Needs extension", "Approval lost"]
   expect pile(tab, :extension, ".verdict") == [
     "v003 lacks 13 frames in use: 1089–1101.",
@@ -63,7 +63,8 @@ test "the same list a second time changes nothing, though the short shots are st
   expect tab.value("Cut list") == ""
   tab.click("Start from the current list")
   expect tally(tab) == "3 0 0 0 10"
-  expect tab.is_visible("This edit costs no approvals.") and tab.is_visible("Apply Week 15")
+  expect tab.is_visible("This edit costs no approvals and no extra frames.")
+    and tab.is_visible("Apply Week 15")
 }
 
 test "a trailer can cost an approval, and can't drop a shot that the feature has" {

@@ -26,19 +26,14 @@ pub view Piles(changes: [Change]) {
 view ChangeRow(change: Change) {
   <li>
     <div>
-      if change.outcome == :new_shot {
-        <span class="shot-code">{change.shot.code}</span>
-        <small class="muted">"Not in the register"</small>
-      } else {
-        <ShotLink code={change.shot.code}/>
-        <small class="muted">{change.shot.brief.description}</small>
-      }
+      <ShotLink code={change.shot.code}/>
+      <small class="muted">{change.shot.brief.description}</small>
     </div>
     <div>
       <span class="movement">{words.movement(change)}</span>
       <small class="muted verdict">
         if change.outcome == :new_shot {
-          "It will be added. Check that its code isn't a typing mistake."
+          "This isn't in the register, so it will be added. Check its spelling."
         } else {
           "{words.verdict(change.after)}"
         }

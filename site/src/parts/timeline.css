@@ -1,5 +1,5 @@
 .monitor { padding: .6rem 1rem; border-radius: var(--radius); background: var(--monitor); print-color-adjust: exact }
-.caption { display: flex; justify-content: space-between; gap: 1rem; margin: 0; padding-block: .4rem; font-size: .85rem }
+.caption { display: flex; justify-content: space-between; gap: 1rem; max-width: none; margin: 0; padding-block: .4rem; font-size: .85rem }
 
 .strip { position: relative; height: 2.6rem }
 .strip:last-child, .strip:has(+ .caption + .strip) { margin-bottom: .5rem }
