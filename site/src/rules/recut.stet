@@ -66,7 +66,7 @@ pub fn Change.added_frames(self) -> Int {
 // Leaves out the jobs that were already under way and that still fit the edit.
 pub fn extra_work(changes: [Change]) -> List<Job> {
   changes
-    .filter(it => it.outcome == :extension or it.before.job is none)
+    .filter(it => it.outcome == :extension or it.before.job is none or it.added_frames() > 0)
     .filter_map(it => it.after.job)
 }
 

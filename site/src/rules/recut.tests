@@ -43,6 +43,12 @@ test "an unfinished shot is extra work only if it's coming back or has outgrown 
   expect extra_work([recut_to(unfinished, [cut_using([])], [(1009, 1056)])]).size == 1
 }
 
+test "an unfinished shot that moves back from another part of the take is extra work" {
+  change = recut_to(shot_with([]), [cut_using([(2001, 2010)])], [(1009, 1056)])
+  expect change.added_frames() == 64
+  expect extra_work([change]).size == 1
+}
+
 test "an unknown code is one new shot, however many clips it has" {
   [change] = compare(Map(), [cut_using([])], 0, [clip("B", 30, 40), clip("B", 10, 20)], 4)
     else panic("there should be one change")
