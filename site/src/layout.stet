@@ -1,6 +1,7 @@
 // The frame around every screen.
 import icons { Icon }
 import router
+import widgets/dialog
 import widgets/toasts
 import widgets/tooltips
 import ./shot/panel { ShotPanel }
@@ -19,12 +20,14 @@ pub view Layout(children: view()) {
         <a href="/" aria-current={current("")}><Icon name={icons.layout_list}/>"Shots"</a>
         <a href="/edit" aria-current={current("edit")}><Icon name={icons.scissors}/>"New edit"</a>
         <a href="/work" aria-current={current("work")}><Icon name={icons.list_checks}/>"Work"</a>
+        <a href="/cuts" aria-current={current("cuts")}><Icon name={icons.film}/>"Cuts"</a>
       </nav>
     </header>
     <main class="flow">children()</main>
     if opened.code is some(code) and store.film.shots.get(code) is some(shot) {
       <ShotPanel key={code} shot={shot}/>
     }
+    <dialog.ConfirmDialog/>
     <toasts.ToastList/>
     <tooltips.Tooltips/>
   </div>

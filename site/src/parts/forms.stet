@@ -1,6 +1,7 @@
 // The dialogs and fields that the page's forms are made of.
 import widgets/dialog
 import ../rules/frames { Frame, Span }
+import ../state/store
 
 pub const bad_range = "Give a first frame and a last frame, in that order."
 
@@ -35,4 +36,37 @@ pub view RangeFields(edit range: TypedRange) {
       if @range.span() is some(span) { "{frames.in_words(span.count())}" }
     </output>
   </div>
+}
+
+pub type Named = film | new_cut | cut(index: Size) | new_artist | artist(id: Int)
+
+// Asks for one name. It stays open, with the reason, for as long as the register refuses it.
+pub view NameDialog(title: Str, named: Named, present: Str = "", on.close) {
+  var name: Text = present
+  var problem = ""
+
+  fn save() {
+    store.change((film, _) => match named {
+      :film => film.rename(@name)
+      :new_cut => film.add_cut(@name)
+      :cut(index) => film.rename_cut(index, @name)
+      :new_artist => film.add_artist(@name)
+      :artist(id) => film.rename_artist(id, @name)
+    }) catch refusal {
+      @problem = refusal.message
+      return
+    }
+
+    on.close()
+  }
+
+  <FormDialog
+    title={title}
+    accept="Save"
+    problem={@problem}
+    on.submit={save()}
+    on.close={on.close()}
+  >
+    <label>"Name" <input value={edit @name}/></label>
+  </FormDialog>
 }

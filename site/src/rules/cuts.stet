@@ -55,3 +55,14 @@ pub fn Cut.uses(self, code: Str) -> Bool { @clips.any(it => it.code == code) }
 pub fn names_using(cuts: [Cut], code: Str) -> List<Text> {
   cuts.filter(it => it.is_active and it.uses(code)).map(it => it.name)
 }
+
+// Returns the codes of the shots that would be dropped if this cut were retired.
+pub fn used_only_by(cuts: [Cut], index: Size) -> List<Text> {
+  others = cuts[..index] + cuts[index + 1..]
+  var codes = List<Text>()
+  for code in Set.of(cuts[index].clips.map(it => it.code)) {
+    if used_frames(others, code).is_empty() { codes.push(code) }
+  }
+
+  codes
+}

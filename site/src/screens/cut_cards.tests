@@ -1,0 +1,55 @@
+import test_tabs { css, open_tab }
+import ./helpers { history, tally }
+
+with test_tabs
+
+test "retiring the last cut that has a shot asks first, and reactivating it brings the shot back" {
+  tab = open_tab("/")
+  tab.click("Compare Week 14")
+  tab.click("Apply Week 14")
+  tab.click("Cuts")
+  expect tab.texts(css(".edits .muted"))[0].ends_with("1,016 frames · 3 to extend · 1 dropped")
+  tab.click("Retire Trailer")
+  expect tab.is_visible("Retire Trailer and drop 1 shot?")
+  tab.click("Retire it")
+  tab.click("Reactivate Trailer")
+  tab.click("STM_030 in Trailer")
+  expect history(tab)[..4] == [
+    "Dropped → Approved",
+    "Trailer was made active again.",
+    "Approved → Dropped",
+    "Trailer was retired.",
+  ]
+}
+
+test "a cut stays active if the question is canceled" {
+  tab = open_tab("/cuts")
+  tab.click("Retire Feature")
+  expect tab.is_visible("Retire Feature and drop 8 shots?")
+  tab.click("Cancel")
+  expect tab.texts(css(".status")) == ["Active", "Active", "Retired"]
+}
+
+test "a list isn't moved to another cut when its own is retired" {
+  tab = open_tab("/cuts")
+  tab.click("Edit the list of Trailer")
+  expect tally(tab) == "0 0 0 0 5"
+  tab.click("Cuts")
+  tab.click("Retire Trailer")
+  tab.click("New edit")
+  expect tab.is_visible("Choose an active cut to compare the list with.")
+}
+
+test "cuts are added and renamed, and no two share a name" {
+  tab = open_tab("/cuts")
+  tab.click("Add a cut")
+  tab.type("Name", "trailer")
+  tab.click("Save")
+  expect tab.is_visible("That name is already in use.")
+  tab.type("Name", "TV spot")
+  tab.click("Save")
+  tab.click("Rename Teaser")
+  tab.type("Name", "First look")
+  tab.press("enter")
+  expect tab.texts(css("article h2")) == ["Feature", "Trailer", "First look", "TV spot"]
+}
