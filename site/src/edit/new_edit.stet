@@ -109,8 +109,10 @@ view ListFields() {
       <label>
         "Cut"
         <select value={edit @chosen_cut}>
-          for index, cut in store.film.cuts if cut.is_active key index {
-            <option value="{index}">{cut.name}</option>
+          for index, cut in store.film.cuts key index {
+            <option value="{index}" disabled={not cut.is_active}>
+              if cut.is_active { "{cut.name}" } else { "{cut.name} (retired)" }
+            </option>
           }
         </select>
       </label>
