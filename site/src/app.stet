@@ -3,6 +3,7 @@ import calls { CallError }
 import ./edit/new_edit
 import ./jobs/work_list
 import ./layout { Layout }
+import ./screens/artists
 import ./screens/cut_cards
 import ./screens/overview
 

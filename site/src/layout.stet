@@ -21,6 +21,7 @@ pub view Layout(children: view()) {
         <a href="/edit" aria-current={current("edit")}><Icon name={icons.scissors}/>"New edit"</a>
         <a href="/work" aria-current={current("work")}><Icon name={icons.list_checks}/>"Work"</a>
         <a href="/cuts" aria-current={current("cuts")}><Icon name={icons.film}/>"Cuts"</a>
+        <a href="/artists" aria-current={current("artists")}><Icon name={icons.users}/>"Artists"</a>
       </nav>
     </header>
     <main class="flow">children()</main>
