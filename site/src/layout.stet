@@ -2,18 +2,25 @@
 import icons { Icon }
 import router
 import widgets/dialog
+import widgets/shortcuts
 import widgets/toasts
 import widgets/tooltips
+import ./commands { ShotFinder, Tools }
 import ./shot/panel { ShotPanel }
 import ./state/opened
 import ./state/store
 
 pub view Layout(children: view()) {
+  var listener = shortcuts.Listener()
+
   fn current(screen: Str) -> Literal? {
     if (router.segments().first() else "") == screen { "page" } else { none }
   }
 
-  <div class="shell">
+  <div
+    class="shell"
+    on.keydown={if @listener.press(event, commands.all) is some(command) { commands.run(command) }}
+  >
     <header class="dark">
       <a class="brand" href="/"><Icon name={icons.clapperboard}/>"Shot Register"</a>
       <nav>
@@ -23,11 +30,13 @@ pub view Layout(children: view()) {
         <a href="/cuts" aria-current={current("cuts")}><Icon name={icons.film}/>"Cuts"</a>
         <a href="/artists" aria-current={current("artists")}><Icon name={icons.users}/>"Artists"</a>
       </nav>
+      <Tools/>
     </header>
     <main class="flow">children()</main>
     if opened.code is some(code) and store.film.shots.get(code) is some(shot) {
       <ShotPanel key={code} shot={shot}/>
     }
+    <ShotFinder/>
     <dialog.ConfirmDialog/>
     <toasts.ToastList/>
     <tooltips.Tooltips/>

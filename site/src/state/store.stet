@@ -2,15 +2,23 @@
 import locale
 import storage
 import time { Date }
+import extra/undo
 import widgets/toasts
 import ../rules/register { Refusal, Register }
 import ../rules/sample
 import ../rules/standing { Standing }
 
-// The area `:unsent` is the one that survives a browser's crash.
-live slot = storage.slot("register", sample.film(), area: :unsent)
+// Each step is a whole register, which can be megabytes.
+var history = undo.History<Register>.new(max_steps: 30)
+
+// The area `:unsent` is the one that survives a browser's crash. Undo starts over after another
+// tab's change, since it would otherwise erase that.
+live slot =
+  storage.slot("register", sample.film(), area: :unsent, on.outside_change: @history.clear())
 
 pub live film = @slot.value
+pub live can_undo = @history.can_undo()
+pub live can_redo = @history.can_redo()
 pub live standings = Map.of(@film.shots.values(), it => (it.code, Standing(it, @film.cuts)))
 
 pub fn today() -> Date { locale.local_date(Clock.now()) else time.date(Clock.now()) }
@@ -20,10 +28,29 @@ pub fn change(make_change: fn(edit Register, Date) fails Refusal) {
   @slot.read_again()
   var changed = copy @slot.value
   make_change(edit changed, today())
+  if changed == @slot.value { return }
+  @history.record(@slot.value)
   @slot.set(changed)
 }
 
 // This is for a control that has nowhere of its own to show a refusal.
 pub fn change_or_warn(make_change: fn(edit Register, Date) fails Refusal) {
   change(make_change) catch refusal { toasts.show(refusal.message, kind: :error) }
+}
+
+// These two return false if there's no step to take.
+pub fn step_back() -> Bool {
+  @slot.read_again()
+  var earlier = copy @slot.value
+  if not @history.undo(edit earlier) { return false }
+  @slot.set(earlier)
+  true
+}
+
+pub fn step_forward() -> Bool {
+  @slot.read_again()
+  var later = copy @slot.value
+  if not @history.redo(edit later) { return false }
+  @slot.set(later)
+  true
 }

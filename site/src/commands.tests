@@ -1,0 +1,55 @@
+import test_tabs { BrowserTab, css, open_tab }
+import ./screens/helpers { tally }
+
+with test_tabs
+
+fn decide(tab: BrowserTab, code: Str, button: Str) {
+  tab.click(code)
+  tab.click(button)
+  tab.click("Close")
+}
+
+test "a whole edit is undone and redone in one step" {
+  tab = open_tab("/")
+  tab.click("Compare Week 14")
+  tab.click("Apply Week 14")
+  tab.click("Shots")
+  tab.click("Undo")
+  expect tally(tab) == "10 1 1 1 1" and tab.is_disabled("Undo")
+  tab.click("Redo")
+  expect tally(tab) == "8 3 1 2 1" and tab.is_disabled("Redo")
+}
+
+test "two tabs keep each other's changes, and neither can undo the other's" {
+  (first, second) = (open_tab("/"), open_tab("/"))
+  first.click("STM_040")
+  first.click("Log a delivery")
+  decide(second, "STM_050", "Approve v002")
+  first.click("Log it")
+  first.click("Close")
+  expect (tally(first), tally(second)) == ("11 0 1 1 1", "11 0 1 1 1")
+  expect second.is_disabled("Undo")
+  first.press("ctrl+z")
+  expect tally(second) == "11 1 0 1 1" and first.is_disabled("Undo")
+}
+
+test "Undo doesn't erase a change that this tab hasn't heard of yet" {
+  tab = open_tab("/")
+  decide(tab, "STM_050", "Approve v002")
+  tab.store(
+    :unsent,
+    "register",
+    tab.stored(:unsent, "register")?.replace("Lantern", "Lamp"),
+    is_heard: false,
+  )
+  tab.click("Undo")
+  expect tab.texts(css("h1")) == ["The Lamp Keeper"]
+}
+
+test "a shot is found from any screen by its description" {
+  tab = open_tab("/cuts")
+  tab.press("ctrl+k")
+  tab.type(css("dialog input"), "whale")
+  tab.press("enter")
+  expect tab.address() == "/cuts?shot=STM_060"
+}
