@@ -2,6 +2,7 @@
 import icons { Icon }
 import widgets/shortcuts
 import widgets/toasts
+import ./film_menu { FilmMenu }
 import ./state/opened
 import ./state/store
 
@@ -51,6 +52,7 @@ pub view Tools() {
     >
       <Icon name={icons.redo_2}/>
     </button>
+    <FilmMenu/>
   </div>
 }
 

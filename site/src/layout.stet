@@ -6,6 +6,7 @@ import widgets/shortcuts
 import widgets/toasts
 import widgets/tooltips
 import ./commands { ShotFinder, Tools }
+import ./film_menu { FilmDialogs, SavingProblems }
 import ./shot/panel { ShotPanel }
 import ./state/opened
 import ./state/store
@@ -32,11 +33,15 @@ pub view Layout(children: view()) {
       </nav>
       <Tools/>
     </header>
-    <main class="flow">children()</main>
+    <main class="flow">
+      <SavingProblems/>
+      children()
+    </main>
     if opened.code is some(code) and store.film.shots.get(code) is some(shot) {
       <ShotPanel key={code} shot={shot}/>
     }
     <ShotFinder/>
+    <FilmDialogs/>
     <dialog.ConfirmDialog/>
     <toasts.ToastList/>
     <tooltips.Tooltips/>

@@ -1,6 +1,7 @@
 // The dialogs and fields that the page's forms are made of.
 import widgets/dialog
 import ../rules/frames { Frame, Span }
+import ../rules/register { Register }
 import ../state/store
 
 pub const bad_range = "Give a first frame and a last frame, in that order."
@@ -38,15 +39,19 @@ pub view RangeFields(edit range: TypedRange) {
   </div>
 }
 
-pub type Named = film | new_cut | cut(index: Size) | new_artist | artist(id: Int)
+pub type Named = new_film | film | new_cut | cut(index: Size) | new_artist | artist(id: Int)
 
 // Asks for one name. It stays open, with the reason, for as long as the register refuses it.
-pub view NameDialog(title: Str, named: Named, present: Str = "", on.close) {
+pub view NameDialog(title: Str, named: Named, present: Str = "", warning: Str = "", on.close) {
   var name: Text = present
   var problem = ""
 
   fn save() {
     store.change((film, _) => match named {
+      :new_film => {
+        film = Register("")
+        film.rename(@name)
+      }
       :film => film.rename(@name)
       :new_cut => film.add_cut(@name)
       :cut(index) => film.rename_cut(index, @name)
@@ -67,6 +72,7 @@ pub view NameDialog(title: Str, named: Named, present: Str = "", on.close) {
     on.submit={save()}
     on.close={on.close()}
   >
+    if not warning.is_empty() { <p class="alert warning">{warning}</p> }
     <label>"Name" <input value={edit @name}/></label>
   </FormDialog>
 }

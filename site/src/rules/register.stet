@@ -41,6 +41,20 @@ spec fn keeps_history(before: Map<Text, Shot>, after: Map<Text, Shot>) -> Bool {
 
 pub fn Register.new(title: Str) -> Register { Register { title, cuts: [Cut { name: "Feature" }] } }
 
+// Returns none unless the text is a register whose parts agree, since it may be any file at all.
+pub fn from_json(text: Str) -> Register? {
+  film = try json.try_decode<Register>(text)
+  if film.is_consistent() { film } else { none }
+}
+
+fn Register.is_consistent(self) -> Bool {
+  not @cuts.is_empty()
+    and Set.of(@cuts.map(it => it.name)).size == @cuts.size
+    and @cuts.all(cut => cut.clips.all(clip => @shots.has(clip.code)))
+    and @shots.all((code, shot) => shot.code == code and shot.has_versions_in_order())
+    and @artists.all((id, _) => id < @next_artist)
+}
+
 fn unused_name(typed: Str, taken: [Text]) -> Text {
   name = unicode.trim(typed)
   if name.is_empty() { fail Refusal.blank_name }

@@ -123,5 +123,5 @@ test "an edit does what its comparison said, and a history ends at the present s
     expect status == film.status(code)
   }
 
-  expect json.try_decode<Register>(json.encode(film)) == film
+  expect from_json(json.encode(film)) == film
 }

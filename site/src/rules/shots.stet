@@ -74,6 +74,10 @@ pub fn Shot.new(code: Str, brief: Brief, day: time.Date) -> Shot {
 
 pub fn Shot.was_ever_cut_in(self) -> Bool { @history.any(it => it.event is :recut(..)) }
 
+pub fn Shot.has_versions_in_order(self) -> Bool {
+  every i in 0..@versions.size { @versions[i].number == i + 1 }
+}
+
 // Such a shot may have been entered by mistake, and has no work to remember.
 pub fn Shot.is_untouched(self) -> Bool { @versions.is_empty() and not @was_ever_cut_in() }
 

@@ -1,6 +1,7 @@
 // The first screen, which shows where every shot stands.
 import icons { Icon }
 import ../edit/new_edit
+import ../film_menu
 import ../layout { Layout }
 import ../parts/timeline { Timelines }
 import ../rules/sample
@@ -13,7 +14,6 @@ const counted: List<Status> = [:approved, :needs_extension, :in_review, :in_prog
 
 view Overview() at "/" in Layout {
   var is_adding = false
-  live active_cuts = store.film.cuts.filter(it => it.is_active and not it.clips.is_empty())
 
   <title>"Shots · {store.film.title}"</title>
   <header>
@@ -27,16 +27,7 @@ view Overview() at "/" in Layout {
     <a class="button primary" href="/edit"><Icon name={icons.scissors}/>"Paste a cut list"</a>
   </header>
   if sample.awaits_week_14(store.film) { <Invitation/> }
-  <dl class="tally">
-    for status in counted {
-      <div class="tone-{status.name}">
-        <dt>{status.label}</dt>
-        <dd>"{store.standings.count((_, it) => it.status == status)}"</dd>
-      </div>
-    }
-  </dl>
-  if not @active_cuts.is_empty() { <Timelines shown={@active_cuts}/> }
-  <ShotTable/>
+  if store.film.shots.is_empty() { <FirstSteps/> } else { <Progress/> }
   if @is_adding {
     <BriefForm key="new" shot={none} on.close={@is_adding = false}/>
   }
@@ -48,8 +39,35 @@ view Invitation() {
       <strong>"This is a sample film, and its editor has just recut the storm."</strong>
       " See which approvals survive."
     </p>
-    <button class="end" on.click={new_edit.start(0, sample.week_14)}>
+    <button class="ghost end" on.click={film_menu.start_new_film()}>"Start your own"</button>
+    <button on.click={new_edit.start(0, sample.week_14)}>
       "Compare Week 14"<Icon name={icons.arrow_right}/>
     </button>
+  </div>
+}
+
+view Progress() {
+  live active_cuts = store.film.cuts.filter(it => it.is_active and not it.clips.is_empty())
+
+  <dl class="tally">
+    for status in counted {
+      <div class="tone-{status.name}">
+        <dt>{status.label}</dt>
+        <dd>"{store.standings.count((_, it) => it.status == status)}"</dd>
+      </div>
+    }
+  </dl>
+  if not @active_cuts.is_empty() { <Timelines shown={@active_cuts}/> }
+  <ShotTable/>
+}
+
+view FirstSteps() {
+  <div class="card stack">
+    <h2>"There are no shots yet"</h2>
+    <ol>
+      <li>"Paste the current cut list. Each shot in it is added, with handles."</li>
+      <li>"Open a shot to log its versions as they're delivered, and approve them."</li>
+      <li>"When the next edit comes, paste that, and see which approvals still stand."</li>
+    </ol>
   </div>
 }

@@ -13,10 +13,18 @@ var history = undo.History<Register>.new(max_steps: 30)
 
 // The area `:unsent` is the one that survives a browser's crash. Undo starts over after another
 // tab's change, since it would otherwise erase that.
-live slot =
-  storage.slot("register", sample.film(), area: :unsent, on.outside_change: @history.clear())
+live slot = storage.slot(
+  "register",
+  sample.film(),
+  from_text: register.from_json,
+  area: :unsent,
+  shows_notice: false,
+  on.outside_change: @history.clear(),
+)
 
 pub live film = @slot.value
+pub live is_unsaved = @slot.has_failed
+pub live is_unreadable = @slot.is_unreadable
 pub live can_undo = @history.can_undo()
 pub live can_redo = @history.can_redo()
 pub live standings = Map.of(@film.shots.values(), it => (it.code, Standing(it, @film.cuts)))

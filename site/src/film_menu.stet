@@ -1,0 +1,125 @@
+// What can be done with the register as a whole, such as backing it up or starting another.
+import browser
+import icons { Icon }
+import json
+import uploads
+import widgets/dialog
+import widgets/menus
+import ./parts/forms { NameDialog }
+import ./rules/register { Register }
+import ./rules/sample
+import ./state/store
+
+type Question = name | new_film | backup
+
+const replacement_warning =
+  "This replaces the register in this browser. Download a backup first if you want to keep it."
+
+var question: Question? = none
+
+pub fn start_new_film() { @question = :new_film }
+
+fn download_backup() {
+  Files.download(File([json.encode(store.film)], "{store.film.title} {store.today()}.json"))
+}
+
+action replace_film(other: Register) {
+  skip if running
+
+  title = "Replace {store.film.title} with {other.title}?"
+  if await dialog.confirm(
+    title,
+    detail: replacement_warning,
+    accept: "Replace",
+    is_destructive: true,
+  ) {
+    store.change_or_warn((film, _) => film = other)
+  }
+}
+
+pub view FilmMenu() {
+  <menus.Menu class="ghost icon" aria-label="Film and backups" data-tip="Film and backups">
+    view label() { <Icon name={icons.ellipsis}/> }
+    <menus.MenuItem on.click={@question = :name}>"Rename this film"</menus.MenuItem>
+    <menus.MenuItem on.click={download_backup()}>"Download a backup"</menus.MenuItem>
+    <menus.MenuItem on.click={@question = :backup}>"Restore a backup"</menus.MenuItem>
+    <hr/>
+    <menus.MenuItem on.click={start_new_film()}>"Start a new film"</menus.MenuItem>
+    <menus.MenuItem on.click={replace_film(sample.film())}>"Load the sample film"</menus.MenuItem>
+  </menus.Menu>
+}
+
+pub view FilmDialogs() {
+  asked = @question else return
+
+  match asked {
+    :name => <NameDialog
+      key="rename"
+      title="Rename this film"
+      named={:film}
+      present={store.film.title}
+      on.close={@question = none}
+    />
+    :new_film => <NameDialog
+      title="A new film"
+      named={:new_film}
+      warning={replacement_warning}
+      on.close={@question = none}
+    />
+    :backup => <BackupChooser/>
+  }
+}
+
+view BackupChooser() {
+  var is_refused = false
+
+  action restore(files: List<File>) {
+    restart if running
+
+    file = files.first() else return
+    text = (await Files.read_text(file)) else ""
+    other = register.from_json(text) else {
+      @is_refused = true
+      return
+    }
+
+    @question = none
+    replace_film(other)
+  }
+
+  <dialog.Dialog aria-label="Choose a backup" on.close={@question = none}>
+    <uploads.DropZone class="stack" on.files={restore(value)}>
+      <h2>"Choose a backup"</h2>
+      <p>"Choose a file that was downloaded from this page, or drop it here."</p>
+      if @is_refused {
+        <p class="alert danger" role="alert">"That file isn't a backup of a shot register."</p>
+      }
+      <div class="row">
+        <button class="end" on.click={@question = none}>"Cancel"</button>
+        <uploads.FileButton
+          class="primary"
+          accept=".json"
+          multiple={false}
+          on.files={restore(value)}
+        >
+          "Choose a file"
+        </uploads.FileButton>
+      </div>
+    </uploads.DropZone>
+  </dialog.Dialog>
+}
+
+pub view SavingProblems() {
+  if store.is_unsaved {
+    <div class="alert danger" role="alert">
+      <span>
+        "This browser couldn't save your latest changes. "
+        <button class="link" on.click={download_backup()}>"Download them now"</button>
+      </span>
+    </div>
+  } else if store.is_unreadable {
+    <p class="alert danger" role="alert">
+      "The saved register can't be read, so this is the sample. Restore a backup to go on."
+    </p>
+  }
+}

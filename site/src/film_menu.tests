@@ -1,0 +1,85 @@
+import test_tabs { BrowserTab, css, open_tab }
+import ./screens/helpers { tally }
+
+with test_tabs
+
+fn choose(tab: BrowserTab, item: Str) {
+  tab.click("Film and backups")
+  tab.click(item)
+}
+
+fn start_film(tab: BrowserTab, title: Str) {
+  choose(tab, "Start a new film")
+  tab.type("Name", title)
+  tab.click("Save")
+}
+
+fn restore(tab: BrowserTab, text: Str) {
+  choose(tab, "Restore a backup")
+  tab.add_file("backup.json", "application/json", text.bytes)
+  tab.drop_files(css(".drop-zone"), ["backup.json"])
+}
+
+test "a new film is empty on every screen, and its first list adds its shots" {
+  tab = open_tab("/")
+  start_film(tab, "Night Train")
+  expect tab.is_visible("There are no shots yet")
+  tab.click("Work")
+  expect tab.has_text(css("main"), "There's nothing to do.")
+  tab.click("Artists")
+  expect tab.is_visible("There are no artists yet.")
+  tab.click("Cuts")
+  expect tab.is_visible("This cut has no list yet.")
+  tab.click("New edit")
+  tab.type("Cut list", "A 101 110\nB 101 101")
+  tab.type("Handles for new shots", "12")
+  tab.click("Apply Edit 1")
+  expect tab.texts(css(".total")) == ["2 jobs, 59 frames to make"]
+}
+
+test "a backup brings a film back" {
+  tab = open_tab("/")
+  choose(tab, "Download a backup")
+  start_film(tab, "Night Train")
+  restore(tab, tab.downloads()[0].text())
+  expect tab.is_visible("Replace Night Train with The Lantern Keeper?")
+  tab.click("Replace")
+  expect tally(tab) == "10 1 1 1 1"
+}
+
+test "a file that isn't a whole register is refused" {
+  tab = open_tab("/")
+  restore(
+    tab,
+    each(
+      "A 1 2",
+      `{"title": "Some other file"}`,
+      json.encode(sample.film()).replace(`"HBR_010":`, `"X":`),
+    ),
+  )
+  expect tab.is_visible("That file isn't a backup of a shot register.")
+}
+
+test "a new film with no name doesn't replace the old one" {
+  tab = open_tab("/")
+  start_film(tab, " ")
+  tab.click("Cancel")
+  expect tally(tab) == "10 1 1 1 1"
+}
+
+test "changes that can't be saved can still be downloaded" {
+  tab = open_tab("/?shot=STM_040")
+  tab.set_storage_full(true)
+  tab.click("Log a delivery")
+  tab.click("Log it")
+  tab.click("Approve v002")
+  tab.click("Close")
+  tab.click("Download them now")
+  expect register.from_json(tab.downloads()[0].text())?.shots.get("STM_040")?.versions.size == 2
+}
+
+test "the page says so when what was saved can't be read" {
+  tab = open_tab("/")
+  tab.store(:unsent, "register", "damaged")
+  expect tab.has_text(css("main"), "The saved register can't be read")
+}
