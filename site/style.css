@@ -4,7 +4,7 @@
 
 :root {
   --radius: 8px;
-  --monitor: light-dark(#16191e, #08090b);
+  --monitor: #0b0d10;
   --mono: ui-monospace, "SF Mono", Menlo, Consolas, "Liberation Mono", monospace;
 }
 

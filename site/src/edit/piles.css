@@ -1,4 +1,4 @@
-.pile { display: grid; gap: .4rem; padding-inline-start: 1rem; border-inline-start: 3px solid var(--tone) }
+.pile { display: grid; gap: .4rem; margin: .5rem 0 0; padding: 0 0 0 1rem; border-top: none; border-inline-start: 3px solid var(--tone) }
 h2 { font-size: 1.05rem }
 ul { margin: 0; padding: 0; list-style: none }
 .row { gap: .4rem 1.2rem }

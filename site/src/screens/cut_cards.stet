@@ -56,20 +56,24 @@ view CutCard(index: Size, cut: Cut) {
       <span class="status" class.success={cut.is_active}>
         if cut.is_active { "Active" } else { "Retired" }
       </span>
-      <button class="ghost end" aria-label="Rename {cut.name}" on.click={@is_renaming = true}>
-        "Rename"
-      </button>
-      if cut.is_active {
-        <button class="ghost" aria-label="Retire {cut.name}" on.click={retire()}>"Retire"</button>
-        <button
-          aria-label="Edit the list of {cut.name}"
-          on.click={new_edit.start(index, cut_list.write_list(cut.clips))}
-        >
-          "Edit the list"
+      <div class="row end">
+        <button class="ghost" aria-label="Rename {cut.name}" on.click={@is_renaming = true}>
+          "Rename"
         </button>
-      } else {
-        <button aria-label="Reactivate {cut.name}" on.click={set_active(true)}>"Reactivate"</button>
-      }
+        if cut.is_active {
+          <button class="ghost" aria-label="Retire {cut.name}" on.click={retire()}>"Retire"</button>
+          <button
+            aria-label="Edit the list of {cut.name}"
+            on.click={new_edit.start(index, cut_list.write_list(cut.clips))}
+          >
+            "Edit the list"
+          </button>
+        } else {
+          <button aria-label="Reactivate {cut.name}" on.click={set_active(true)}>
+            "Reactivate"
+          </button>
+        }
+      </div>
     </div>
     if cut.clips.is_empty() {
       <p class="muted">"This cut has no list yet."</p>

@@ -1,6 +1,7 @@
 // One shot's panel, which opens over any screen.
 import icons { Icon }
 import locale
+import router
 import widgets/dialog
 import ../parts/labels { StatusBadge }
 import ../parts/words
@@ -43,13 +44,18 @@ pub view ShotPanel(shot: Shot) {
         </p>
       </div>
       <div class="stack">
+        if router.segments().has("edit") {
+          <p class="alert">"This is how the shot stands before the new edit is applied."</p>
+        }
         <p class="verdict" role="status">{words.verdict(@standing)}</p>
         <Chart shot={shot} all_cuts={store.film.cuts}/>
       </div>
       <Versions shot={shot} expected={@standing.job?.deliver else @standing.available}/>
       <History entries={shot.history}/>
     </div>
-    if @is_editing { <BriefForm shot={shot} on.close={@is_editing = false}/> }
+    if @is_editing {
+      <BriefForm key={shot.code} shot={copy shot} on.close={@is_editing = false}/>
+    }
   </dialog.Sheet>
 }
 

@@ -51,18 +51,33 @@ view VersionRow(code: Str, version: Version) {
       </span>
       <small>{@details.filter(it => not it.is_empty()).join(" · ")}</small>
     </div>
-    if version.review == :pending {
-      <button class="small" aria-label="Reject {@name}" on.click={decide(:rejected)}>
-        "Reject"
-      </button>
-      <button class="small primary" aria-label="Approve {@name}" on.click={decide(:approved)}>
-        "Approve"
-      </button>
-    } else {
-      <button class="small ghost" aria-label="Reopen {@name}" on.click={decide(:pending)}>
-        "Reopen"
-      </button>
-    }
+    // Reject and Approve stay in place once one is pressed, so that a double click can't land on
+    // Reopen.
+    <div class="row">
+      if version.review != :pending {
+        <button class="small ghost" aria-label="Reopen {@name}" on.click={decide(:pending)}>
+          "Reopen"
+        </button>
+      }
+      <div class="segmented">
+        <button
+          class="small"
+          aria-label="Reject {@name}"
+          aria-pressed={version.review == :rejected}
+          on.click={decide(:rejected)}
+        >
+          "Reject"
+        </button>
+        <button
+          class="small"
+          aria-label="Approve {@name}"
+          aria-pressed={version.review == :approved}
+          on.click={decide(:approved)}
+        >
+          "Approve"
+        </button>
+      </div>
+    </div>
   </li>
 }
 

@@ -1,5 +1,5 @@
-import test_tabs { css, open_tab, role }
-import ../screens/helpers { tally, verdict }
+import test_tabs { css, open_tab }
+import ../screens/helpers { history, tally, verdict }
 
 with test_tabs
 
@@ -44,4 +44,10 @@ test "reopening or rejecting the only approved version takes the approval away" 
   expect verdict(tab) == "v001 has every frame in use, and is awaiting review."
   tab.click("Reject v001")
   expect verdict(tab) == "Nothing usable has been delivered yet. The order has every frame in use."
+}
+
+test "a double click approves a version once" {
+  tab = open_tab("/?shot=STM_050")
+  tab.double_click("Approve v002")
+  expect history(tab)[..3] == ["In review → Approved", "v002 approved.", "In progress → In review"]
 }
