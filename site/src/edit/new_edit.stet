@@ -32,6 +32,12 @@ live active_cut: Cut? = if store.film.cuts.get(@chosen_cut) is some(cut) and cut
   none
 }
 
+live changes: List<recut.Change> = if @active_cut is none {
+  []
+} else {
+  recut.compare(store.film.shots, store.film.cuts, @chosen_cut, @reading.clips, @handles)
+}
+
 // Opens the screen with this list for this cut.
 pub fn start(cut: Size, text: Str) {
   (@chosen_cut, @list, @typed_label) = (cut, text, "")
@@ -86,9 +92,7 @@ view NewEdit() at "/edit" in Layout {
             label={label}
             clips={@reading.clips}
             on.apply={apply(label)}
-            changes={recut.compare(
-              store.film.shots, store.film.cuts, @chosen_cut, @reading.clips, @handles,
-            )}
+            changes={@changes}
           />
         }
       }

@@ -99,4 +99,10 @@ test "the sample's invitation compares the two edits on a timeline" {
   expect tab.name_of(css(".clip.tone-dropped")) == "HBR_030 in the current edit"
   expect tab.name_of(css(".clip.tone-new_shot")) == "STM_070 in the new edit"
   expect tab.count(css(".monitor path")) == 11
+
+  // This clip comes after 96 + 58 + 56 + 120 + 42 frames and lasts 93, of the new edit's 1,016.
+  (whole, clip) =
+    (tab.bounding_box(css(".monitor svg")), tab.bounding_box("STM_020 in the new edit"))
+  expect ((clip.x - whole.x) / whole.width * 1016.0).round() == 372.0
+  expect (clip.width / whole.width * 1016.0).round() == 93.0
 }

@@ -1,18 +1,18 @@
-.monitor { padding: .6rem 1rem; border-radius: var(--radius); background: var(--monitor); print-color-adjust: exact }
-.caption { display: flex; justify-content: space-between; gap: 1rem; max-width: none; margin: 0; padding-block: .4rem; font-size: .85rem }
+.monitor { overflow-x: auto; padding: .6rem 1rem; border-radius: var(--radius); background: var(--monitor); print-color-adjust: exact }
+.caption { display: flex; position: sticky; left: 0; width: fit-content; gap: 1rem; margin: 0; padding-block: .4rem; font-size: .85rem }
 
-.strip { position: relative; height: 2.6rem }
+.strip { display: flex; height: 2.6rem }
 .strip:last-child, .strip:has(+ .caption + .strip) { margin-bottom: .5rem }
 
 .clip {
-  position: absolute;
-  inset-block: 0;
+  flex-basis: 0;
+  border: 0;
   min-width: 0;
   min-height: 0;
   padding: 0;
   overflow: hidden;
   container-type: inline-size;
-  /* The gap between clips shrinks with them, so that a long film doesn't turn into all gaps. */
+  /* The gap shrinks with the clip, so that a very short one still shows. */
   clip-path: inset(0 min(1px, 8%) round 4px);
   background: var(--tone);
   color: #0c0e12;

@@ -4,7 +4,8 @@ import ../rules/frames
 import ../rules/recut { Change }
 import ../state/opened
 import ../state/store
-import ./timeline_layout { Block }
+import ./scale
+import ./timeline_layout
 
 // These cuts share a scale, and each clip has the color of its shot's status.
 pub view Timelines(shown: [Cut]) {
@@ -14,16 +15,16 @@ pub view Timelines(shown: [Cut]) {
     ((code, status)) => (code, status.name),
   )
 
-  <div class="monitor dark">
+  <Monitor clip_count={shown.map(it => it.clips.size).max() else 0}>
     for cut in shown key cut.name {
       <Caption
         name={cut.name}
         label={cut.edits.last()?.label else "No list yet"}
         clips={cut.clips}
       />
-      <Strip name={cut.name} blocks={timeline_layout.blocks(cut.clips, @longest)} tones={@tones}/>
+      <Strip name={cut.name} clips={cut.clips} longest={@longest} tones={@tones}/>
     }
-  </div>
+  </Monitor>
 }
 
 // Shows a cut above its new edit, with a ribbon from each clip to its new place.
@@ -33,10 +34,10 @@ pub view EditTimeline(cut: Cut, label: Str, clips: [Clip], changes: [Change]) {
   live after = timeline_layout.blocks(clips, @longest)
   live tones: Map<Text, Literal> = Map.of(changes, it => (it.shot.code, it.outcome.name))
 
-  <div class="monitor dark">
+  <Monitor clip_count={max(cut.clips.size, clips.size)}>
     if cut.edits.last() is some(present) {
       <Caption name={cut.name} label={present.label} clips={cut.clips}/>
-      <Strip name="the current edit" blocks={@before} tones={@tones}/>
+      <Strip name="the current edit" clips={cut.clips} longest={@longest} tones={@tones}/>
       <svg viewBox="0 0 100 10" preserveAspectRatio="none" aria-hidden="true">
         for i, (top, bottom) in timeline_layout.pairs(@before, @after) key i {
           <path
@@ -46,9 +47,14 @@ pub view EditTimeline(cut: Cut, label: Str, clips: [Clip], changes: [Change]) {
         }
       </svg>
     }
-    <Strip name="the new edit" blocks={@after} tones={@tones}/>
+    <Strip name="the new edit" clips={clips} longest={@longest} tones={@tones}/>
     <Caption name={cut.name} label={label} clips={clips}/>
-  </div>
+  </Monitor>
+}
+
+// A long film scrolls sideways, so that its clips stay wide enough to see and to press.
+view Monitor(clip_count: Int, children: view()) {
+  <div class="monitor dark"><div style.min-width="{clip_count * 14}px">children()</div></div>
 }
 
 view Caption(name: Str, label: Str, clips: [Clip]) {
@@ -60,22 +66,23 @@ view Caption(name: Str, label: Str, clips: [Clip]) {
   </p>
 }
 
-// The clips are left out of the tab order, since a film can have thousands.
-view Strip(name: Str, blocks: [Block], tones: Map<Text, Literal>) {
-  <div class="strip">
-    for i, block in blocks key i {
-      code = block.clip.code
+// `longest` is the number of frames that fills the monitor. The clips are left out of the tab
+// order, since a film can have thousands.
+view Strip(name: Str, clips: [Clip], longest: Int, tones: Map<Text, Literal>) {
+  live toned: List<(Clip, Literal)> = clips.map(it => (it, tones.get(it.code) else "unchanged"))
+
+  <div class="strip" style.width="{scale.percent(cuts.length(clips), longest)}%">
+    for i, (clip, tone) in @toned key i {
       <button
         type="button"
-        class="plain clip tone-{tones.get(code) else "unchanged"}"
+        class="plain clip tone-{tone}"
         tabindex="-1"
-        style.left="{block.left}%"
-        style.width="{block.right - block.left}%"
-        aria-label="{code} in {name}"
-        data-tip="{code}, {block.clip.frames.text()}"
-        on.click={if store.film.shots.has(code) { opened.open(code) }}
+        style.flex-grow="{clip.frames.count()}"
+        aria-label="{clip.code} in {name}"
+        data-tip="{clip.code}, {clip.frames.text()}"
+        on.click={if store.film.shots.has(clip.code) { opened.open(clip.code) }}
       >
-        <span>{code.replace("_", " ")}</span>
+        <span>{clip.code.replace("_", " ")}</span>
       </button>
     }
   </div>

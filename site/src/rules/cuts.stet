@@ -49,6 +49,15 @@ pub fn used_frames(cuts: [Cut], code: Str) -> List<Span> {
   cuts.filter(it => it.is_active).flat_map(it => it.frames_of(code))
 }
 
+// Returns one small cut that uses a shot just as all of these do. The rules ask about each shot
+// many times, and this saves going through thousands of other clips each time.
+pub fn narrowed(cuts: [Cut], code: Str) -> List<Cut> {
+  claim every frame: Int { is_used(result, code, frame) == is_used(cuts, code, frame) }
+  claim is_in_use(result, code) == is_in_use(cuts, code)
+
+  [Cut { name: "", clips: used_frames(cuts, code).map(it => Clip { code, frames: it }) }]
+}
+
 pub fn Cut.uses(self, code: Str) -> Bool { @clips.any(it => it.code == code) }
 
 // Returns the names of the active cuts that use a shot.

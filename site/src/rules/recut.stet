@@ -94,13 +94,18 @@ pub fn compare(
   var after: List<Cut> = before
   after[index].clips = clips
 
-  involved = Set.of((before[index].clips + clips).map(it => it.code))
-  listed = known.values().filter(it => involved.has(it.code)) + new_shots(known, clips, handles)
-  listed.sorted_by(it => it.code).map(shot => Change {
-    shot,
-    outcome: if known.has(shot.code) { outcome(shot, before, after) } else { :new_shot },
-    before: Standing(shot, before),
-    after: Standing(shot, after),
-    kept_by: if after[index].uses(shot.code) { [] } else { cuts.names_using(after, shot.code) },
+  in_old_list = Set.of(before[index].clips.map(it => it.code))
+  in_new_list = Set.of(clips.map(it => it.code))
+  listed = known.values().filter(it => in_old_list.has(it.code) or in_new_list.has(it.code))
+    + new_shots(known, clips, handles)
+  listed.sorted_by(it => it.code).map(shot => {
+    (was, now) = (cuts.narrowed(before, shot.code), cuts.narrowed(after, shot.code))
+    Change {
+      shot,
+      outcome: if known.has(shot.code) { outcome(shot, was, now) } else { :new_shot },
+      before: Standing(shot, was),
+      after: Standing(shot, now),
+      kept_by: if in_new_list.has(shot.code) { [] } else { cuts.names_using(after, shot.code) },
+    }
   })
 }

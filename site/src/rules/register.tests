@@ -125,3 +125,13 @@ test "an edit does what its comparison said, and a history ends at the present s
 
   expect from_json(json.encode(film)) == film
 }
+
+test "a film of 1,500 shots is compared" {
+  set_time_limit(2m)
+  var film = Register("Film")
+  film.apply_edit(0, "Week 1", List.filled_by(1500, it => clip("S{it}", 1009, 1056)), 8, day)
+  recut_clips = List.filled_by(1200, it => clip("S{it}", 1009, 1056 + it % 12))
+  changes = recut.compare(film.shots, film.cuts, 0, recut_clips, 8)
+  expect recut.Outcome.all.map(pile => changes.count(it => it.outcome == pile))
+    == [300, 0, 300, 800, 100]
+}
