@@ -106,3 +106,16 @@ test "the sample's invitation compares the two edits on a timeline" {
   expect ((clip.x - whole.x) / whole.width * 1016.0).round() == 372.0
   expect (clip.width / whole.width * 1016.0).round() == 93.0
 }
+
+test "a dropped shot shows what it used, and a ribbon runs from the old place to the new" {
+  tab = with_list("HBR_020 1009 1055")
+  expect pile(tab, :dropped, ".movement")[0] == "Cut out, after using 1009–1104"
+
+  // HBR_010 used 96 of its 112 frames, after a handle of 8.
+  expect tab.attribute(css(".pile.tone-dropped li:first-child .fill-earlier"), "style")
+    == "left: 7.143%; width: 85.714%;"
+
+  // Of 940 frames, HBR_020 lay from 96 to 144, and now lies from 0 to 47.
+  expect tab.attribute(css(".monitor path"), "d")?.replace(".0", "")
+    == "M10.213 0C10.213 5 0 5 0 10H5C5 5 15.319 5 15.319 0Z"
+}

@@ -41,3 +41,13 @@ test "a dropped shot still has its whole history, newest first" {
     "Ordered as 1001–1118, including handles.",
   ]
 }
+
+test "each version's lane has its own review and its own missing frames" {
+  tab = open_tab("/?shot=STM_040")
+  tab.click("Log a delivery")
+  tab.type("Last frame", "1048")
+  tab.click("Log it")
+  expect tab.attribute(css(".lane.tone-pending .fill-missing"), "style") == "left: 96%; width: 4%;"
+  expect tab.attribute(css(".lane.tone-approved .fill-missing"), "style")
+    == "left: 88%; width: 12%;"
+}
