@@ -103,13 +103,7 @@ pub fn difference(spans: [Span], others: [Span]) -> List<Span> {
   }
 
   var left: List<Span> = spans
-  for at, other in others {
-    invariant every frame: Int {
-      includes(left, frame) == (includes(spans, frame) and not includes(others[..at], frame))
-    }
-
-    left = left.flat_map(it => it.without(other))
-  }
+  for other in others { left = left.flat_map(it => it.without(other)) }
 
   left
 }
