@@ -10,7 +10,14 @@
   background: repeating-linear-gradient(-45deg, var(--destructive) 0 1.5px, var(--background) 1.5px 5px);
 }
 
-.bar-key { display: flex; flex-wrap: wrap; gap: .25rem 1rem; font-size: .8rem; color: var(--muted-foreground) }
+.bar-key {
+  display: flex;
+  flex-wrap: wrap;
+  gap: .25rem 1rem;
+  font-size: .8rem;
+  color: var(--muted-foreground);
+}
+
 .bar-key span { display: inline-flex; align-items: center; gap: .4rem }
 i { width: 18px; height: 10px }
 .fill-earlier { height: 2px; background: var(--muted-foreground) }

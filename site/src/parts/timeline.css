@@ -1,5 +1,21 @@
-.monitor { overflow-x: auto; padding: .6rem 1rem; border-radius: var(--radius); background: var(--monitor); print-color-adjust: exact }
-.caption { display: flex; position: sticky; left: 0; width: fit-content; gap: 1rem; margin: 0; padding-block: .4rem; font-size: .85rem }
+.monitor {
+  overflow-x: auto;
+  padding: .6rem 1rem;
+  border-radius: var(--radius);
+  background: var(--monitor);
+  print-color-adjust: exact;
+}
+
+.caption {
+  display: flex;
+  position: sticky;
+  left: 0;
+  width: fit-content;
+  gap: 1rem;
+  margin: 0;
+  padding-block: .4rem;
+  font-size: .85rem;
+}
 
 .strip { display: flex; height: 2.6rem }
 .strip:last-child, .strip:has(+ .caption + .strip) { margin-bottom: .5rem }
@@ -25,4 +41,11 @@
 }
 
 svg { display: block; width: 100%; height: 4.5rem }
-path { fill: var(--tone); fill-opacity: .3; stroke: var(--monitor); stroke-width: .6; vector-effect: non-scaling-stroke }
+
+path {
+  fill: var(--tone);
+  fill-opacity: .3;
+  stroke: var(--monitor);
+  stroke-width: .6;
+  vector-effect: non-scaling-stroke;
+}
