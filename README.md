@@ -57,7 +57,7 @@ In site/src, state/ has what's saved, parts/ has the shared views, and the scree
 
 - extra/diff_view compares text, and what matters here is frames.
 - extra/sortable isn't needed, since the order of a cut belongs to the editor.
-- extra/zoomable is for pictures, and a long timeline just scrolls sideways.
+- extra/zoomable enlarges both ways, and a long timeline only needs to scroll sideways.
 - extra/panes would add little, since the list beside a comparison is usually three short columns.
 - A plain select does for a few cuts or artists, in place of a combobox.
 - Frames have to be exact, so they're typed in place of a range slider.

@@ -11,6 +11,9 @@ test "every screen fits a phone" {
     tab.click(screen)
     expect not tab.overflows_horizontally(css("html"))
   }
+
+  tab.visit("/?shot=STM_020")
+  expect not tab.overflows_horizontally(css("dialog"))
 }
 
 test "an unknown address leads back to the shots" {
