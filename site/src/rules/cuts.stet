@@ -14,7 +14,11 @@ pub data Cut { name: Text, is_active: Bool = true, clips: List<Clip> = [], edits
 pub Cut is Json
 
 // A frame that's shown twice counts twice here.
-pub fn length(clips: [Clip]) -> Int { clips.sum(it => it.frames.count()) }
+pub fn length(clips: [Clip]) -> Int {
+  claim result == clips.sum(it => range_list(it.frames.first, it.frames.last + 1).size)
+
+  clips.sum(it => it.frames.count())
+}
 
 pub fn Cut.frames_of(self, code: Str) -> List<Span> {
   @clips.filter(it => it.code == code).map(it => it.frames)

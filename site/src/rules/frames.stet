@@ -79,10 +79,27 @@ pub fn extent(spans: [Span]) -> Span? {
   whole
 }
 
+// The ranges are in order, with at least one frame between each and the next.
+pub spec fn are_apart(spans: [Span]) -> Bool {
+  every later in 0..spans.size {
+    every earlier in 0..later { spans[earlier].last + 1 < spans[later].first }
+  }
+}
+
 // Returns the same frames in order, with ranges that overlap or touch joined into one.
 pub fn merged(spans: [Span]) -> List<Span> {
+  claim every frame: Int { includes(result, frame) == includes(spans, frame) }
+  claim are_apart(result)
+  claim result.is_empty() == spans.is_empty()
+
+  in_order = spans.sorted_by(it => it.first)
   var joined = List<Span>()
-  for next in spans.sorted_by(it => it.first) {
+  for at, next in in_order {
+    invariant every frame: Int { includes(joined, frame) == includes(in_order[..at], frame) }
+    invariant every earlier in joined {
+      every later in in_order[at..] { earlier.first <= later.first }
+    }
+
     if joined.last() is some(previous) and next.first <= previous.last + 1 {
       joined[joined.size - 1] = Span { first: previous.first, last: max(previous.last, next.last) }
     } else {
@@ -93,8 +110,49 @@ pub fn merged(spans: [Span]) -> List<Span> {
   joined
 }
 
+// What the brief means by a frame count. It goes through the frame numbers one at a time.
+pub spec fn one_by_one(is_counted: fn(Int) -> Bool) -> Int {
+  range_list(0, max_frame + 1).count(is_counted)
+}
+
+// The frames of one range that are below `end`.
+proof fn counts_one(range: Span, end: Int) {
+  require end >= 0
+  claim range_list(0, end).count(frame => range.has(frame))
+    == max(min(end, range.last + 1) - range.first, 0)
+
+  if end > 0 { counts_one(range, end - 1) }
+}
+
+// The last range shares no frame with the others, so its count adds to theirs.
+proof fn counts_add(spans: [Span], end: Int) {
+  require end >= 0 and spans.size > 0 and are_apart(spans)
+  claim range_list(0, end).count(frame => includes(spans, frame))
+    == range_list(0, end).count(frame => includes(spans[..spans.size - 1], frame))
+      + range_list(0, end).count(frame => spans[spans.size - 1].has(frame))
+
+  if end > 0 { counts_add(spans, end - 1) }
+}
+
+proof fn counts_apart(spans: [Span]) {
+  require are_apart(spans)
+  claim spans.sum(it => it.count()) == one_by_one(frame => includes(spans, frame))
+
+  if spans.size > 0 {
+    counts_apart(spans[..spans.size - 1])
+    counts_one(spans[spans.size - 1], max_frame + 1)
+    counts_add(spans, max_frame + 1)
+  }
+}
+
 // A frame that's in several of the ranges counts once.
-pub fn count(spans: [Span]) -> Int { merged(spans).sum(it => it.count()) }
+pub fn count(spans: [Span]) -> Int {
+  claim result == one_by_one(frame => spans.any(it => it.first <= frame <= it.last))
+
+  joined = merged(spans)
+  proof counts_apart(joined)
+  joined.sum(it => it.count())
+}
 
 // Returns the frames of `spans` that aren't in `others`.
 pub fn difference(spans: [Span], others: [Span]) -> List<Span> {

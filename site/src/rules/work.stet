@@ -11,7 +11,11 @@ pub type Kind = make | extend(Version) | review(Version)
 // that which doesn't exist yet.
 pub data Job { key code: Text, artist: Int?, kind: Kind, deliver: Span, new_frames: List<Span> }
 
-pub fn Job.frame_count(self) -> Int { frames.count(@new_frames) }
+pub fn Job.frame_count(self) -> Int {
+  claim result == frames.one_by_one(frame => frames.includes(@new_frames, frame))
+
+  frames.count(@new_frames)
+}
 
 // An end that's too short grows to the needed frames and gets a fresh handle. The other end stays.
 fn extended(base: Span, needed: Span, handles: Frame) -> Span {
