@@ -71,6 +71,8 @@ pub fn extent(spans: [Span]) -> Span? {
     every part in spans { whole.first <= part.first and part.last <= whole.last }
   }
 
+  claim if result is some(whole) { includes(spans, whole.first) and includes(spans, whole.last) }
+
   var whole = try spans.first()
   for part in spans {
     whole = Span { first: min(whole.first, part.first), last: max(whole.last, part.last) }

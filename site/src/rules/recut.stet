@@ -19,7 +19,10 @@ pub table Outcome | label: Str {
 // that leaves the feature isn't dropped while a trailer has it.
 pub fn outcome(shot: Shot, before: [Cut], after: [Cut]) -> Outcome {
   claim (result == :dropped) == not cuts.is_in_use(after, shot.code)
+  claim (result == :extension)
+    == (cuts.is_in_use(after, shot.code) and approval.is_short(shot, after))
   claim if result == :extension { not approval.is_covered(shot, after) }
+  claim result != :new_shot
   claim if result == :unchanged {
     every frame: Int {
       cuts.is_used(before, shot.code, frame) == cuts.is_used(after, shot.code, frame)

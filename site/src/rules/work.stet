@@ -32,6 +32,9 @@ fn extended(base: Span, needed: Span, handles: Frame) -> Span {
 }
 
 fn new_frames_for(base: Span, needed: Span, handles: Frame) -> Int {
+  spec whole = extended(base, needed, handles)
+  claim result == frames.one_by_one(frame => whole.has(frame) and not base.has(frame))
+
   frames.count(extended(base, needed, handles).without(base))
 }
 
@@ -40,6 +43,37 @@ fn best_to_extend(shot: Shot, needed: Span) -> Version? {
   shot.versions.filter(it => it.review != :rejected).min_by(it => {
     (new_frames_for(it.frames, needed, shot.brief.handles), it.review != :approved, -it.number)
   })
+}
+
+// Frames that await review aren't ordered again, and nothing is built on a rejected version.
+spec fn is_of_right_kind(job: Job, shot: Shot, all_cuts: [Cut]) -> Bool {
+  awaits_review = approval.is_covered_by(:pending, shot, all_cuts)
+  match job.kind {
+    :review(waiting) => shot.versions.has(waiting)
+      and waiting.review == :pending
+      and job.deliver == waiting.frames
+      and job.new_frames.is_empty()
+    :extend(base) => not awaits_review and shot.versions.has(base) and base.review != :rejected
+    :make => shot.versions.all(it => it.review == :rejected) and job.new_frames == [job.deliver]
+  }
+}
+
+// A used frame beyond an end of `base` has a whole handle after it, as far as there are frame
+// numbers, and an end grows no further than that.
+spec fn has_fresh_handles(deliver: Span, base: Span, shot: Shot, all_cuts: [Cut]) -> Bool {
+  handles = shot.brief.handles
+  (every frame: Int {
+    if cuts.is_used(all_cuts, shot.code, frame) {
+      (frame >= base.first or deliver.first <= max(frame - handles, 0))
+        and (frame <= base.last or deliver.last >= min(frame + handles, frames.max_frame))
+    }
+  })
+    and (deliver.first == base.first or any frame: Int {
+      cuts.is_used(all_cuts, shot.code, frame) and frame - handles <= deliver.first
+    })
+    and (deliver.last == base.last or any frame: Int {
+      cuts.is_used(all_cuts, shot.code, frame) and deliver.last <= frame + handles
+    })
 }
 
 pub fn job_for(shot: Shot, all_cuts: [Cut]) -> Job? {
@@ -58,6 +92,22 @@ pub fn job_for(shot: Shot, all_cuts: [Cut]) -> Job? {
     every frame: Int {
       frames.includes(job.new_frames, frame)
         == (job.deliver.has(frame) and not base.frames.has(frame))
+    }
+  }
+
+  claim if result is some(job) { job.code == shot.code and job.artist == shot.brief.artist }
+  claim if result is some(job) { is_of_right_kind(job, shot, all_cuts) }
+  claim if result is some(job) and job.kind is :extend(base) {
+    has_fresh_handles(job.deliver, base.frames, shot, all_cuts)
+  }
+
+  // No other version could be extended with fewer new frames.
+  claim if result is some(job)
+      and job.kind is :extend(_)
+      and frames.extent(cuts.used_frames(all_cuts, shot.code)) is some(whole) {
+    every other in shot.versions {
+      other.review == :rejected
+        or job.frame_count() <= new_frames_for(other.frames, whole, shot.brief.handles)
     }
   }
 
