@@ -7,6 +7,7 @@ import ./cuts { Clip, Cut, Edit }
 import ./frames { Frame, Span }
 import ./recut
 import ./shots { Brief, Review, Shot, Status, Version }
+import ./standing { Standing }
 
 pub table Refusal | message: Str {
   blank_name      | "Give it a name."
@@ -94,6 +95,19 @@ pub fn Register.remove_artist(edit self, id: Int, day: Date) {
 }
 
 // Shots
+
+// Returns where each shot stands, by its code.
+pub fn Register.standings(self) -> Map<Text, Standing> {
+  claim every code: Text { result.has(code) == @shots.has(code) }
+  claim every code, shot in @shots {
+    result.get(code) is some(standing) and standing.describes(shot, @cuts)
+  }
+
+  var found = Map<Text, Standing>()
+  for code, shot in @shots { found[code] = Standing(shot, @cuts) }
+
+  found
+}
 
 pub fn Register.add_shot(edit self, typed_code: Str, brief: Brief, day: Date) {
   code = shots.read_code(typed_code) else fail Refusal.bad_code

@@ -45,17 +45,33 @@ fn best_to_extend(shot: Shot, needed: Span) -> Version? {
   })
 }
 
-// Frames that await review aren't ordered again, and nothing is built on a rejected version.
-spec fn is_of_right_kind(job: Job, shot: Shot, all_cuts: [Cut]) -> Bool {
-  awaits_review = approval.is_covered_by(:pending, shot, all_cuts)
-  match job.kind {
-    :review(waiting) => shot.versions.has(waiting)
-      and waiting.review == :pending
-      and job.deliver == waiting.frames
-      and job.new_frames.is_empty()
-    :extend(base) => not awaits_review and shot.versions.has(base) and base.review != :rejected
-    :make => shot.versions.all(it => it.review == :rejected) and job.new_frames == [job.deliver]
-  }
+// What the rules ask of a shot's job.
+pub spec fn is_due(job: Job, shot: Shot, all_cuts: [Cut]) -> Bool {
+  job.code == shot.code
+    and job.artist == shot.brief.artist
+    // Nobody does the work only to find that the shot is still short.
+    and approval.is_within(job.deliver.first, job.deliver.last, shot, all_cuts)
+    and match job.kind {
+      :review(waiting) => shot.versions.has(waiting)
+        and waiting.review == :pending
+        and job.deliver == waiting.frames
+        and job.new_frames.is_empty()
+      :extend(base) => is_due_extension(job, base, shot, all_cuts)
+      :make => shot.versions.all(it => it.review == :rejected) and job.new_frames == [job.deliver]
+    }
+}
+
+// Frames that await review aren't ordered again, nothing is built on a rejected version, and an
+// extension asks for just the frames that its version lacks.
+spec fn is_due_extension(job: Job, base: Version, shot: Shot, all_cuts: [Cut]) -> Bool {
+  not approval.is_covered_by(:pending, shot, all_cuts)
+    and shot.versions.has(base)
+    and base.review != :rejected
+    and has_fresh_handles(job.deliver, base.frames, shot, all_cuts)
+    and every frame: Int {
+      frames.includes(job.new_frames, frame)
+        == (job.deliver.has(frame) and not base.frames.has(frame))
+    }
 }
 
 // A used frame beyond an end of `base` has a whole handle after it, as far as there are frame
@@ -79,27 +95,7 @@ spec fn has_fresh_handles(deliver: Span, base: Span, shot: Shot, all_cuts: [Cut]
 pub fn job_for(shot: Shot, all_cuts: [Cut]) -> Job? {
   claim (result is not none)
     == (cuts.is_in_use(all_cuts, shot.code) and not approval.is_covered(shot, all_cuts))
-
-  // Nobody does the work only to find that the shot is still short.
-  claim if result is some(job) {
-    every frame: Int {
-      if cuts.is_used(all_cuts, shot.code, frame) { job.deliver.has(frame) }
-    }
-  }
-
-  // An extension asks for just the frames that its version lacks.
-  claim if result is some(job) and job.kind is :extend(base) {
-    every frame: Int {
-      frames.includes(job.new_frames, frame)
-        == (job.deliver.has(frame) and not base.frames.has(frame))
-    }
-  }
-
-  claim if result is some(job) { job.code == shot.code and job.artist == shot.brief.artist }
-  claim if result is some(job) { is_of_right_kind(job, shot, all_cuts) }
-  claim if result is some(job) and job.kind is :extend(base) {
-    has_fresh_handles(job.deliver, base.frames, shot, all_cuts)
-  }
+  claim if result is some(job) { is_due(job, shot, all_cuts) }
 
   // No other version could be extended with fewer new frames.
   claim if result is some(job)

@@ -6,7 +6,6 @@ import extra/undo
 import widgets/toasts
 import ../rules/register { Refusal, Register }
 import ../rules/sample
-import ../rules/standing { Standing }
 
 // Each step is a whole register, which can be megabytes.
 var history = undo.History<Register>.new(max_steps: 30)
@@ -27,7 +26,7 @@ pub live is_unsaved = @slot.has_failed
 pub live is_unreadable = @slot.is_unreadable
 pub live can_undo = @history.can_undo()
 pub live can_redo = @history.can_redo()
-pub live standings = Map.of(@film.shots.values(), it => (it.code, Standing(it, @film.cuts)))
+pub live standings = @film.standings()
 
 pub fn today() -> Date { locale.local_date(Clock.now()) else time.date(Clock.now()) }
 
