@@ -28,6 +28,8 @@ pub type Register {
   next_artist: Int = 1,
 }
   claim every method { keeps_history(old @shots, @shots) }
+  // An approval comes only from a review, and a version only from a delivery.
+  claim every method except [deliver, review] { keeps_versions(old @shots, @shots) }
 
 pub Register is Json
 
@@ -35,9 +37,21 @@ spec fn keeps_history(before: Map<Text, Shot>, after: Map<Text, Shot>) -> Bool {
   every code, earlier in before {
     match after.get(code) {
       some(shot) => shot.remembers(earlier)
-      none => earlier.is_untouched()
+      none => earlier.versions.is_empty() and not earlier.history.any(it => it.event is :recut(..))
     }
   }
+}
+
+spec fn versions_of(all_shots: Map<Text, Shot>, code: Str) -> [Version] {
+  if all_shots.get(code) is some(shot) { shot.versions } else { [] }
+}
+
+spec fn keeps_versions(before: Map<Text, Shot>, after: Map<Text, Shot>) -> Bool {
+  every code: Text { versions_of(after, code) == versions_of(before, code) }
+}
+
+spec fn changes_only(code: Str, before: Map<Text, Shot>, after: Map<Text, Shot>) -> Bool {
+  every other: Text { other == code or after.get(other) == before.get(other) }
 }
 
 pub fn Register.new(title: Str) -> Register { Register { title, cuts: [Cut { name: "Feature" }] } }
@@ -143,6 +157,19 @@ pub fn Register.remove_shot(edit self, code: Str) {
 
 // Returns the new version's number. It awaits review, whatever was decided about earlier ones.
 pub fn Register.deliver(edit self, code: Str, range: Span, note: Str, day: Date) -> ignorable Int {
+  spec earlier = versions_of(old @shots, code)
+  claim succeeds == (old @shots).has(code)
+  claim if fails { identical(self, old self) }
+  claim changes_only(code, old @shots, @shots)
+  claim if succeeds {
+    versions = versions_of(@shots, code)
+    versions.size == earlier.size + 1
+      and versions[..earlier.size] == earlier
+      and versions[earlier.size].number == result
+      and versions[earlier.size].frames == range
+      and versions[earlier.size].review == :pending
+  }
+
   artist = @artist_name(@shots.get(code)?.brief.artist)
   edit shot = @shots.get(code) else fail Refusal.missing
 
@@ -155,6 +182,14 @@ pub fn Register.deliver(edit self, code: Str, range: Span, note: Str, day: Date)
 }
 
 pub fn Register.review(edit self, code: Str, number: Int, review: Review, day: Date) {
+  spec earlier = versions_of(old @shots, code)
+  claim succeeds == earlier.any(it => it.number == number)
+  claim if fails { identical(self, old self) }
+  claim changes_only(code, old @shots, @shots)
+  claim if succeeds and earlier.find_where(it => it.number == number) is some(at) {
+    versions_of(@shots, code) == earlier.with_item_at(at, Version { ..earlier[at], review })
+  }
+
   edit shot = @shots.get(code) else fail Refusal.missing
   position = shot.versions.find_where(it => it.number == number) else fail Refusal.missing
   if shot.versions[position].review == review { return }
@@ -231,6 +266,7 @@ fn Register.add_new_shots(edit self, clips: [Clip], handles: Frame, day: Date) {
 
 fn log_recut(edit shot: Shot, before: [Cut], after: [Cut], index: Size, label: Str, day: Date) {
   claim shot.remembers(old shot)
+  claim shot == Shot { ..old shot, history: shot.history }
 
   (was, now) = (before[index].frames_of(shot.code), after[index].frames_of(shot.code))
   if frames.are_same(was, now) { return }

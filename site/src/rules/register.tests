@@ -135,3 +135,10 @@ test "a film of 1,500 shots is compared" {
   expect recut.Outcome.all.map(pile => changes.count(it => it.outcome == pile))
     == [300, 0, 300, 800, 100]
 }
+
+test "a new order, even for fewer frames, reviews nothing" {
+  var film = finished()
+  film.deliver("A", between(990, 1100), "", day)
+  film.set_brief("A", Brief { ..brief, frames: between(each(1000, 1020), 1056) }, day)
+  expect film.shot("A").versions.map(it => it.review) == [:approved, :pending]
+}
