@@ -21,6 +21,8 @@ pub fn length(clips: [Clip]) -> Int {
 }
 
 pub fn Cut.frames_of(self, code: Str) -> List<Span> {
+  claim result.is_empty() == not @uses(code)
+
   @clips.filter(it => it.code == code).map(it => it.frames)
 }
 
@@ -71,6 +73,13 @@ pub fn names_using(cuts: [Cut], code: Str) -> List<Text> {
 
 // Returns the codes of the shots that would be dropped if this cut were retired.
 pub fn used_only_by(cuts: [Cut], index: Size) -> List<Text> {
+  claim every code: Text {
+    result.has(code)
+      == (cuts[index].clips.any(it => it.code == code) and not any i, cut in cuts {
+        i != index and cut.is_active and cut.clips.any(it => it.code == code)
+      })
+  }
+
   others = cuts[..index] + cuts[index + 1..]
   var codes = List<Text>()
   for code in Set.of(cuts[index].clips.map(it => it.code)) {

@@ -30,6 +30,12 @@ pub type Register {
   claim every method { keeps_history(old @shots, @shots) }
   // An approval comes only from a review, and a version only from a delivery.
   claim every method except [deliver, review] { keeps_versions(old @shots, @shots) }
+  // What the cuts use changes only by an edit, or by retiring or reactivating one.
+  claim every method { @cuts.size >= old @cuts.size }
+  claim every method except [apply_edit] { keeps_lists(old @cuts, @cuts) }
+  claim every method except [set_active] {
+    every i, cut in old @cuts { @cuts.get(i)?.is_active == cut.is_active }
+  }
 
 pub Register is Json
 
@@ -48,6 +54,16 @@ spec fn versions_of(all_shots: Map<Text, Shot>, code: Str) -> [Version] {
 
 spec fn keeps_versions(before: Map<Text, Shot>, after: Map<Text, Shot>) -> Bool {
   every code: Text { versions_of(after, code) == versions_of(before, code) }
+}
+
+// Each cut has the list and the past edits that it had, and a new cut has none.
+spec fn keeps_lists(before: [Cut], after: [Cut]) -> Bool {
+  every i, cut in after {
+    match before.get(i) {
+      some(earlier) => cut.clips == earlier.clips and cut.edits == earlier.edits
+      none => cut.clips.is_empty() and cut.edits.is_empty()
+    }
+  }
 }
 
 spec fn changes_only(code: Str, before: Map<Text, Shot>, after: Map<Text, Shot>) -> Bool {
@@ -213,6 +229,12 @@ pub fn Register.rename_cut(edit self, index: Size, name: Str) {
 }
 
 pub fn Register.set_active(edit self, index: Size, is_active: Bool, day: Date) {
+  claim succeeds == (index < old @cuts.size)
+  claim if fails { identical(self, old self) }
+  claim if succeeds {
+    @cuts == (old @cuts).with_item_at(index, Cut { ..(old @cuts)[index], is_active })
+  }
+
   if index >= @cuts.size { fail Refusal.missing }
   if @cuts[index].is_active == is_active { return }
 
@@ -234,8 +256,22 @@ pub fn Register.apply_edit(
   handles: Frame,
   day: Date,
 ) {
+  claim succeeds
+    == ((old @cuts).get(index)?.is_active == true and not unicode.trim(label).is_empty())
   claim if succeeds { @cuts[index].clips == clips }
   claim if fails { identical(self, old self) }
+
+  // The other cuts are left alone, whether they're active or retired.
+  claim @cuts.size == old @cuts.size
+  claim every i, cut in old @cuts { i == index or @cuts[i] == cut }
+  claim if succeeds { (old @cuts)[index].edits.is_prefix_of(@cuts[index].edits) }
+
+  // A shot that comes into the cut or leaves it has that in its history, so it can't be removed.
+  claim every _, shot in @shots {
+    if succeeds and @cuts[index].uses(shot.code) != (old @cuts)[index].uses(shot.code) {
+      shot.was_ever_cut_in()
+    }
+  }
 
   if index >= @cuts.size { fail Refusal.missing }
   if not @cuts[index].is_active { fail Refusal.retired }
@@ -267,8 +303,11 @@ fn Register.add_new_shots(edit self, clips: [Clip], handles: Frame, day: Date) {
 fn log_recut(edit shot: Shot, before: [Cut], after: [Cut], index: Size, label: Str, day: Date) {
   claim shot.remembers(old shot)
   claim shot == Shot { ..old shot, history: shot.history }
+  claim if before[index].uses(shot.code) != after[index].uses(shot.code) { shot.was_ever_cut_in() }
 
   (was, now) = (before[index].frames_of(shot.code), after[index].frames_of(shot.code))
+  prove was.is_empty() or frames.includes(was, was[0].first)
+  prove now.is_empty() or frames.includes(now, now[0].first)
   if frames.are_same(was, now) { return }
   status = approval.status(shot, before)
   shot.log(day, :recut(after[index].name, label, frames.merged(was), frames.merged(now)))

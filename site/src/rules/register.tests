@@ -142,3 +142,15 @@ test "a new order, even for fewer frames, reviews nothing" {
   film.set_brief("A", Brief { ..brief, frames: between(each(1000, 1020), 1056) }, day)
   expect film.shot("A").versions.map(it => it.review) == [:approved, :pending]
 }
+
+test "a retired trailer comes back with its list, whatever the feature did meanwhile" {
+  var film = finished()
+  film.add_cut("Trailer")
+  film.apply_edit(1, "First", [clip("A", 1060, 1070)], 8, day)
+  film.set_active(1, false, day)
+  film.apply_edit(0, "Week 2", [clip("B", 1, 10)], 8, day)
+  expect film.status("A") == :dropped
+  film.set_active(1, true, day)
+  expect film.cuts[1].clips == [clip("A", 1060, 1070)]
+  expect film.status("A") == :needs_extension
+}
