@@ -27,6 +27,16 @@ pub type Register {
   pub readonly artists: Map<Int, Text> = Map(),
   next_artist: Int = 1,
 }
+  // A register whose parts disagree couldn't be opened again. Reading JSON checks these too.
+  claim not @cuts.is_empty()
+  // allow(slow-guard): a film has only a few cuts.
+  claim every later in 0..@cuts.size {
+    every earlier in 0..later { @cuts[earlier].name != @cuts[later].name }
+  }
+  claim @cuts.all(cut => cut.clips.all(clip => @shots.has(clip.code)))
+  claim @shots.all((code, shot) => shot.code == code and shot.has_versions_in_order())
+  claim @artists.all((id, _) => id < @next_artist)
+
   claim every method { keeps_history(old @shots, @shots) }
   // An approval comes only from a review, and a version only from a delivery.
   claim every method except [deliver, review] { keeps_versions(old @shots, @shots) }
@@ -73,18 +83,7 @@ spec fn changes_only(code: Str, before: Map<Text, Shot>, after: Map<Text, Shot>)
 pub fn Register.new(title: Str) -> Register { Register { title, cuts: [Cut { name: "Feature" }] } }
 
 // Returns none unless the text is a register whose parts agree, since it may be any file at all.
-pub fn from_json(text: Str) -> Register? {
-  film = try json.try_decode<Register>(text)
-  if film.is_consistent() { film } else { none }
-}
-
-fn Register.is_consistent(self) -> Bool {
-  not @cuts.is_empty()
-    and Set.of(@cuts.map(it => it.name)).size == @cuts.size
-    and @cuts.all(cut => cut.clips.all(clip => @shots.has(clip.code)))
-    and @shots.all((code, shot) => shot.code == code and shot.has_versions_in_order())
-    and @artists.all((id, _) => id < @next_artist)
-}
+pub fn from_json(text: Str) -> Register? { json.try_decode<Register>(text) }
 
 fn unused_name(typed: Str, taken: [Text]) -> Text {
   name = unicode.trim(typed)
@@ -166,8 +165,15 @@ pub fn Register.set_brief(edit self, code: Str, brief: Brief, day: Date) {
 }
 
 pub fn Register.remove_shot(edit self, code: Str) {
+  claim succeeds
+    == ((old @shots).get(code)?.is_untouched() == true and not @cuts.any(it => it.uses(code)))
+  claim if fails { identical(self, old self) } else { not @shots.has(code) }
+  claim changes_only(code, old @shots, @shots)
+
   shot = @shots.get(code) else fail Refusal.missing
-  if not shot.is_untouched() { fail Refusal.has_history }
+
+  // In a backup that was edited by hand, a cut can have a shot whose history doesn't say so.
+  if not shot.is_untouched() or @cuts.any(it => it.uses(code)) { fail Refusal.has_history }
   _ = @shots.swap_remove(code)
 }
 
@@ -278,6 +284,7 @@ pub fn Register.apply_edit(
   name = unused_name(label, [])
 
   changes = recut.compare(@shots, @cuts, index, clips, handles)
+  @add_new_shots(clips, handles, day)
   before = copy @cuts
   @cuts[index].clips = clips
   @cuts[index].edits.push(Edit {
@@ -288,11 +295,12 @@ pub fn Register.apply_edit(
     drops: changes.count(it => it.outcome == :dropped),
   })
 
-  @add_new_shots(clips, handles, day)
   for _, edit shot in @shots { log_recut(edit shot, before, @cuts, index, name, day) }
 }
 
 fn Register.add_new_shots(edit self, clips: [Clip], handles: Frame, day: Date) {
+  claim every clip in clips { @shots.has(clip.code) }
+
   for shot in recut.new_shots(@shots, clips, handles) {
     invariant every code, earlier in old @shots { @shots.get(code) == earlier }
 
@@ -313,3 +321,6 @@ fn log_recut(edit shot: Shot, before: [Cut], after: [Cut], index: Size, label: S
   shot.log(day, :recut(after[index].name, label, frames.merged(was), frames.merged(now)))
   log_status(edit shot, status, after, day)
 }
+
+// Whatever is saved or downloaded can be opened again, just as it was.
+pub proof fn opens_again(film: Register) { claim from_json(json.encode(film)) == film }

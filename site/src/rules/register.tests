@@ -154,3 +154,33 @@ test "a retired trailer comes back with its list, whatever the feature did meanw
   expect film.cuts[1].clips == [clip("A", 1060, 1070)]
   expect film.status("A") == :needs_extension
 }
+
+// The smallest register that has one of everything. Its shot is in the feature, with no history.
+const backup = `{"title":"Film","artists":[[1,"Ines"]],"next_artist":2,`
+  + `"cuts":[{"name":"Feature","clips":[{"code":"A","frames":{"first":1,"last":2}}]}],`
+  + `"shots":{"A":{"code":"A","brief":{"frames":{"first":1,"last":2},"handles":0}}}}`
+
+test "a shot that a cut has can't be removed, even if a backup left out its history" {
+  var film = from_json(backup) else panic("that's a register")
+  film.set_active(0, each(true, false), day)
+  expect film.remove_shot("A") fails Refusal.has_history
+}
+
+test "a backup whose parts disagree is refused" {
+  (good, bad) = each(
+    (`[{"name":"Feature","clips":[{"code":"A","frames":{"first":1,"last":2}}]}]`, "[]"),
+    (`{"name":"Feature",`, `{"name":"Feature"},{"name":"Feature",`),
+    (`{"code":"A","frames"`, `{"code":"B","frames"`),
+    (`{"code":"A","brief"`, `{"code":"B","brief"`),
+    (`"next_artist":2`, `"next_artist":1`),
+    (`"last":2},"handles"`, `"last":0},"handles"`),
+  )
+  expect from_json(backup) is not none
+  expect from_json(backup.replace(good, bad)) is none
+}
+
+test "a backup whose versions are out of order is refused" {
+  saved = json.encode(finished())
+  expect from_json(saved) == finished()
+  expect from_json(saved.replace(`"versions":[{"number":1`, `"versions":[{"number":2`)) is none
+}
