@@ -24,7 +24,7 @@ table column_named(heading: Str) -> Column? {
   "shot" or "shot code" or "shot name" or "code" or "vfx id" => :code
   "first" or "first frame" or "in" or "cut in" or "start" => :first
   "last" or "last frame" or "out" or "cut out" or "end" => :last
-  "frames" or "count" or "duration" or "cut duration" or "length" => :count
+  "frames" or "frame count" or "count" or "duration" or "cut duration" or "length" => :count
   else => none
 }
 
@@ -72,7 +72,25 @@ fn read_header(line: Str) -> Header? {
   Header { separator, columns }
 }
 
+// The clip has what was typed in this cell. A count can be left blank, and includes both ends.
+spec fn agrees(clip: Clip, column: Column, cell: Str) -> Bool {
+  match column {
+    :code => shots.read_code(cell) == clip.code
+    :first => cell.to_int() == clip.frames.first
+    :last => cell.to_int() == clip.frames.last
+    :count => cell.is_empty() or cell.to_int() == clip.frames.last - clip.frames.first + 1
+  }
+}
+
 fn Header.read_clip(self, line: Str) -> Clip {
+  claim if succeeds and cells_of(line, @separator) returns typed {
+    every column in Column.all {
+      if @columns.find(column) is some(at) and typed.get(at) is some(cell) {
+        agrees(result, column, cell)
+      }
+    }
+  }
+
   cells = cells_of(line, @separator)
   if cells.size > @columns.size {
     fail Unreadable { message: "There are more cells here than in the header." }
@@ -102,6 +120,13 @@ fn read_plain_clip(line: Str) -> Clip {
 }
 
 fn to_clip(typed_code: Str, first: Str, last: Str, count: Str) -> Clip {
+  claim if succeeds {
+    agrees(result, :code, typed_code)
+      and agrees(result, :first, first)
+      and agrees(result, :last, last)
+      and agrees(result, :count, count)
+  }
+
   code = shots.read_code(typed_code) else fail not_a("shot code", typed_code)
   range = frames.span(read_frame(first), read_frame(last))
     else fail Unreadable { message: "The last frame, {last}, comes before the first, {first}." }

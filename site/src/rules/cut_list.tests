@@ -59,7 +59,91 @@ test "a list that the page writes reads back the same" (listed: [(u8, frames.Spa
 }
 
 test "no line is passed over in silence" (endings: [Text]) {
+  header = each("", "Shot In Out\n", "Notes,Shot,In,Out,Frames\n")
   lines = endings.map(it => "9{it.replace("\n", "").replace("\r", "")}")
-  reading = read_list(lines.join("\n"))
-  expect reading.clips.size + reading.problems.size == lines.size
+  reading = read_list(header + lines.join("\n"))
+
+  // A drawn line such as "9,Shot,In,Out" is the header, if there isn't one yet.
+  is_one_a_header =
+    header.is_empty() and lines.any(it => (read_header(it) catch _ { none }) is not none)
+  expect reading.clips.size + reading.problems.size == lines.size - Int(is_one_a_header)
+}
+
+test "only the first header is passed over" {
+  expect read_list("9,Shot,In,Out") == Reading {}
+  expect problems_in("9,Shot,In,Out\n9,Shot,In,Out") == ["2: “In” isn't a frame number."]
+}
+
+test "a wrong count is caught under each heading that it can have" {
+  heading =
+    each("Frames", "Frame Count", "frame_count", "Count", "Duration", "Cut Duration", "Length")
+  text = "Shot,{heading},In,Out\nA,48,1001,1049\nB,49,1001,1049\nC,50,1001,1049\nD,,1,2\nE,two,1,2"
+  expect read_list(text).clips == [clip("B", 1001, 1049), clip("D", 1, 2)]
+  expect problems_in(text) == [
+    "2: 1001–1049 is 49 frames, not 48. Both the first frame and the last are counted.",
+    "4: 1001–1049 is 49 frames, not 50.",
+    "6: “two” isn't a frame count.",
+  ]
+}
+
+test "each heading for a shot, a first frame or a last frame is known" {
+  (code, first, last) = each(
+    ("Shot", "First", "Last"),
+    ("Shot Code", "First Frame", "Last Frame"),
+    ("shot_name", "IN", "OUT"),
+    ("Code", "Cut In", "Cut Out"),
+    ("VFX ID", "Start", "End"),
+  )
+  expect read_list("{last};{first};{code}\n9;5;A") == Reading { clips: [clip("A", 5, 9)] }
+}
+
+// `miscount` is added to the line's true count.
+data Row { number: u8, range: frames.Span, miscount: Miscount }
+type Miscount = Int where -1 <= it <= 1
+
+// The cells are given as shot, first, last, count and notes, and are sorted by `places`.
+fn laid_out(cells: [Text], places: [u8; 5], separator: Separator) -> Text {
+  between = match separator {
+    :tab => "\t"
+    :semicolon => ";"
+    :comma => ", "
+    :spaces => "  "
+  }
+
+  List
+    .filled_by(cells.size, it => it)
+    .sorted_by(it => places[it])
+    .map(it => cells[it])
+    .join(between)
+}
+
+test "a list in any layout gives each line's clip, or a problem if its count is wrong" (
+  rows: [Row],
+  separator: Separator,
+  order: [u8; 5]?,
+  ends_as_windows_does: Bool,
+) {
+  var lines = List<Text>(), clips = List<Clip>(), wrong = List<Size>()
+  if order is some(places) {
+    lines.push(laid_out(["Shot", "In", "Out", "Frames", "Notes"], places, separator))
+  }
+
+  for row in rows {
+    (first, last) = (row.range.first, row.range.last)
+    cells: List<Text> = ["s_{row.number}", "{first}", "{last}", "{last - first + 1 + row.miscount}"]
+    lines.push(match order {
+      some(places) => laid_out(cells + ["7"], places, separator)
+      none => laid_out(cells, [0, 1, 2, 3, 4], separator)
+    })
+
+    if row.miscount == 0 {
+      clips.push(Clip { code: "S_{row.number}", frames: row.range })
+    } else {
+      wrong.push(lines.size)
+    }
+  }
+
+  reading = read_list(lines.join(if ends_as_windows_does { "\r\n" } else { "\n" }))
+  expect reading.clips == clips
+  expect reading.problems.map(it => it.line) == wrong
 }
