@@ -1,0 +1,157 @@
+// Makes every kind of change to a register in a drawn order, and checks what isn't proved: that an
+// applied edit is the one that was shown, its figures, and what the histories say.
+import ./approval
+import ./cuts { Clip }
+import ./frames
+import ./helpers { Small, clip, day }
+import ./recut
+import ./register { Register }
+import ./shots { Brief, Review, Shot, Status }
+import ./standing { Standing }
+
+// With so few of each, steps often meet. Some name a cut, a version or an artist that isn't there.
+type Name = a | b | c
+type Few = Int where 0 <= it <= 2
+data Use { shot: Name, from: Small, to: Small }
+
+type Step =
+  | paste(cut: Few, uses: List<Use>, handles: Few)
+  | switch(cut: Few, is_active: Bool)
+  | deliver(made: Use, review: Review)
+  | review(shot: Name, number: Few, review: Review)
+  | order(wanted: Use, handles: Few, artist: Few?)
+  | remove(shot: Name)
+  | name_cut(cut: Few?, name: Name)
+  | name_artist(id: Few?, name: Name)
+  | remove_artist(id: Few)
+
+fn Name.text(self) -> Text { @name.upper_ascii() }
+
+fn Use.clip(self) -> Clip { clip(@shot.text(), @from, @to) }
+
+fn take_step(edit film: Register, step: Step) {
+  match step {
+    :paste(cut, uses, handles) =>
+      film.apply_edit(cut, "Edit", uses.map(it => it.clip()), handles, day)
+    :switch(cut, is_active) => film.set_active(cut, is_active, day)
+    :deliver(made, review) => {
+      number = film.deliver(made.shot.text(), made.clip().frames, "", day)
+      film.review(made.shot.text(), number, review, day)
+    }
+    :review(shot, number, review) => film.review(shot.text(), number, review, day)
+    :order(wanted, handles, artist) => {
+      code = wanted.shot.text()
+      brief = Brief { frames: wanted.clip().frames, handles, artist: artist.map(it => Int(it)) }
+      if film.shots.has(code) {
+        film.set_brief(code, brief, day)
+      } else {
+        film.add_shot(code, brief, day)
+      }
+
+      expect film.shots.get(code)?.brief == brief
+    }
+    :remove(shot) => film.remove_shot(shot.text())
+    :name_cut(some(cut), name) => film.rename_cut(cut, name.text())
+    :name_cut(none, name) => film.add_cut(name.text())
+    :name_artist(some(id), name) => film.rename_artist(id, name.text())
+    :name_artist(none, name) => film.add_artist(name.text())
+    :remove_artist(id) => film.remove_artist(id, day)
+  }
+}
+
+// Lists the frames that a shot's job has to make. No drawn range reaches 30, even with handles.
+fn owed(standing: Standing?) -> List<Int> {
+  ranges = standing?.job?.new_frames else []
+  List.filled_by(30, it => Int(it)).filter(frame => ranges.any(it => it.first <= frame <= it.last))
+}
+
+fn expect_edit_as_shown(before: Register, after: Register, cut: Size, clips: [Clip], handles: Few) {
+  changes = recut.compare(before.shots, before.cuts, cut, clips, handles)
+  (was, now) = (before.standings(), after.standings())
+  for change in changes {
+    code = change.shot.code
+    expect now.get(code) == change.after and after.shots.get(code)?.brief == change.shot.brief
+    expect change.outcome == :new_shot or was.get(code) == change.before
+    keepers = after.cuts.filter(it => it.is_active and it.clips.any(used => used.code == code))
+    expect change.kept_by
+      == if clips.any(it => it.code == code) { [] } else { keepers.map(it => it.name) }
+  }
+
+  // The headline and the draft agree with what the edit did to the whole register.
+  lost = was.count((code, it) => it.status == :approved and now.get(code)?.job is not none)
+  added = now.map((code, it) => owed(it).count(frame => not owed(was.get(code)).has(frame))).sum()
+  draft = recut.extra_work(changes)
+  expect changes.count(it => it.loses_approval()) == lost
+  expect changes.sum(it => it.added_frames()) == added
+  expect draft.sum(it => it.frame_count()) >= added
+    and Set.of(draft.map(it => it.code)).size == draft.size
+
+  summary = after.cuts[cut].edits.last() else panic("the edit is listed")
+  expect summary.length == clips.sum(it => it.frames.last - it.frames.first + 1)
+  expect summary.extensions == changes.count(it => it.outcome == :extension)
+  expect summary.drops
+    == was.count((code, it) => not it.used.is_empty() and now.get(code)?.status == :dropped)
+}
+
+// Replays a history, which has to end at the shot as it is now.
+fn expect_history_adds_up(shot: Shot, film: Register) {
+  var status = Status.not_cut_in, is_assigned = false, order: frames.Span? = none
+  var versions = List<(frames.Span, Review)>()
+  for entry in shot.history {
+    match entry.event {
+      :ordered(range) => order = range
+      :assigned(_) => is_assigned = true
+      :unassigned => is_assigned = false
+      :delivered(_, range) => versions.push((range, :pending))
+      :reviewed(number, review) => versions[number - 1].1 = review
+      :recut(_, _, before, after) => expect before != after
+      :cut_switched(..) => {}
+      :status_changed(before, after) => {
+        expect before == status and before != after
+        status = after
+      }
+    }
+  }
+
+  expect status == approval.status(shot, film.cuts)
+  expect order == shot.brief.ordered()
+  expect is_assigned == (film.artist_name(shot.brief.artist) is not none)
+  expect is_assigned == (shot.brief.artist is not none)
+  expect versions == shot.versions.map(it => (it.frames, it.review))
+}
+
+// Shot A starts approved in the feature and the trailer, so that early steps can cost it that.
+fn started() -> Register {
+  var film = Register("Film")
+  film.add_artist("Ines")
+  film.add_cut("Trailer")
+  film.apply_edit(0, "Edit", [clip("A", 4, 12), clip("B", 2, 6)], 2, day)
+  film.apply_edit(1, "Edit", [clip("A", 6, 8)], 2, day)
+  film.review("A", film.deliver("A", helpers.between(2, 14), "", day), :approved, day)
+  film
+}
+
+test "any run of changes keeps the figures and the histories true" (steps: List<Step>) {
+  var film = started()
+  for step in steps {
+    before = copy film
+    take_step(edit film, step) catch _ {
+      expect film == before
+      continue
+    }
+
+    if step is :paste(cut, uses, handles) {
+      expect_edit_as_shown(before, film, cut, uses.map(it => it.clip()), handles)
+    }
+
+    for code, shot in film.shots {
+      expect_history_adds_up(shot, film)
+
+      // No other step changes what was ordered.
+      if step is :order(wanted, _, _) and wanted.shot.text() == code { continue }
+      if before.shots.get(code) is some(earlier) {
+        expect shot.brief.ordered() == earlier.brief.ordered()
+      }
+    }
+  }
+}
