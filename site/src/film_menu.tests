@@ -47,6 +47,19 @@ test "a backup brings a film back" {
   expect tally(tab) == "10 1 1 1 1"
 }
 
+test "a film isn't replaced if the question is canceled" {
+  tab = open_tab("/")
+  start_film(tab, "Night Train")
+  if each(true, false) {
+    choose(tab, "Load the sample film")
+  } else {
+    restore(tab, json.encode(sample.film()))
+  }
+
+  tab.click("Cancel")
+  expect tab.texts(css("h1")) == ["Night Train"]
+}
+
 test "a file that isn't a whole register is refused" {
   tab = open_tab("/")
   restore(

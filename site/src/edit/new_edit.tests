@@ -119,3 +119,39 @@ test "a dropped shot shows what it used, and a ribbon runs from the old place to
   expect tab.attribute(css(".monitor path"), "d")?.replace(".0", "")
     == "M10.213 0C10.213 5 0 5 0 10H5C5 5 15.319 5 15.319 0Z"
 }
+
+test "a wrong count under a header stops the list from being applied" {
+  tab = with_list("Shot,In,Out,Frames\nHBR_010,1009,1104,96\nHBR_020,1009,1057,48")
+  expect tab.texts(css(".problems li"))
+    == ["Line 3: 1009–1057 is 49 frames, not 48. Both the first frame and the last are counted."]
+  expect not tab.is_visible("Apply Week 14")
+}
+
+test "a shot that's short at both ends has each of its frames counted once, on every screen" {
+  // v001 has 1001–1064. These overlap by 5 frames, and leave a gap before the last one.
+  tab = with_list("HBR_020 999 1010\nHBR_020 1006 1020\nHBR_020 1067 1067")
+  expect tab.texts(css(".caption .muted"))[1] == "3 clips, 28 frames"
+  expect pile(tab, :extension, ".verdict") == ["v001 lacks 3 frames in use: 999–1000, 1067."]
+
+  // The job is 991–1000 and 1065–1075.
+  expect tab.is_visible("This edit costs 1 approval and 21 frames of work.")
+  tab.click("Apply Week 14")
+  expect tab.texts(css(".total")) == ["1 job, 21 frames to make"]
+  tab.click("Artists")
+  expect tab.texts(css("tbody td")).chunks(5).map(it => it[3]) == ["0", "0", "0", "21"]
+  tab.visit("/?shot=HBR_020")
+  expect tab.texts(css(".lane small"))[0] == "999–1020, 1067 (23)"
+}
+
+test "a list isn't applied to a cut that another tab has just retired" {
+  tab = with_list(week_14)
+  tab.click("Apply Week 14")
+  tab.click("New edit")
+  tab.type("Cut list", "HBR_010 1009 1104")
+  retired = tab.stored(:unsent, "register")?.replace(`"is_active":true`, `"is_active":false`)
+  tab.store(:unsent, "register", retired, is_heard: false)
+  tab.click("Apply Week 15")
+  expect tab.is_visible("That cut is retired. Make it active before you give it a new list.")
+  expect tab.stored(:unsent, "register") == retired
+  expect tab.value("Cut list") == "HBR_010 1009 1104"
+}

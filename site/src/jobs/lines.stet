@@ -25,6 +25,16 @@ fn instruction(job: Job) -> Text {
 }
 
 pub fn lines_for(jobs: [Job], film: Register) -> List<Line> {
+  // Each job goes out once, with its own range and count.
+  claim result.size == jobs.size
+  claim every job in jobs {
+    any line in result {
+      line.code == job.code
+        and line.deliver == job.deliver
+        and line.new_frames == frames.one_by_one(frame => frames.includes(job.new_frames, frame))
+    }
+  }
+
   jobs.sorted_by(it => it.code).map(job => Line {
     code: job.code,
     artist: film.artist_name(job.artist) else "Unassigned",
