@@ -126,16 +126,7 @@ proof fn counts_one(range: Span, end: Int) {
   if end > 0 { counts_one(range, end - 1) }
 }
 
-// The last range shares no frame with the others, so its count adds to theirs.
-proof fn counts_add(spans: [Span], end: Int) {
-  require end >= 0 and spans.size > 0 and are_apart(spans)
-  claim range_list(0, end).count(frame => includes(spans, frame))
-    == range_list(0, end).count(frame => includes(spans[..spans.size - 1], frame))
-      + range_list(0, end).count(frame => spans[spans.size - 1].has(frame))
-
-  if end > 0 { counts_add(spans, end - 1) }
-}
-
+// Ranges that share no frame can have their counts added up.
 proof fn counts_apart(spans: [Span]) {
   require are_apart(spans)
   claim spans.sum(it => it.count()) == one_by_one(frame => includes(spans, frame))
@@ -143,7 +134,6 @@ proof fn counts_apart(spans: [Span]) {
   if spans.size > 0 {
     counts_apart(spans[..spans.size - 1])
     counts_one(spans[spans.size - 1], max_frame + 1)
-    counts_add(spans, max_frame + 1)
   }
 }
 

@@ -189,10 +189,6 @@ fn listed_shots(
   codes = Set.of((old_list + new_list).map(it => it.code))
   listed = known.values().filter(it => codes.has(it.code)) + new_shots(known, new_list, handles)
   prove if is_by_code(known) { known.values().all_distinct(it => it.code) }
-  prove if is_by_code(known) {
-    known.values().filter(it => codes.has(it.code)).all_distinct(it => it.code)
-  }
-
   prove if is_by_code(known) { listed.all_distinct(it => it.code) }
   listed.sorted_by(it => it.code)
 }
