@@ -15,7 +15,7 @@ The first visit shows a sample film. Press **Compare Week 14** to see a recut, o
 - **Cuts** has the feature and its trailers, and **Artists** has each person's workload.
 - The top bar has Find (Ctrl+K), Undo (Ctrl+Z), Redo and backups. Undo goes back 30 steps, and starts over after a reload or another tab's change. A browser holds about 5 MB, and the page says so if a save fails.
 
-A cut list has a line for each use of a shot, such as `HBR_020 1009 1056` or `HBR_020 1009-1056`. Spaces, tabs, commas or semicolons separate the cells. A line may end with a frame count, which is checked. Under a header such as `Shot, Cut In, Cut Out`, the columns can be in any order, and others are ignored. A line that begins with `#` and a space is a comment. The page doesn't read timecode or EDLs.
+A cut list has a line for each use of a shot, such as `HBR_020 1009 1056` or `HBR_020 1009-1056`. Spaces, tabs, commas or semicolons separate the cells. A line may end with a frame count, which is checked. Under a header such as `Shot, Cut In, Cut Out`, the columns can be in any order. A count is checked under `Frames`, `Frame Count`, `Count`, `Duration`, `Cut Duration` or `Length`, and other columns are ignored. A line that begins with `#` and a space is a comment. The page doesn't read timecode or EDLs.
 
 ## The rules
 
@@ -33,21 +33,43 @@ The brief leaves these open, so they were decided here.
 - An extension builds on the version that takes the fewest new frames, and each end that grows gets a fresh handle. If a version awaiting review already has the frames, the job is to review it.
 - An unknown code adds a shot. Codes ignore case.
 - A list can't be applied if it's empty or if any line can't be read, since that could drop shots by mistake.
-- Cuts are retired, and never removed. A shot can be removed only if it has never been delivered or cut in.
+- Cuts are retired, and never removed. A shot can be removed only if it has never been delivered or cut in, and no cut's list has it.
 
 ## What's proved, and what's tested
 
-The rules are in site/src/rules. `stet prove` shows these for every input.
+The rules are in site/src/rules. `stet prove` shows these for every input, whenever the code returns an answer. No proof covers what a view draws, or what a button passes to the rules.
 
-- A shot is approved exactly when an active cut uses it and one approved version has every frame that's used.
-- A shot is dropped, or not yet in a cut, exactly when no active cut uses it. Which of those two it's called is only tested.
-- One range's count includes both ends. Totals over several ranges are only tested.
-- A shot of an edit goes to the dropped pile exactly when no active cut would use it. One that's called unchanged uses the same frames as before, and one that's called absorbed doesn't. A shot that has an approved version and is still in use needs extension exactly when no one approved version covers it. Choosing an edit's shots, and whether a shot with no approval needs extension, are only tested.
-- A shot has a job exactly when it's in use and isn't approved. The range to deliver has every used frame, and an extension asks for just the part of that which its version lacks. The choice of version, the fresh handles and which jobs go in an edit's draft are only tested.
-- No change to a register loses or alters a history entry or a version, apart from the version's review, unless it removes a shot that was never delivered or cut in. Undo, a restored backup and another film replace the whole register, and are outside that proof. What gets written in a history is only tested.
-- Applying an edit gives the cut exactly that list, and an edit that's refused changes nothing.
+**Where a shot stands**
 
-The rest is only tested, by `stet test`. That includes reading cut lists, saving, backups, Undo, two tabs at once, and all that the page draws or exports. The piles are also compared with a model that looks at each frame.
+- A shot is approved exactly when an active cut uses it and one approved version has every frame that's used. Its other statuses follow the rules above too. One that no active cut uses is called dropped if its history has a recut, and otherwise not in a cut.
+- That holds for the standing that the screens are given for each shot, along with its used frames and its job. It has missing frames exactly when it needs extension.
+- A shot has a job exactly when it's in use and isn't approved, and the range to deliver has every used frame. If a version awaiting review has those, the job is to review it.
+- An extension asks for just the frames that its version lacks, with a fresh handle at each end that's short. It builds on a version that wasn't rejected and takes the fewest new frames. Ties between versions, keeping the end that isn't short, and the handles of a shot that's made whole are only tested.
+
+**A new edit**
+
+- The piles have each shot of the cut's old and new lists once, and no others, so every shot whose frames change is there. Each is in the pile that the rules give it, with its true status before and after.
+- Every approval that an edit costs is marked as lost, is in the extension pile, and has a job in the draft. Any other shot that gains a job or frames to make is in the draft too. That the draft leaves out work already under way, and the range that's ordered for a new shot, are only tested.
+- The question before a cut is retired counts just its shots that no other active cut uses.
+
+**Frame counts**
+
+- A count includes both ends, over one range or several. A shot's used, missing, new and added frames count each frame once, and a cut's length counts each time that it's shown.
+- A work list has a line for each job, with that job's range and count. Adding up figures across shots, as in an edit's headline, a list's total or an artist's workload, is only tested.
+- A clip that's read under a header has the code and frames in its cells, and any count there is right. Splitting lines into cells, recognizing headings, lines with no header, and that a good line is accepted and none is skipped are only tested.
+
+**Changes to the register**
+
+The first four cover every method of the register, including one that's added later. Undo, a restored backup and another film replace the whole register, and are outside the first three.
+
+- No change loses or alters a history entry or a version, apart from the version's review, unless it removes a shot that was never delivered or cut in.
+- Only a review changes a version's review, and just that of the version that it names. Only a delivery adds a version, which has the range that was given and awaits review.
+- No cut is removed. Only an edit changes a list, and it gives its cut exactly that list and leaves the others alone, even retired ones. Only retiring or reactivating a cut changes whether it's active.
+- A register's parts always agree. It has a cut, no two cuts have the same name, every clip's shot is there under its own code, versions are numbered in order, and the next artist's id is unused. So the text that's saved or downloaded reads back as the same register. Text from storage or a backup is checked for this when it's read.
+- A valid edit, delivery, review, retirement or removal is accepted, and one that's refused changes nothing.
+- A shot that an edit puts into a cut or takes out has a recut in its history. The rest of what's written in a history is only tested.
+
+The rest is only tested, by `stet test`. That includes refusing an empty or unreadable list, orders, artists, the browser's storage, Undo, two tabs at once, and all that the page draws or exports. The piles are also compared with a model that looks at each frame. Random runs of every kind of change check that an applied edit is the one that was shown, and that each history adds up to its shot.
 
 It was timed by hand with 1,500 shots. A paste took about a second, and a keystroke in the list about a third of one.
 
