@@ -66,7 +66,7 @@ The first four cover every method of the register, including one that's added la
 - Only a review changes a version's review, and just that of the version that it names. Only a delivery adds a version, which has the range that was given and awaits review.
 - No cut is removed. Only an edit changes a list, and it gives its cut exactly that list and leaves the others alone, even retired ones. Only retiring or reactivating a cut changes whether it's active.
 - A register's parts always agree. It has a cut, no two cuts have the same name, every clip's shot is there under its own code, versions are numbered in order, and the next artist's id is unused. So the text that's saved or downloaded reads back as the same register. Text from storage or a backup is checked for this when it's read.
-- A valid edit, delivery, review, retirement or removal is accepted, and one that's refused changes nothing.
+- A valid edit, delivery, review, retirement or removal of a shot is accepted, and one that's refused changes nothing.
 - A shot that an edit puts into a cut or takes out has a recut in its history. The rest of what's written in a history is only tested.
 
 The rest is only tested, by `stet test`. That includes refusing an empty or unreadable list, orders, artists, the browser's storage, Undo, two tabs at once, and all that the page draws or exports. The piles are also compared with a model that looks at each frame. Random runs of every kind of change check that an applied edit is the one that was shown, and that each history adds up to its shot.
