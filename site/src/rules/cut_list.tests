@@ -147,3 +147,15 @@ test "a list in any layout gives each line's clip, or a problem if its count is 
   expect reading.clips == clips
   expect reading.problems.map(it => it.line) == wrong
 }
+
+test "a heading of two words is one column, even where spaces separate the cells" {
+  expect read_list("Shot  First Frame  Last Frame  Frames\nA 9 56 48").clips == [clip("A", 9, 56)]
+  expect read_list("Shot Cut In Cut Out\nA 1009 1056").clips == [clip("A", 1009, 1056)]
+  expect problems_in("Shot In Out Frame Count\nA 1001 1049 48")
+    == ["2: 1001–1049 is 49 frames, not 48. Both the first frame and the last are counted."]
+}
+
+test "a cell that's blank or stray doesn't move the others into the wrong columns" {
+  text = each("Shot Reel In Out Frames\nA      1  48  48", "\t1\t48\t48", "A - 1 48 48")
+  expect read_list(text).clips.is_empty() and problems_in(text).size == 1
+}
