@@ -159,3 +159,52 @@ test "a cell that's blank or stray doesn't move the others into the wrong column
   text = each("Shot Reel In Out Frames\nA      1  48  48", "\t1\t48\t48", "A - 1 48 48")
   expect read_list(text).clips.is_empty() and problems_in(text).size == 1
 }
+
+const headings: List<List<Text>> = [
+  ["Shot", "Shot Code", "Shot Name", "Code", "VFX ID"],
+  ["In", "Cut In", "First", "First Frame", "Start"],
+  ["Out", "Cut Out", "Last", "Last Frame", "End"],
+  ["Frames", "Frame Count", "Duration", "Cut Duration", "Length"],
+  ["Reel", "Take", "Notes", "Scene", "Handles"],
+]
+
+type Choice = Int where 0 <= it <= 4
+
+// Every cell is a small number that fits the next column too, so one that slips still reads.
+test "a line gives its own clip or a problem, whatever its headings and whichever cell is blank" (
+  chosen: [Choice; 5],
+  places: [u8; 5],
+  separator: Separator,
+  first: Choice,
+  length: Choice,
+  reel: Choice,
+) {
+  var cells: List<Text> = ["7", "{first}", "{first + length}", "{length + 1}", "{reel}"]
+  blank: Int? = each(none, 0, 1, 2, 3, 4)
+  if blank is some(at) {
+    // Between spaces, a line that lacks a frame can be the same text as one that lacks its notes.
+    if at < 3 and separator == :spaces { return }
+    cells[at] = ""
+  }
+
+  header = laid_out(List.filled_by(5, it => headings[it][chosen[it]]), places, separator)
+  reading = read_list("{header}\n{laid_out(cells, places, separator)}")
+  if reading.problems.is_empty() {
+    expect reading.clips == [clip("7", first, first + length)]
+  } else {
+    expect blank is some(at) and (at < 3 or separator == :spaces)
+  }
+}
+
+test "a line with no header gives its own clip or a problem, whichever cell is blank" (
+  first: Choice,
+  length: Choice,
+) {
+  var cells: List<Text> = ["A", "{first}", "{first + length}", "{length + 1}"]
+  blank = each(0..4)
+  cells[blank] = ""
+
+  reading = read_list(cells.join(each("\t", ",", ";")))
+  expect reading.clips == if blank == 3 { [clip("A", first, first + length)] } else { [] }
+  expect reading.problems.size == Int(blank != 3)
+}
