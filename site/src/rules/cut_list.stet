@@ -58,10 +58,31 @@ fn csv_cells(line: Str, separator: csv.Separator) -> List<Text> {
   rows.first() else []
 }
 
+fn column_headed(typed: Str) -> Column? { column_named(typed.lower_ascii().replace("_", " ")) }
+
+// Two words with one space between them are a single heading if they make a known one, as "Cut In"
+// does.
+fn spaced_headings(line: Str) -> List<Text> {
+  var headings = List<Text>(), previous = ""
+  for word in line.trim().split(' ') {
+    pair = "{previous} {word}"
+    if column_headed(pair) is not none {
+      headings[headings.size - 1] = pair
+      previous = ""
+    } else {
+      if not word.is_empty() { headings.push(word) }
+      previous = word
+    }
+  }
+
+  headings
+}
+
 // Returns none if the line doesn't name the columns that a clip needs.
 fn read_header(line: Str) -> Header? {
   separator = separator_in(line)
-  columns = cells_of(line, separator).map(it => column_named(it.lower_ascii().replace("_", " ")))
+  headings = if separator == :spaces { spaced_headings(line) } else { cells_of(line, separator) }
+  columns = headings.map(it => column_headed(it))
   if not (columns.has(:code) and columns.has(:first) and columns.has(:last)) { return none }
   for column in Column.all {
     if columns.count(it => it == column) > 1 {
@@ -96,7 +117,19 @@ fn Header.read_clip(self, line: Str) -> Clip {
     fail Unreadable { message: "There are more cells here than in the header." }
   }
 
+  if cells.size < @columns.size and @can_hide_a_blank() {
+    fail Unreadable {
+      message: "A cell is blank, and spaces don't show which. Use commas or tabs between the cells.",
+    }
+  }
+
   to_clip(@cell(cells, :code), @cell(cells, :first), @cell(cells, :last), @cell(cells, :count))
+}
+
+// Between spaces, a cell that's left blank moves the later ones into the wrong columns.
+fn Header.can_hide_a_blank(self) -> Bool {
+  optional = @columns.find_where(it => it is none or it == :count) else return false
+  @separator == :spaces and @columns[optional + 1..].any(it => it is not none)
 }
 
 fn Header.cell(self, cells: [Text], column: Column) -> Text {
@@ -106,10 +139,18 @@ fn Header.cell(self, cells: [Text], column: Column) -> Text {
 
 // Reads "HBR_010 1009 1056" or "HBR_010 1009-1056", either of which may end with a count.
 fn read_plain_clip(line: Str) -> Clip {
-  tidy = line.trim().replace("–", "-").replace(" - ", "-")
-  var cells = cells_of(tidy, separator_in(tidy))
-  if cells.size >= 2 and cells[1].cut('-') is (first, some(last)) and not first.is_empty() {
-    cells = [cells[0], first, last] + cells[2..]
+  separator = separator_in(line)
+  var cells = cells_of(line.trim().replace("–", "-"), separator)
+
+  // A tab at the start is only an indent if what follows can't be a frame.
+  if separator == :tab and line.starts_with("\t") and cells.first()?.to_int() is not none {
+    fail not_a("shot code", "")
+  }
+
+  if separator == :spaces and cells.size > 3 and cells[2] == "-" {
+    _ = cells.remove(2)
+  } else if cells.size >= 2 and cells[1].cut('-') is (first, some(last)) and not first.is_empty() {
+    cells = [cells[0], first.trim(), last.trim()] + cells[2..]
   }
 
   match cells {

@@ -13,7 +13,11 @@ test "a clip can be written in any of the usual ways" {
     "\u{feff}\"HBR_010\", 1009, 1056,",
     "HBR_010;1009;1056",
     "# Reel 1\r\r,,\rHBR_010 1009 1056",
+    "HBR_010, 1009 - 1056",
+    "\tHBR_010\t1009\t1056",
     "shot first last\nHBR_010 1009 1056",
+    "Shot In Out Frames Notes\nHBR_010 1009 1056",
+    "Shot  Name  Cut  In  Out\nHBR_010 Harbor 3 1009 1056",
   )
   expect read_list(line) == Reading { clips: [clip("HBR_010", 1009, 1056)] }
 }
