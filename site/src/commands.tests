@@ -46,6 +46,26 @@ test "Undo doesn't erase a change that this tab hasn't heard of yet" {
   expect tab.texts(css("h1")) == ["The Lamp Keeper"]
 }
 
+test "a tab whose save failed never erases what another tab has saved since" {
+  (first, second) = (open_tab("/"), open_tab("/"))
+  first.set_storage_full(true)
+  decide(first, "STM_050", "Approve v002")
+  decide(first, "STM_040", "Reject v001")
+  first.click("Undo")
+  first.set_storage_full(false)
+  decide(second, "HBR_020", "Reject v001")
+  saved = second.stored(:unsent, "register")
+
+  match each(0..3) {
+    0 => decide(first, "STM_050", "Reject v002")
+    1 => first.click("Undo")
+    else => first.click("Redo")
+  }
+
+  expect second.stored(:unsent, "register") == saved
+  expect tally(second) == "9 1 1 2 1" and first.is_visible("Download them now")
+}
+
 test "a shot is found from any screen by its description" {
   tab = open_tab("/cuts")
   tab.press("ctrl+k")
