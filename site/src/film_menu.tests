@@ -91,6 +91,17 @@ test "changes that can't be saved can still be downloaded" {
   expect register.from_json(tab.downloads()[0].text())?.shots.get("STM_040")?.versions.size == 2
 }
 
+test "once there's room again, the next save has the changes that failed" {
+  tab = open_tab("/?shot=STM_040")
+  tab.set_storage_full(true)
+  tab.click("Log a delivery")
+  tab.click("Log it")
+  tab.set_storage_full(false)
+  tab.click("Approve v002")
+  tab.visit("/")
+  expect tally(tab) == "11 0 1 1 1"
+}
+
 test "the page says so when what was saved can't be read" {
   tab = open_tab("/")
   tab.store(:unsent, "register", "damaged")

@@ -30,6 +30,10 @@ pub live standings = @film.standings()
 
 pub fn today() -> Date { locale.local_date(Clock.now()) else time.date(Clock.now()) }
 
+// After a failed save the slot takes no value from another tab. Its `set` would erase such a value,
+// and `change` goes on failing instead.
+fn save(newer: Register) { @slot.change(it => it = newer) }
+
 // Gives `make_change` the newest register and today's date, and saves the result unless it fails.
 pub fn change(make_change: fn(edit Register, Date) fails Refusal) {
   @slot.read_again()
@@ -37,7 +41,7 @@ pub fn change(make_change: fn(edit Register, Date) fails Refusal) {
   make_change(edit changed, today())
   if changed == @slot.value { return }
   @history.record(@slot.value)
-  @slot.set(changed)
+  save(changed)
 }
 
 // This is for a control that has nowhere of its own to show a refusal.
@@ -50,7 +54,7 @@ pub fn step_back() -> Bool {
   @slot.read_again()
   var earlier = copy @slot.value
   if not @history.undo(edit earlier) { return false }
-  @slot.set(earlier)
+  save(earlier)
   true
 }
 
@@ -58,6 +62,6 @@ pub fn step_forward() -> Bool {
   @slot.read_again()
   var later = copy @slot.value
   if not @history.redo(edit later) { return false }
-  @slot.set(later)
+  save(later)
   true
 }
