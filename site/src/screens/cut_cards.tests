@@ -30,6 +30,15 @@ test "a cut stays active if the question is canceled" {
   expect tab.texts(css(".status")) == ["Active", "Active", "Retired"]
 }
 
+test "a yes to dropping some shots doesn't drop others" {
+  (first, second) = (open_tab("/cuts"), open_tab("/cuts"))
+  first.click("Retire Feature")
+  expect first.is_visible("Retire Feature and drop 8 shots?")
+  second.click("Retire Trailer")
+  first.click("Retire it")
+  expect first.texts(css(".status")) == ["Active", "Retired", "Retired"]
+}
+
 test "a list isn't moved to another cut when its own is retired" {
   tab = open_tab("/cuts")
   tab.click("Edit the list of Trailer")

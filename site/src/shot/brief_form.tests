@@ -45,3 +45,15 @@ test "changing an order can leave an undelivered shot short" {
   expect verdict(tab) == "The order lacks 1 frame in use: 1062."
   expect history(tab)[..2] == ["In progress → Needs extension", "No longer assigned to anyone."]
 }
+
+test "a form that was left open doesn't put back what another tab has changed" {
+  (first, second) = (open_tab("/?shot=TWR_020"), open_tab("/?shot=TWR_020"))
+  first.click("Edit")
+  second.click("Edit")
+  second.type("Last frame", "1100")
+  second.click("Save")
+  first.type("Description", "Stair")
+  first.click("Save")
+  expect history(second)[0] == "Ordered as 1001–1108, including handles."
+  expect first.value("Description") == "Stair" and first.has_text(css(".alert"), "another tab")
+}
