@@ -1,4 +1,6 @@
+import json
 import test_tabs { css, open_tab }
+import ./rules/sample
 
 with test_tabs
 
@@ -20,6 +22,33 @@ test "an unknown address leads back to the shots" {
   tab = open_tab("/nowhere?shot=NONE")
   tab.click("Back to the shots")
   expect tab.texts(css("h1")) == ["The Lantern Keeper"]
+}
+
+test "no dialog changes something that another tab has changed since it opened" {
+  set_time_limit(2m)
+  (address, openers, answer): (Text, List<Text>, Text) = each(
+    ("/?shot=TWR_020", ["Edit"], "Save"),
+    ("/artists", ["Rename Priya Nair"], "Save"),
+    ("/artists", ["Remove Priya Nair"], "Remove"),
+    ("/cuts", ["Rename Feature"], "Save"),
+    ("/cuts", ["Retire Feature"], "Retire it"),
+    ("/cuts", ["Film and backups", "Rename this film"], "Save"),
+    ("/cuts", ["Film and backups", "Load the sample film"], "Replace"),
+  )
+
+  // In this film, the same ids and positions belong to others.
+  other = json.encode(sample.film())
+    .replace("Lantern", "Lamp")
+    .replace("Priya Nair", "Zoe Park")
+    .replace("Feature", "Reel 1")
+    .replace("Spiral stair", "Cellar")
+
+  tab = open_tab(address)
+  for opener in openers { tab.click(opener) }
+  tab.store(:unsent, "register", other)
+  tab.click(answer)
+  expect tab.stored(:unsent, "register") == other
+  expect tab.screen().contains("changed in another tab")
 }
 
 test "random use never breaks the page, or saves what it can't read back" {

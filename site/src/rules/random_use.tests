@@ -42,8 +42,8 @@ fn take_step(edit film: Register, step: Step) {
     :order(wanted, handles, artist) => {
       code = wanted.shot.text()
       brief = Brief { frames: wanted.clip().frames, handles, artist: artist.map(it => Int(it)) }
-      if film.shots.has(code) {
-        film.set_brief(code, brief, day)
+      if film.shots.get(code)?.brief is some(seen) {
+        film.set_brief(code, seen, brief, day)
       } else {
         film.add_shot(code, brief, day)
       }

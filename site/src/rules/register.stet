@@ -40,6 +40,8 @@ pub type Register {
   claim every method { keeps_history(old @shots, @shots) }
   // An approval comes only from a review, and a version only from a delivery.
   claim every method except [deliver, review] { keeps_versions(old @shots, @shots) }
+  // An order, a description and an artist change only on purpose.
+  claim every method except [set_brief, remove_artist] { keeps_briefs(old @shots, @shots) }
   // What the cuts use changes only by an edit, or by retiring or reactivating one.
   claim every method { @cuts.size >= old @cuts.size }
   claim every method except [apply_edit] { keeps_lists(old @cuts, @cuts) }
@@ -64,6 +66,12 @@ spec fn versions_of(all_shots: Map<Text, Shot>, code: Str) -> [Version] {
 
 spec fn keeps_versions(before: Map<Text, Shot>, after: Map<Text, Shot>) -> Bool {
   every code: Text { versions_of(after, code) == versions_of(before, code) }
+}
+
+spec fn keeps_briefs(before: Map<Text, Shot>, after: Map<Text, Shot>) -> Bool {
+  every code, earlier in before {
+    if after.get(code) is some(shot) { shot.brief == earlier.brief }
+  }
 }
 
 // Each cut has the list and the past edits that it had, and a new cut has none.
@@ -149,7 +157,15 @@ pub fn Register.add_shot(edit self, typed_code: Str, brief: Brief, day: Date) {
   @shots[code] = shot
 }
 
-pub fn Register.set_brief(edit self, code: Str, brief: Brief, day: Date) {
+// `seen` is the brief that the person started from.
+pub fn Register.set_brief(edit self, code: Str, seen: Brief, brief: Brief, day: Date) {
+  // Nobody overwrites an order, a description or an artist that they haven't seen.
+  claim succeeds
+    == ((old @shots).get(code)?.brief == seen
+      and (brief.artist is none or @artist_name(brief.artist) is not none))
+  claim if fails { identical(self, old self) } else { @shots.get(code)?.brief == brief }
+  claim changes_only(code, old @shots, @shots)
+
   artist = @artist_name(brief.artist)
   if artist is none and brief.artist is not none { fail Refusal.missing }
   edit shot = @shots.get(code) else fail Refusal.missing

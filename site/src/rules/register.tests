@@ -72,7 +72,7 @@ test "an artist who leaves keeps the credit for their versions" {
   film.remove_artist(1, day)
   expect film.shot("A").brief.artist is none
   expect film.shot("A").versions[0].artist == "Ines"
-  expect film.set_brief("A", brief, day) fails Refusal.missing
+  expect film.set_brief("A", film.shot("A").brief, brief, day) fails Refusal.missing
 }
 
 type Step =
@@ -139,7 +139,7 @@ test "a film of 1,500 shots is compared" {
 test "a new order, even for fewer frames, reviews nothing" {
   var film = finished()
   film.deliver("A", between(990, 1100), "", day)
-  film.set_brief("A", Brief { ..brief, frames: between(each(1000, 1020), 1056) }, day)
+  film.set_brief("A", brief, Brief { ..brief, frames: between(each(1000, 1020), 1056) }, day)
   expect film.shot("A").versions.map(it => it.review) == [:approved, :pending]
 }
 

@@ -8,6 +8,7 @@ import ../state/store
 
 // With no shot, it adds one.
 pub view BriefForm(shot: Shot?, on.close) {
+  var seen = shot
   var code = ""
   var description: Text = shot?.brief.description else ""
   var artist = shot?.brief.artist
@@ -30,8 +31,8 @@ pub view BriefForm(shot: Shot?, on.close) {
       return
     }
 
-    store.change((film, day) => match shot {
-      some(existing) => film.set_brief(existing.code, brief, day)
+    store.change((film, day) => match @seen {
+      some(existing) => film.set_brief(existing.code, existing.brief, brief, day)
       none => film.add_shot(@code, brief, day)
     }) catch refusal {
       @problem = refusal.message
