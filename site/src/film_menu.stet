@@ -26,14 +26,15 @@ fn download_backup() {
 action replace_film(other: Register) {
   skip if running
 
-  title = "Replace {store.film.title} with {other.title}?"
+  seen = copy store.film
+  title = "Replace {seen.title} with {other.title}?"
   if await dialog.confirm(
     title,
     detail: replacement_warning,
     accept: "Replace",
     is_destructive: true,
   ) {
-    store.change_or_warn((film, _) => film = other)
+    store.change_as_asked(seen, (film, _) => film = other)
   }
 }
 
@@ -57,7 +58,6 @@ pub view FilmDialogs() {
       key="rename"
       title="Rename this film"
       named={:film}
-      present={store.film.title}
       on.close={@question = none}
     />
     :new_film => <NameDialog

@@ -1,7 +1,7 @@
 // The dialogs and fields that the page's forms are made of.
 import widgets/dialog
 import ../rules/frames { Frame, Span }
-import ../rules/register { Register }
+import ../rules/register { Refusal, Register }
 import ../state/store
 
 pub const bad_range = "Give a first frame and a last frame, in that order."
@@ -41,13 +41,24 @@ pub view RangeFields(edit range: TypedRange) {
 
 pub type Named = new_film | film | new_cut | cut(index: Size) | new_artist | artist(id: Int)
 
+fn Named.present_name(self, film: Register) -> Text? {
+  match self {
+    :film => film.title
+    :cut(index) => film.cuts.get(index)?.name
+    :artist(id) => film.artist_name(id)
+    :new_film | :new_cut | :new_artist => none
+  }
+}
+
 // Asks for one name. It stays open, with the reason, for as long as the register refuses it.
-pub view NameDialog(title: Str, named: Named, present: Str = "", warning: Str = "", on.close) {
-  var name: Text = present
+pub view NameDialog(title: Str, named: Named, warning: Str = "", on.close) {
+  var seen = named.present_name(store.film)
+  var name: Text = @seen else ""
   var problem = ""
 
-  fn save() {
-    store.change((film, _) => match named {
+  fn give_name(edit film: Register) {
+    if named.present_name(film) != @seen { fail Refusal.outdated }
+    match named {
       :new_film => {
         film = Register("")
         film.rename(@name)
@@ -57,7 +68,11 @@ pub view NameDialog(title: Str, named: Named, present: Str = "", warning: Str = 
       :cut(index) => film.rename_cut(index, @name)
       :new_artist => film.add_artist(@name)
       :artist(id) => film.rename_artist(id, @name)
-    }) catch refusal {
+    }
+  }
+
+  fn save() {
+    store.change((film, _) => give_name(edit film)) catch refusal {
       @problem = refusal.message
       return
     }

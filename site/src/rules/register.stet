@@ -17,6 +17,7 @@ pub table Refusal | message: Str {
   has_history     | "A shot that has been delivered or cut in is kept for its history."
   retired         | "That cut is retired. Make it active before you give it a new list."
   missing         | "That's no longer in the register. It may have been changed in another tab."
+  outdated        | "The register was changed in another tab, so this wasn't done. Start it again."
 }
 
 // A cut is known by its position, since cuts are retired and never removed.
@@ -169,6 +170,7 @@ pub fn Register.set_brief(edit self, code: Str, seen: Brief, brief: Brief, day: 
   artist = @artist_name(brief.artist)
   if artist is none and brief.artist is not none { fail Refusal.missing }
   edit shot = @shots.get(code) else fail Refusal.missing
+  if shot.brief != seen { fail Refusal.outdated }
 
   before = approval.status(shot, @cuts)
   if brief.ordered() != shot.brief.ordered() { shot.log(day, :ordered(brief.ordered())) }

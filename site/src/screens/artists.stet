@@ -36,6 +36,7 @@ fn row_for(id: Int, name: Str) -> Row {
 action remove(id: Int, name: Text) {
   skip if running
 
+  seen = copy store.film
   detail = "Their shots will be unassigned. The versions that they delivered will keep their name."
   if await dialog.confirm(
     "Remove {name}?",
@@ -43,7 +44,7 @@ action remove(id: Int, name: Text) {
     accept: "Remove",
     is_destructive: true,
   ) {
-    store.change_or_warn((film, day) => film.remove_artist(id, day))
+    store.change_as_asked(seen, (film, day) => film.remove_artist(id, day))
   }
 }
 
@@ -96,7 +97,6 @@ view Artists() at "/artists" in Layout {
       key={row.id}
       title="Rename {row.name}"
       named={:artist(row.id)}
-      present={row.name}
       on.close={@renaming = none}
     />
   }

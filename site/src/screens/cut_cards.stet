@@ -38,16 +38,17 @@ view CutCard(index: Size, cut: Cut) {
   action retire() {
     skip if running
 
-    dropped = cuts.used_only_by(store.film.cuts, index)
+    seen = copy store.film
+    dropped = cuts.used_only_by(seen.cuts, index)
     detail = "No other active cut uses {locale.list(first_few(dropped))}. All versions and history will be kept."
     question = "Retire {cut.name} and drop {dropped.size.with_noun("shot", "shots")}?"
     if dropped.is_empty() or await dialog.confirm(question, detail: detail, accept: "Retire it") {
-      set_active(false)
+      store.change_as_asked(seen, (film, day) => film.set_active(index, false, day))
     }
   }
 
-  fn set_active(is_active: Bool) {
-    store.change_or_warn((film, day) => film.set_active(index, is_active, day))
+  fn reactivate() {
+    store.change_or_warn((film, day) => film.set_active(index, true, day))
   }
 
   <article class="card stack" aria-label={cut.name}>
@@ -69,9 +70,7 @@ view CutCard(index: Size, cut: Cut) {
             "Edit the list"
           </button>
         } else {
-          <button aria-label="Reactivate {cut.name}" on.click={set_active(true)}>
-            "Reactivate"
-          </button>
+          <button aria-label="Reactivate {cut.name}" on.click={reactivate()}>"Reactivate"</button>
         }
       </div>
     </div>
@@ -91,12 +90,7 @@ view CutCard(index: Size, cut: Cut) {
       </ol>
     }
     if @is_renaming {
-      <NameDialog
-        title="Rename {cut.name}"
-        named={:cut(index)}
-        present={cut.name}
-        on.close={@is_renaming = false}
-      />
+      <NameDialog title="Rename {cut.name}" named={:cut(index)} on.close={@is_renaming = false}/>
     }
   </article>
 }

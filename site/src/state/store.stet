@@ -49,6 +49,14 @@ pub fn change_or_warn(make_change: fn(edit Register, Date) fails Refusal) {
   change(make_change) catch refusal { toasts.show(refusal.message, kind: :error) }
 }
 
+// This is for the answer to a question, which holds only for the register that was `seen` then.
+pub fn change_as_asked(seen: Register, make_change: fn(edit Register, Date) fails Refusal) {
+  change_or_warn((newest, day) => {
+    if newest != seen { fail Refusal.outdated }
+    make_change(edit newest, day)
+  })
+}
+
 // These two return false if there's no step to take.
 pub fn step_back() -> Bool {
   @slot.read_again()
