@@ -91,6 +91,14 @@ test "changes that can't be saved can still be downloaded" {
   expect register.from_json(tab.downloads()[0].text())?.shots.get("STM_040")?.versions.size == 2
 }
 
+test "the browser asks before changes that couldn't be saved are lost to a reload" {
+  tab = open_tab("/?shot=STM_050")
+  tab.set_storage_full(true)
+  tab.click("Approve v002")
+  tab.reload()
+  expect tab.browser_messages() == ["Leave site?"]
+}
+
 test "once there's room again, the next save has the changes that failed" {
   tab = open_tab("/?shot=STM_040")
   tab.set_storage_full(true)

@@ -155,3 +155,14 @@ test "a list isn't applied to a cut that another tab has just retired" {
   expect tab.stored(:unsent, "register") == retired
   expect tab.value("Cut list") == "HBR_010 1009 1104"
 }
+
+test "a list that was typed is only replaced by a cut's own after a yes" {
+  tab = with_list("HBR_010 1009 1100")
+  tab.click("Cuts")
+  tab.click("Edit the list of Trailer")
+  is_wanted = each(true, false)
+  tab.click(if is_wanted { "Discard it" } else { "Cancel" })
+  if not is_wanted { tab.click("New edit") }
+  expect tab.value("Cut list").lines()[0]
+    == if is_wanted { "STM_010  1040  1087" } else { "HBR_010 1009 1100" }
+}

@@ -57,3 +57,14 @@ test "a form that was left open doesn't put back what another tab has changed" {
   expect history(second)[0] == "Ordered as 1001–1108, including handles."
   expect first.value("Description") == "Stair" and first.has_text(css(".alert"), "another tab")
 }
+
+test "a click that misses the form doesn't throw away what was typed" {
+  tab = open_tab("/")
+  fill_in(tab, "hbr_050")
+  tab.point_at(css("dialog"), -40.0, 0.0)
+  tab.pointer_down()
+  tab.pointer_up()
+  expect tab.value("Last frame") == "1032"
+  tab.press("escape")
+  expect tab.count(css("dialog")) == 0
+}
