@@ -51,6 +51,41 @@ test "no dialog changes something that another tab has changed since it opened" 
   expect tab.screen().contains("changed in another tab")
 }
 
+type Work = nothing | saved | unsaved | given_list | typed_list | opened_list | applied_list
+
+test "the browser asks before the page goes exactly when work would go with it" {
+  set_time_limit(2m)
+  work = each(Work.all)
+  tab = open_tab("/edit")
+  match work {
+    :nothing => {}
+    :saved | :unsaved => {
+      tab.set_storage_full(work == :unsaved)
+      tab.click("Cuts")
+      tab.click("Reactivate Teaser")
+    }
+    :given_list => tab.click("Start from the current list")
+    :typed_list | :applied_list => tab.type("Cut list", "HBR_010 1009 1100")
+    :opened_list => {
+      tab.add_file("list.csv", "text/csv", "HBR_010,1009,1100".bytes)
+      tab.drop_files(css(".drop-zone"), ["list.csv"])
+    }
+  }
+
+  if work == :applied_list { tab.click("Apply Week 14") }
+
+  // Moving about within the page loses nothing, so it's never held up.
+  tab.click("Shots")
+  tab.click("STM_040")
+  tab.back()
+  tab.click("Artists")
+  expect tab.address() == "/artists" and tab.browser_messages().is_empty()
+
+  tab.reload()
+  expect tab.browser_messages()
+    == if work is :unsaved | :typed_list | :opened_list { ["Leave site?"] } else { [] }
+}
+
 test "random use never breaks the page, or saves what it can't read back" {
   set_time_limit(3m)
   tab = open_tab(each("/", "/?shot=STM_040", "/cuts", "/edit"))
