@@ -3,6 +3,7 @@ import icons { Icon }
 import router
 import uploads
 import extra/code_view { CodeField, Mark }
+import widgets/dialog
 import widgets/toasts
 import ../layout { Layout }
 import ../parts/words
@@ -22,6 +23,10 @@ var list = ""
 var typed_label = ""
 var handles: Frame = shots.usual_handles
 
+// The last list that the page filled in, which it could fill in again.
+var given_list = ""
+
+pub live has_own_list = not @list.is_blank() and @list != @given_list
 live reading = cut_list.read_list(@list)
 
 // This is none if the cut has been retired since it was chosen. The list then waits for another
@@ -38,9 +43,24 @@ live changes: List<recut.Change> = if @active_cut is none {
   recut.compare(store.film.shots, store.film.cuts, @chosen_cut, @reading.clips, @handles)
 }
 
+fn fill_in(text: Str) { (@list, @given_list) = (text, text) }
+
 // Opens the screen with this list for this cut.
-pub fn start(cut: Size, text: Str) {
-  (@chosen_cut, @list, @typed_label) = (cut, text, "")
+pub action start(cut: Size, text: Text) {
+  skip if running
+
+  if @has_own_list
+      and not await dialog.confirm(
+        "Discard the list under New edit?",
+        detail: "It hasn't been applied.",
+        accept: "Discard it",
+        is_destructive: true,
+      ) {
+    return
+  }
+
+  fill_in(text)
+  (@chosen_cut, @typed_label) = (cut, "")
   router.push("/edit")
 }
 
@@ -62,7 +82,8 @@ fn apply(label: Str) {
   }
 
   toasts.show("{label} is now in the register.", kind: :success)
-  (@list, @typed_label) = ("", "")
+  fill_in("")
+  @typed_label = ""
   router.push("/work")
 }
 
@@ -156,7 +177,7 @@ view Instructions(cut: Cut) {
     </p>
     if not cut.clips.is_empty() {
       <div>
-        <button on.click={@list = cut_list.write_list(cut.clips)}>
+        <button on.click={fill_in(cut_list.write_list(cut.clips))}>
           "Start from the current list"
         </button>
       </div>

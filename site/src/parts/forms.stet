@@ -6,8 +6,9 @@ import ../state/store
 
 pub const bad_range = "Give a first frame and a last frame, in that order."
 
+// A click outside doesn't close it, since that would lose what was typed.
 pub view FormDialog(title: Str, accept: Str, problem: Str, on.submit, on.close, children: view()) {
-  <dialog.Dialog aria-label={title} on.close={on.close()}>
+  <dialog.AlertDialog aria-label={title} on.close={on.close()}>
     <form on.submit={on.submit()}>
       <h2>{title}</h2>
       children()
@@ -17,7 +18,7 @@ pub view FormDialog(title: Str, accept: Str, problem: Str, on.submit, on.close, 
         <button class="primary">{accept}</button>
       </footer>
     </form>
-  </dialog.Dialog>
+  </dialog.AlertDialog>
 }
 
 // A range as it's being typed.
