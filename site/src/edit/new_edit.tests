@@ -166,3 +166,10 @@ test "a list that was typed is only replaced by a cut's own after a yes" {
   expect tab.value("Cut list").lines()[0]
     == if is_wanted { "STM_010  1040  1087" } else { "HBR_010 1009 1100" }
 }
+
+test "new shots aren't ordered with other handles than the ones that were typed" {
+  tab = with_list("NEW_010 101 110")
+  tab.type("Handles for new shots", "12f")
+  expect not tab.is_visible("Apply Week 14")
+  expect tab.is_visible("Give the handles for new shots, or 0 for none.")
+}
