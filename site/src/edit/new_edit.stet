@@ -21,7 +21,7 @@ const problems_shown = 20
 var chosen_cut: Size = 0
 var list = ""
 var typed_label = ""
-var handles: Frame = shots.usual_handles
+var handles: Frame? = shots.usual_handles
 
 // The last list that the page filled in, which it could fill in again.
 var given_list = ""
