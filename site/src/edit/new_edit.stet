@@ -37,10 +37,10 @@ live active_cut: Cut? = if store.film.cuts.get(@chosen_cut) is some(cut) and cut
   none
 }
 
-live changes: List<recut.Change> = if @active_cut is none {
-  []
+live changes: List<recut.Change> = if @active_cut is not none and @handles is some(handles) {
+  recut.compare(store.film.shots, store.film.cuts, @chosen_cut, @reading.clips, handles)
 } else {
-  recut.compare(store.film.shots, store.film.cuts, @chosen_cut, @reading.clips, @handles)
+  []
 }
 
 fn fill_in(text: Str) { (@list, @given_list) = (text, text) }
@@ -73,9 +73,9 @@ action open_file(file: File) {
   }
 }
 
-fn apply(label: Str) {
+fn apply(label: Str, new_handles: Frame) {
   store.change(
-    (film, day) => film.apply_edit(@chosen_cut, label, @reading.clips, @handles, day)
+    (film, day) => film.apply_edit(@chosen_cut, label, @reading.clips, new_handles, day)
   ) catch refusal {
     toasts.show(refusal.message, kind: :error)
     return
@@ -102,7 +102,7 @@ view NewEdit() at "/edit" in Layout {
         none => <p class="empty">"Choose an active cut to compare the list with."</p>
         some(_) if not @reading.problems.is_empty() => <Problems/>
         some(cut) if @reading.clips.is_empty() => <Instructions cut={cut}/>
-        some(cut) => {
+        some(cut) => if @handles is some(handles) {
           label: Text = if @typed_label.is_blank() {
             words.next_label(cut)
           } else {
@@ -112,9 +112,11 @@ view NewEdit() at "/edit" in Layout {
             cut={cut}
             label={label}
             clips={@reading.clips}
-            on.apply={apply(label)}
+            on.apply={apply(label, handles)}
             changes={@changes}
           />
+        } else {
+          <p class="empty" role="alert">"Give the handles for new shots, or 0 for none."</p>
         }
       }
     </div>
