@@ -62,3 +62,9 @@ test "cuts are added and renamed, and no two share a name" {
   tab.press("enter")
   expect tab.texts(css("article h2")) == ["Feature", "Trailer", "First look", "TV spot"]
 }
+
+test "a retired cut's list can be read with only a keyboard" {
+  tab = open_tab("/cuts")
+  tab.press_in(css("article[aria-label=Teaser] summary"), "enter")
+  expect tab.texts(css("details[open] pre")) == ["HBR_010 1030 1089 TWR_040 1060 1131"]
+}
