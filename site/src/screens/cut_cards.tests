@@ -68,3 +68,14 @@ test "a retired cut's list can be read with only a keyboard" {
   tab.press_in(css("article[aria-label=Teaser] summary"), "enter")
   expect tab.texts(css("details[open] pre")) == ["HBR_010 1030 1089 TWR_040 1060 1131"]
 }
+
+test "all that a pointer can find on a cut's timeline is in a list that a key opens" {
+  tab = open_tab("/cuts")
+  card = "article[aria-label={each("Feature", "Trailer", "Teaser")}]"
+  tips = List.filled_by(tab.count(css("{card} .clip")), at => {
+    tab.attribute(css("{card} .clip:nth-child({at + 1})"), "data-tip") else panic("it has a tip")
+  })
+
+  tab.press_in(css("{card} summary"), "enter")
+  expect tab.texts(css("details[open] pre")) == [tips.join(" ").replace(",", "").replace("–", " ")]
+}
