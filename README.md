@@ -12,7 +12,7 @@ The first visit shows a sample film. Press **Compare Week 14** to see a recut, o
 - **Shots** has every shot and what's left of its handles. Open one to log a delivery, review it, assign an artist or read its history.
 - **New edit** takes the whole list for one cut, and sorts its shots into unchanged, absorbed by handles, needing extension, dropped and new. Nothing changes until you apply it.
 - **Work** has every open job, to copy as a message or download as CSV.
-- **Cuts** has the feature and its trailers, and **Artists** has each person's workload.
+- **Cuts** has the feature and its trailers, with their lists, and **Artists** has each person's workload.
 - The top bar has Find (Ctrl+K), Undo (Ctrl+Z), Redo and backups. Undo goes back 30 steps, and starts over after a reload or another tab's change. A browser holds about 5 MB, and the page says so if a save fails. The browser asks before a reload or a closed tab loses such changes, or a list that hasn't been applied.
 - Tabs share the register. A form or a question is refused if another tab has changed what it would overwrite. If one tab's save fails and another then saves, the first can only download its changes.
 

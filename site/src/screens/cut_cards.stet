@@ -78,6 +78,11 @@ view CutCard(index: Size, cut: Cut) {
       <p class="muted">"This cut has no list yet."</p>
     } else {
       <div class.retired={not cut.is_active}><Timelines shown={[cut]}/></div>
+      // The timeline's clips can only be reached with a pointer.
+      <details>
+        <summary>"The list"</summary>
+        <pre>{cut_list.write_list(cut.clips)}</pre>
+      </details>
       <ol class="edits">
         for i, past in cut.edits.reversed() key i {
           <li>
