@@ -1,4 +1,6 @@
+import json
 import test_tabs { css, open_tab }
+import ../rules/sample
 import ../screens/helpers { history, verdict }
 
 with test_tabs
@@ -50,4 +52,12 @@ test "each version's lane has its own review and its own missing frames" {
   expect tab.attribute(css(".lane.tone-pending .fill-missing"), "style") == "left: 96%; width: 4%;"
   expect tab.attribute(css(".lane.tone-approved .fill-missing"), "style")
     == "left: 88%; width: 12%;"
+}
+
+test "a shot that a cut has isn't offered for removal, even if a backup left out its history" {
+  tab = open_tab("/?shot=TWR_020")
+  shot = sample.film().shots.get("TWR_020") else panic("the sample has it")
+  forgetful = json.encode(Shot { ..shot, history: [] })
+  tab.store(:unsent, "register", json.encode(sample.film()).replace(json.encode(shot), forgetful))
+  expect history(tab).is_empty() and not tab.is_visible("Remove")
 }
