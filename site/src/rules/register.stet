@@ -182,7 +182,10 @@ pub fn Register.set_brief(edit self, code: Str, seen: Brief, brief: Brief, day: 
   log_status(edit shot, before, @cuts, day)
 }
 
+pub fn Register.can_remove(self, code: Str) -> Bool { @shots.get(code)?.is_untouched() == true }
+
 pub fn Register.remove_shot(edit self, code: Str) {
+  claim succeeds == (old self).can_remove(code)
   claim succeeds
     == ((old @shots).get(code)?.is_untouched() == true and not @cuts.any(it => it.uses(code)))
   claim if fails { identical(self, old self) } else { not @shots.has(code) }

@@ -32,7 +32,7 @@ pub view ShotPanel(shot: Shot) {
           <button class="ghost end" on.click={@is_editing = true}>
             <Icon name={icons.pencil}/>"Edit"
           </button>
-          if shot.is_untouched() {
+          if store.film.can_remove(shot.code) {
             <button class="ghost" on.click={remove()}>"Remove"</button>
           }
           <button class="ghost icon" aria-label="Close" autofocus on.click={opened.close()}>
