@@ -182,7 +182,10 @@ pub fn Register.set_brief(edit self, code: Str, seen: Brief, brief: Brief, day: 
   log_status(edit shot, before, @cuts, day)
 }
 
-pub fn Register.can_remove(self, code: Str) -> Bool { @shots.get(code)?.is_untouched() == true }
+// In a backup that was edited by hand, a cut can have a shot whose history doesn't say so.
+pub fn Register.can_remove(self, code: Str) -> Bool {
+  @shots.get(code)?.is_untouched() == true and not @cuts.any(it => it.uses(code))
+}
 
 pub fn Register.remove_shot(edit self, code: Str) {
   claim succeeds == (old self).can_remove(code)
@@ -191,10 +194,8 @@ pub fn Register.remove_shot(edit self, code: Str) {
   claim if fails { identical(self, old self) } else { not @shots.has(code) }
   claim changes_only(code, old @shots, @shots)
 
-  shot = @shots.get(code) else fail Refusal.missing
-
-  // In a backup that was edited by hand, a cut can have a shot whose history doesn't say so.
-  if not shot.is_untouched() or @cuts.any(it => it.uses(code)) { fail Refusal.has_history }
+  if not @shots.has(code) { fail Refusal.missing }
+  if not @can_remove(code) { fail Refusal.has_history }
   _ = @shots.swap_remove(code)
 }
 
