@@ -67,6 +67,12 @@ test "names and codes can't be blank or used twice" {
   film.rename_artist(1, "ines")
 }
 
+test "a name is the same however its accents were typed" {
+  var film = finished()
+  film.add_artist("Jos\u{e9}")
+  expect film.add_artist("Jose\u{301}") fails Refusal.name_taken
+}
+
 test "an artist who leaves keeps the credit for their versions" {
   var film = finished()
   film.remove_artist(1, day)
