@@ -97,7 +97,7 @@ pub fn from_json(text: Str) -> Register? { json.try_decode<Register>(text) }
 fn unused_name(typed: Str, taken: [Text]) -> Text {
   name = unicode.trim(typed)
   if name.is_empty() { fail Refusal.blank_name }
-  if taken.any(it => unicode.lower(it) == unicode.lower(name)) { fail Refusal.name_taken }
+  if taken.any(it => unicode.name_key(it) == unicode.name_key(name)) { fail Refusal.name_taken }
   name
 }
 
