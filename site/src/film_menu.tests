@@ -115,3 +115,11 @@ test "the page says so when what was saved can't be read" {
   tab.store(:unsent, "register", "damaged")
   expect tab.has_text(css("main"), "The saved register can't be read")
 }
+
+test "what was saved can be downloaded even if it can't be read" {
+  tab = open_tab("/cuts")
+  cut_short = json.encode(sample.film()).first_bytes(5000)
+  tab.store(:unsent, "register", cut_short)
+  tab.click("Download what was saved")
+  expect tab.downloads()[0].text() == cut_short
+}
