@@ -116,10 +116,20 @@ test "the page says so when what was saved can't be read" {
   expect tab.has_text(css("main"), "The saved register can't be read")
 }
 
-test "what was saved can be downloaded even if it can't be read" {
+test "what was saved can be downloaded even if it can't be read, and a new film can follow it" {
+  set_time_limit(2m)
+  whole = json.encode(sample.film())
+  damaged = each(
+    whole.first_bytes(5000),
+    whole.replace(`"ordered"`, `"from_a_newer_page"`),
+    whole.replace(`"next_artist":5`, `"next_artist":1`),
+  )
+
   tab = open_tab("/cuts")
-  cut_short = json.encode(sample.film()).first_bytes(5000)
-  tab.store(:unsent, "register", cut_short)
+  tab.store(:unsent, "register", damaged)
+  tab.reload()
   tab.click("Download what was saved")
-  expect tab.downloads()[0].text() == cut_short
+  expect tab.downloads()[0].text() == damaged
+  start_film(tab, "Night Train")
+  expect register.from_json(tab.stored(:unsent, "register") else "")?.title == "Night Train"
 }
