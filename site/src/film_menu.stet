@@ -23,6 +23,11 @@ fn download_backup() {
   Files.download(File([json.encode(store.film)], "{store.film.title} {store.today()}.json"))
 }
 
+fn download_unreadable() {
+  text = store.saved_text() else return
+  Files.download(File([text], "Unreadable register {store.today()}.json"))
+}
+
 action replace_film(other: Register) {
   skip if running
 
@@ -118,8 +123,12 @@ pub view SavingProblems() {
       </span>
     </div>
   } else if store.is_unreadable {
-    <p class="alert danger" role="alert">
-      "The saved register can't be read, so this is the sample. Restore a backup to go on."
-    </p>
+    <div class="alert danger" role="alert">
+      <span>
+        "The saved register can't be read, so this is the sample. "
+        <button class="link" on.click={download_unreadable()}>"Download what was saved"</button>
+        " before you change anything, and then restore a backup."
+      </span>
+    </div>
   }
 }

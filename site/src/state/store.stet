@@ -7,13 +7,15 @@ import widgets/toasts
 import ../rules/register { Refusal, Register }
 import ../rules/sample
 
+const key = "register"
+
 // Each step is a whole register, which can be megabytes.
 var history = undo.History<Register>.new(max_steps: 30)
 
 // The area `:unsent` is the one that survives a browser's crash. Undo starts over after another
 // tab's change, since it would otherwise erase that.
 live slot = storage.slot(
-  "register",
+  key,
   sample.film(),
   from_text: register.from_json,
   area: :unsent,
@@ -27,6 +29,8 @@ pub live is_unreadable = @slot.is_unreadable
 pub live can_undo = @history.can_undo()
 pub live can_redo = @history.can_redo()
 pub live standings = @film.standings()
+
+pub fn saved_text() -> Text? { Storage.get(:unsent, key) }
 
 pub fn today() -> Date { locale.local_date(Clock.now()) else time.date(Clock.now()) }
 
