@@ -80,6 +80,9 @@ pub fn used_only_by(cuts: [Cut], index: Size) -> List<Text> {
       })
   }
 
+  // The question counts these, so a shot that the cut uses twice is here once.
+  claim result.all_distinct(it => it)
+
   others = cuts[..index] + cuts[index + 1..]
   var codes = List<Text>()
   for code in Set.of(cuts[index].clips.map(it => it.code)) {
