@@ -1,6 +1,6 @@
 // A register of visual effects shots, which checks each new edit against the delivered frames.
+import browser
 import calls { CallError }
-import router
 import ./edit/new_edit
 import ./jobs/work_list
 import ./layout { Layout }
@@ -9,15 +9,11 @@ import ./screens/cut_cards
 import ./screens/overview
 import ./state/store
 
-// The browser asks before a reload or a closed tab loses work.
-live leaving =
-  router.hold_before_leaving(store.is_unsaved or new_edit.has_own_list, "Leave without saving?")
+// The router's own question would also hold up links and Back, which lose nothing here.
+task ask_before_unloading {
+  run while store.is_unsaved or new_edit.has_own_list
 
-// Another screen loses nothing, so a link or Back goes ahead.
-task allow_moves {
-  run while @leaving.is_held
-
-  @leaving.go_on()
+  window.on_beforeunload(event => event.prevent_default())
 }
 
 view NotFound(error: CallError) at else in Layout {

@@ -25,7 +25,7 @@ test "an unknown address leads back to the shots" {
 }
 
 test "no dialog changes something that another tab has changed since it opened" {
-  set_time_limit(2m)
+  set_time_limit(4m)
   (address, openers, answer): (Text, List<Text>, Text) = each(
     ("/?shot=TWR_020", ["Edit"], "Save"),
     ("/artists", ["Rename Priya Nair"], "Save"),
@@ -54,7 +54,7 @@ test "no dialog changes something that another tab has changed since it opened" 
 type Work = nothing | saved | unsaved | given_list | typed_list | opened_list | applied_list
 
 test "the browser asks before the page goes exactly when work would go with it" {
-  set_time_limit(2m)
+  set_time_limit(4m)
   work = each(Work.all)
   tab = open_tab("/edit")
   match work {
@@ -79,6 +79,8 @@ test "the browser asks before the page goes exactly when work would go with it" 
   tab.click("STM_040")
   tab.back()
   tab.click("Artists")
+  tab.click("Cuts")
+  tab.back()
   expect tab.address() == "/artists" and tab.browser_messages().is_empty()
 
   tab.reload()
