@@ -5,6 +5,14 @@ A page for a visual effects coordinator. Paste the editor's new cut list, and it
     stet run        # serves it at http://127.0.0.1:8080, and needs Node 22.15 or later
     stet release    # writes site/dist, for a host that serves index.html at every path
 
+## Open questions for the owner
+
+1. **Is 5 MB enough?** At 1,500 shots the register starts at 0.65 MB, and grows by 0.2 MB each time nearly every shot is recut, so a long film could fill the browser's storage. From then on changes can only be downloaded. Also, a saved register of over half that size which can't be read blocks every save until the site's data is cleared. Keeping it in IndexedDB would end both.
+2. **Does a shot need extension if the extension is already awaiting review?** If it has an older approved version, it's in that pile and is counted as "to extend", though its job is only a review. It could have a pile of its own.
+3. **Should an extension that's under way keep its range?** The register doesn't record what was sent out. If next week's edit takes 2 frames of the fresh handle, the job grows by 2 frames. The alternative is to call that absorbed.
+4. **Is a row whose first cell begins with `# ` always a comment?** It is now, so a take written as `# 3` in the first column leaves that row out, and its shot shows as dropped. Refusing such a row would stop people from commenting one out.
+5. **Should a delivery's range start filled in?** It starts as the range that was asked for, so a short delivery that's logged without looking can be approved for frames that it lacks. A blank one would have to be typed each time.
+
 ## Using it
 
 The first visit shows a sample film. Press **Compare Week 14** to see a recut, or **Start your own**.
@@ -51,28 +59,29 @@ The rules are in site/src/rules. `stet prove` shows these for every input, whene
 
 - The piles have each shot of the cut's old and new lists once, and no others, so every shot whose frames change is there. Each is in the pile that the rules give it, with its true status before and after.
 - Every approval that an edit costs is marked as lost, is in the extension pile, and has a job in the draft. Any other shot that gains a job or frames to make is in the draft too. That the draft leaves out work already under way, and the range that's ordered for a new shot, are only tested.
-- The question before a cut is retired counts just its shots that no other active cut uses.
+- The question before a cut is retired counts just its shots that no other active cut uses, once each.
 
 **Frame counts**
 
 - A count includes both ends, over one range or several. A shot's used, missing, new and added frames count each frame once, and a cut's length counts each time that it's shown.
 - A work list has a line for each job, with that job's range and count. Adding up figures across shots, as in an edit's headline, a list's total or an artist's workload, is only tested.
-- A clip that's read under a header has the code and frames in its cells, and any count there is right. Splitting lines into cells, recognizing headings, lines with no header, and that a good line is accepted and none is skipped are only tested.
+- A clip that's read under a header has the code and frames in its cells, and any count there is right. Splitting lines into cells, recognizing headings, noticing a blank between spaces, lines with no header, and that a good line is accepted and none is skipped are only tested.
 
 **Changes to the register**
 
-The first four cover every method of the register, including one that's added later. Undo, a restored backup and another film replace the whole register, and are outside the first three.
+The first five cover every method of the register, including one that's added later. Undo, a restored backup and another film replace the whole register, and are outside the first four.
 
 - No change loses or alters a history entry or a version, apart from the version's review, unless it removes a shot that was never delivered or cut in.
 - Only a review changes a version's review, and just that of the version that it names. Only a delivery adds a version, which has the range that was given and awaits review.
+- A shot's order, description and artist change only by editing that shot or removing an artist. Editing is refused unless they're still the ones that it started from. That removing an artist only unassigns their shots is only tested.
 - No cut is removed. Only an edit changes a list, and it gives its cut exactly that list and leaves the others alone, even retired ones. Only retiring or reactivating a cut changes whether it's active.
 - A register's parts always agree. It has a cut, no two cuts have the same name, every clip's shot is there under its own code, versions are numbered in order, and the next artist's id is unused. So the text that's saved or downloaded reads back as the same register. Text from storage or a backup is checked for this when it's read.
-- A valid edit, delivery, review, retirement or removal of a shot is accepted, and one that's refused changes nothing.
+- A valid edit, change of order, delivery, review, retirement or removal of a shot is accepted, and one that's refused changes nothing. The test behind the Remove button passes exactly when a removal would.
 - A shot that an edit puts into a cut or takes out has a recut in its history. The rest of what's written in a history is only tested.
 
-The rest is only tested, by `stet test`. That includes refusing an empty or unreadable list, orders, artists, the browser's storage, Undo, two tabs at once, and all that the page draws or exports. The piles are also compared with a model that looks at each frame. Random runs of every kind of change check that an applied edit is the one that was shown, and that each history adds up to its shot.
+The rest is only tested, by `stet test`. That includes refusing an empty or unreadable list, adding a shot, artists, the browser's storage, Undo, two tabs at once, the questions before work is lost, and all that the page draws or exports. The piles are also compared with a model that looks at each frame. Random runs of every kind of change check that an applied edit is the one that was shown, and that each history adds up to its shot.
 
-It was timed by hand with 1,500 shots. A paste took about a second, and a keystroke in the list about a third of one.
+It was timed by hand with 1,500 shots. A paste took about a second and a half, a keystroke in the list about a quarter of one, and applying it about half of one.
 
 ## The page's parts
 
