@@ -5,14 +5,6 @@ A page for a visual effects coordinator. Paste the editor's new cut list, and it
     stet run        # serves it at http://127.0.0.1:8080, and needs Node 22.15 or later
     stet release    # writes site/dist, for a host that serves index.html at every path
 
-## Open questions for the owner
-
-1. **Is 5 MB enough?** At 1,500 shots the register starts at 0.65 MB, and grows by 0.2 MB each time nearly every shot is recut, so a long film could fill the browser's storage. From then on changes can only be downloaded. Also, a saved register of over half that size which can't be read blocks every save until the site's data is cleared. Keeping it in IndexedDB would end both.
-2. **Does a shot need extension if the extension is already awaiting review?** If it has an older approved version, it's in that pile and is counted as "to extend", though its job is only a review. It could have a pile of its own.
-3. **Should an extension that's under way keep its range?** The register doesn't record what was sent out. If next week's edit takes 2 frames of the fresh handle, the job grows by 2 frames. The alternative is to call that absorbed.
-4. **Is a row whose first cell begins with `# ` always a comment?** It is now, so a take written as `# 3` in the first column leaves that row out, and its shot shows as dropped. Refusing such a row would stop people from commenting one out.
-5. **Should a delivery's range start filled in?** It starts as the range that was asked for, so a short delivery that's logged without looking can be approved for frames that it lacks. A blank one would have to be typed each time.
-
 ## Using it
 
 The first visit shows a sample film. Press **Compare Week 14** to see a recut, or **Start your own**.
@@ -24,7 +16,7 @@ The first visit shows a sample film. Press **Compare Week 14** to see a recut, o
 - The top bar has Find (Ctrl+K), Undo (Ctrl+Z), Redo and backups. Undo goes back 30 steps, and starts over after a reload or another tab's change. A browser holds about 5 MB, and the page says so if a save fails. The browser asks before a reload or a closed tab loses such changes, or a list that hasn't been applied. If what was saved can't be read, the page offers it as a download.
 - Tabs share the register. A form or a question is refused if another tab has changed what it would overwrite. If one tab's save fails and another then saves, the first can only download its changes.
 
-A cut list has a line for each use of a shot, such as `HBR_020 1009 1056` or `HBR_020 1009-1056`. Spaces, tabs, commas or semicolons separate the cells. A line may end with a frame count, which is checked. Under a header such as `Shot, Cut In, Cut Out`, the columns can be in any order. A count is checked under `Frames`, `Frame Count`, `Count`, `Duration`, `Cut Duration` or `Length`, and other columns are ignored. Where spaces separate the cells, two words such as `Cut In` are one heading, and only the last columns can be left blank. A line that begins with `#` and a space is a comment. The page doesn't read timecode or EDLs.
+A cut list has a line for each use of a shot, such as `HBR_020 1009 1056` or `HBR_020 1009-1056`. Spaces, tabs, commas or semicolons separate the cells. A line may end with a frame count, which is checked. Under a header such as `Shot, Cut In, Cut Out`, the columns can be in any order. A count is checked under `Frames`, `Frame Count`, `Count`, `Duration`, `Cut Duration` or `Length`, and other columns are ignored. Where spaces separate the cells, two words such as `Cut In` are one heading, and only the last columns can be left blank. A line that begins with `#` and a space is a comment. The page doesn't read timecode or EDLs. An unquoted `1,009` between commas is two cells, so write frames without a thousands mark: under a header with columns to spare, it can be read as frames 1 and 9.
 
 ## The rules
 
@@ -34,12 +26,15 @@ These come from [the brief](SPEC.md).
 2. A frame count includes both the first frame and the last.
 3. A shot is dropped only when no active cut uses it, and its history is kept.
 
-The brief leaves these open, so they were decided here.
+The brief leaves these open, and the owner has settled them.
 
 - The piles go by all the active cuts together. A shot that leaves the feature but stays in a trailer isn't dropped. A trim counts as absorbed by handles, and a move within the film as unchanged.
 - A shot that was short last week still needs extension, even if this edit doesn't touch it. Its frames aren't counted again in what the edit costs.
+- A shot whose extension awaits review stays in the extension pile, if it has an older approved version.
 - A shot with no approved version is compared with those awaiting review, or else with the range that was ordered. A rejected version never counts.
 - An extension builds on the version that takes the fewest new frames, and each end that grows gets a fresh handle. If a version awaiting review already has the frames, the job is to review it.
+- An extension's range is worked out afresh at each edit, even if it's under way. If an edit takes 2 frames of the fresh handle, the job grows by 2 frames.
+- A delivery's range starts filled in, as the range that was asked for.
 - An unknown code adds a shot. Codes ignore case.
 - A list can't be applied if it's empty or if any line can't be read, since that could drop shots by mistake.
 - Cuts are retired, and never removed. A shot can be removed only if it has never been delivered or cut in, and no cut's list has it.

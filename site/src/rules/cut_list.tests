@@ -212,3 +212,7 @@ test "a line with no header gives its own clip or a problem, whichever cell is b
   expect reading.clips == if blank == 3 { [clip("A", first, first + length)] } else { [] }
   expect reading.problems.size == Int(blank != 3)
 }
+
+test "an unquoted 1,009 between commas is two cells" {
+  expect read_list("Shot,In,Out,Reel,Note\nA,1,009,1,056") == Reading { clips: [clip("A", 1, 9)] }
+}
