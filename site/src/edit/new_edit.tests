@@ -85,6 +85,13 @@ test "a list with a bad line can't be applied" {
   expect not tab.is_visible("Apply Week 14")
 }
 
+test "a list with a row that looks like a comment can't be applied" {
+  tab = with_list("Take,Shot,In,Out\n# 3,HBR_020,1009,1056\n1,HBR_010,1009,1104")
+  expect tab.texts(css(".problems li"))
+    == ["Line 2: This could be a row or a comment. Remove the “#”, or the whole line."]
+  expect not tab.is_visible("Apply Week 14")
+}
+
 test "a list can come from a file" {
   tab = open_tab("/edit")
   tab.add_file("list.csv", "text/csv", "Shot,Cut In,Cut Out\r\nHBR_010,1009,1104\r\n".bytes)

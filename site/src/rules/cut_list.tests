@@ -216,3 +216,13 @@ test "a line with no header gives its own clip or a problem, whichever cell is b
 test "an unquoted 1,009 between commas is two cells" {
   expect read_list("Shot,In,Out,Reel,Note\nA,1,009,1,056") == Reading { clips: [clip("A", 1, 9)] }
 }
+
+test "a row that looks like a comment is refused, if the page ignores the first column" {
+  text = "Take,Shot,In,Out\n# 3,HBR_020,1009,1056\n1,HBR_010,1009,1104"
+  expect problems_in(text)
+    == ["2: This could be a row or a comment. Remove the “#”, or the whole line."]
+  expect read_list(text.replace("# 3", "3"))
+    == Reading { clips: [clip("HBR_020", 1009, 1056), clip("HBR_010", 1009, 1104)] }
+  expect read_list("# reel 1\nShot,In,Out,Take\n# HBR_020,1009,1056,3\nHBR_010,1009,1104,1")
+    == Reading { clips: [clip("HBR_010", 1009, 1104)] }
+}
