@@ -226,3 +226,25 @@ test "a row that looks like a comment is refused, if the page ignores the first 
   expect read_list("# reel 1\nShot,In,Out,Take\n# HBR_020,1009,1056,3\nHBR_010,1009,1104,1")
     == Reading { clips: [clip("HBR_010", 1009, 1104)] }
 }
+
+test "a row is a clip or a problem, whatever is in a column that the page ignores" (
+  ending: Text,
+  places: [u8; 5],
+  separator: Separator,
+) {
+  ignored = each("", "#", "# ", " # ", "// ", "-", "\"", ",", "\t# ") + lines_of(ending).join("")
+  header = laid_out(["Shot", "In", "Out", "Frames", "Take"], places, separator)
+  reading = read_list("{header}\n{laid_out(["A", "5", "9", "5", ignored], places, separator)}")
+  expect reading.clips.size + reading.problems.size == 1
+}
+
+test "a comment is passed over above a header, and under one whose first column is read" (
+  places: [u8; 5],
+  separator: Separator,
+) {
+  header = laid_out(["Shot", "In", "Out", "Frames", "Take"], places, separator)
+  row = laid_out(["A", "5", "9", "5", "3"], places, separator)
+  reading = read_list("# {row}\n{header}\n# {row}\n{row}")
+  expect reading.clips == [clip("A", 5, 9)]
+  expect reading.problems.map(it => it.line) == if header.starts_with("Take") { [3] } else { [] }
+}
