@@ -132,6 +132,15 @@ fn Header.can_hide_a_blank(self) -> Bool {
   @separator == :spaces and @columns[optional + 1..].any(it => it is not none)
 }
 
+// A column that the page ignores can hold anything, such as the take "# 3".
+fn Header.check_comment(self) {
+  if @columns[0] is none {
+    fail Unreadable {
+      message: "This could be a row or a comment. Remove the “#”, or the whole line.",
+    }
+  }
+}
+
 fn Header.cell(self, cells: [Text], column: Column) -> Text {
   position = @columns.find(column) else return ""
   cells.get(position) else ""
@@ -208,12 +217,11 @@ pub fn lines_of(text: Str) -> List<Text> {
 pub fn read_list(text: Str) -> Reading {
   var reading = Reading {}, header: Header? = none
   for index, line in lines_of(text) {
-    if line.bytes.all(it => it is ' ' | '\t' | ',' | ';') or line.trim().starts_with("# ") {
-      continue
-    }
-
+    if line.bytes.all(it => it is ' ' | '\t' | ',' | ';') { continue }
     {
-      if header is some(known) {
+      if line.trim().starts_with("# ") {
+        if header is some(known) { known.check_comment() }
+      } else if header is some(known) {
         reading.clips.push(known.read_clip(line))
       } else if read_header(line) is some(found) {
         header = found
