@@ -92,6 +92,15 @@ test "a list with a row that looks like a comment can't be applied" {
   expect not tab.is_visible("Apply Week 14")
 }
 
+test "a note with line breaks doesn't stop a list, and a problem has its line in the box" {
+  text =
+    "Shot,Note,In,Out\nHBR_010,\"add smoke\n\n# 2 is the gull\",1009,1104\nHBR_020,ok,1009,1056"
+  tab = with_list(text)
+  expect tab.texts(css(".caption .muted")) == ["13 clips, 940 frames", "2 clips, 144 frames"]
+  tab.type("Cut list", "{text}\nHBR_030,ok,1009,10x4")
+  expect tab.texts(css(".problems li")) == ["Line 6: “10x4” isn't a frame number."]
+}
+
 test "a list can come from a file" {
   tab = open_tab("/edit")
   tab.add_file("list.csv", "text/csv", "Shot,Cut In,Cut Out\r\nHBR_010,1009,1104\r\n".bytes)

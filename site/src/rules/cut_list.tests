@@ -248,3 +248,26 @@ test "a comment is passed over above a header, and under one whose first column 
   expect reading.clips == [clip("A", 5, 9)]
   expect reading.problems.map(it => it.line) == if header.starts_with("Take") { [3] } else { [] }
 }
+
+test "a quoted note can have line breaks, and later lines keep their numbers" {
+  separator = each(",", "\t", ";")
+  text = """
+    Shot,Note,In,Out
+    HBR_010,"add smoke
+
+    # 2 is the ""hero"" gull",1009,1104
+    HBR_020,ok,1009,1056
+    """
+  expect read_list(text.replace(",", separator))
+    == Reading { clips: [clip("HBR_010", 1009, 1104), clip("HBR_020", 1009, 1056)] }
+  expect problems_in("{text}\nHBR_030,ok,1009,10x4".replace(",", separator))
+    == ["6: “10x4” isn't a frame number."]
+}
+
+test "two stray quotation marks don't make a note of the row between them" {
+  text = "Shot,In,Out,Note\nHBR_010,1009,1104,\"wide gap\nHBR_020,1009,1056,rope 12\""
+  expect problems_in(text)
+    == ["2: A quotation mark is out of place.", "3: A quotation mark is out of place."]
+  expect read_list(text.replace(",", "\t"))
+    == Reading { clips: [clip("HBR_010", 1009, 1104), clip("HBR_020", 1009, 1056)] }
+}
