@@ -106,6 +106,10 @@ data Row { number: u8, range: frames.Span, miscount: Miscount }
 type Miscount = Int where -1 <= it <= 1
 
 // The cells are given as shot, first, last, count and notes, and are sorted by `places`.
+fn in_order(cells: [Text], places: [u8; 5]) -> List<Text> {
+  List.filled_by(cells.size, it => it).sorted_by(it => places[it]).map(it => cells[it])
+}
+
 fn laid_out(cells: [Text], places: [u8; 5], separator: Separator) -> Text {
   between = match separator {
     :tab => "\t"
@@ -114,11 +118,7 @@ fn laid_out(cells: [Text], places: [u8; 5], separator: Separator) -> Text {
     :spaces => "  "
   }
 
-  List
-    .filled_by(cells.size, it => it)
-    .sorted_by(it => places[it])
-    .map(it => cells[it])
-    .join(between)
+  in_order(cells, places).join(between)
 }
 
 test "a list in any layout gives each line's clip, or a problem if its count is wrong" (
@@ -270,4 +270,79 @@ test "two stray quotation marks don't make a note of the row between them" {
     == ["2: A quotation mark is out of place.", "3: A quotation mark is out of place."]
   expect read_list(text.replace(",", "\t"))
     == Reading { clips: [clip("HBR_010", 1009, 1104), clip("HBR_020", 1009, 1056)] }
+}
+
+type NotePart = words | line_break | comment | quotation_mark | separator | space
+
+// Writes a cell as a spreadsheet does.
+fn quoted(parts: [NotePart], between: Str) -> Text {
+  pieces: List<Text> = parts.map(it => match it {
+    :words => "add smoke"
+    :line_break => "\n"
+    :comment => "\n# 2 gulls"
+    :quotation_mark => "\"\""
+    :separator => between
+    :space => " "
+  })
+
+  "\"{pieces.join("")}\""
+}
+
+test "a spreadsheet's rows are read whatever their notes hold, and keep their line numbers" (
+  rows: [(Row, List<NotePart>)],
+  places: [u8; 5],
+  is_all_quoted: Bool,
+) {
+  between = each(",", "\t", ";")
+  var text = in_order(["Shot", "In", "Out", "Frames", "Notes"], places).join(between)
+  var clips = List<Clip>(), wrong = List<Size>()
+  for (row, note) in rows {
+    (first, last) = (row.range.first, row.range.last)
+    if row.miscount == 0 {
+      clips.push(Clip { code: "S_{row.number}", frames: row.range })
+    } else {
+      wrong.push(text.lines().size + 1)
+    }
+
+    var cells: List<Text> = [
+      "S_{row.number}",
+      "{first}",
+      "{last}",
+      "{last - first + 1 + row.miscount}",
+    ]
+    if is_all_quoted { cells = cells.map(it => "\"{it}\"") }
+    cells.push(quoted(note, between))
+    text.add("\n{in_order(cells, places).join(between)}")
+  }
+
+  reading = read_list(text)
+  expect reading.clips == clips
+  expect reading.problems.map(it => it.line) == wrong
+}
+
+table Stray | note: Str {
+  plain     | "ok"
+  opening   | "\"wide gap"
+  closing   | "rope 12\""
+  ditto     | "\""
+  doubled   | "a \"\" b"
+  leading   | "\"hero\" gull"
+}
+
+test "stray quotation marks never hide a row, and between tabs they don't stop the list" (
+  strays: [Stray],
+  places: [u8; 5],
+) {
+  between = each(",", "\t", ";")
+  var lines: List<Text> = [in_order(["Shot", "In", "Out", "Frames", "Notes"], places).join(between)]
+  for at, stray in strays {
+    lines.push(in_order(["S{at}", "5", "9", "5", stray.note], places).join(between))
+  }
+
+  reading = read_list(lines.join("\n"))
+  if reading.problems.is_empty() {
+    expect reading.clips == List.filled_by(strays.size, it => clip("S{it}", 5, 9))
+  } else {
+    expect between != "\t" and strays.any(it => it != :plain)
+  }
 }
