@@ -16,7 +16,11 @@ The first visit shows a sample film. Press **Compare Week 14** to see a recut, o
 - The top bar has Find (Ctrl+K), Undo (Ctrl+Z), Redo and backups. Undo goes back 30 steps, and starts over after a reload or another tab's change. A browser holds about 5 MB, and the page says so if a save fails. The browser asks before a reload or a closed tab loses such changes, or a list that hasn't been applied. If what was saved can't be read, the page offers it as a download.
 - Tabs share the register. A form or a question is refused if another tab has changed what it would overwrite. If one tab's save fails and another then saves, the first can only download its changes.
 
-A cut list has a line for each use of a shot, such as `HBR_020 1009 1056` or `HBR_020 1009-1056`. Spaces, tabs, commas or semicolons separate the cells. A line may end with a frame count, which is checked. Under a header such as `Shot, Cut In, Cut Out`, the columns can be in any order. A count is checked under `Frames`, `Frame Count`, `Count`, `Duration`, `Cut Duration` or `Length`, and other columns are ignored. Where spaces separate the cells, two words such as `Cut In` are one heading, and only the last columns can be left blank. A line that begins with `#` and a space is a comment. Under a header whose first column is ignored it could be a row, so there it's refused. The page doesn't read timecode or EDLs. An unquoted `1,009` between commas is two cells, so write frames without a thousands mark: under a header with columns to spare, it can be read as frames 1 and 9.
+A cut list has a line for each use of a shot, such as `HBR_020 1009 1056` or `HBR_020 1009-1056`. Spaces, tabs, commas or semicolons separate the cells. A line may end with a frame count, which is checked. Under a header such as `Shot, Cut In, Cut Out`, the columns can be in any order. A count is checked under `Frames`, `Frame Count`, `Count`, `Duration`, `Cut Duration` or `Length`, and other columns are ignored. Where spaces separate the cells, two words such as `Cut In` are one heading, and only the last columns can be left blank. A line that begins with `#` and a space is a comment. Under a header whose first column is ignored it could be a row, so there it's refused.
+
+Below a header with tabs, commas or semicolons, a cell in quotation marks is read through to its closing mark, with `""` for a mark inside it. So a note can have line breaks, blank lines and lines that begin with `# `. If the cell never closes, or a later line of it has a shot code and two frames in their columns, each of its lines is judged alone. A note can still come before its own row's shot and frames. A problem gives the line of the box on which its row begins.
+
+The page doesn't read timecode or EDLs. An unquoted `1,009` between commas is two cells, so write frames without a thousands mark: under a header with columns to spare, it can be read as frames 1 and 9.
 
 ## The rules
 
@@ -60,7 +64,7 @@ The rules are in site/src/rules. `stet prove` shows these for every input, whene
 
 - A count includes both ends, over one range or several. A shot's used, missing, new and added frames count each frame once, and a cut's length counts each time that it's shown.
 - A work list has a line for each job, with that job's range and count. Adding up figures across shots, as in an edit's headline, a list's total or an artist's workload, is only tested.
-- A clip that's read under a header has the code and frames in its cells, and any count there is right. Splitting lines into cells, recognizing headings, noticing a blank between spaces, lines with no header, and that a good line is accepted and none is skipped are only tested.
+- A clip that's read under a header has the code and frames in its cells, and any count there is right. Splitting lines into cells, finding where a quoted note ends, recognizing headings, noticing a blank between spaces, lines with no header, and that a good line is accepted and none is skipped are only tested.
 
 **Changes to the register**
 

@@ -1,9 +1,10 @@
 // Reads a pasted cut list. A line that was skipped would look like a dropped shot, so every line
-// that isn't blank, a comment or the header has to give either a clip or a problem.
+// that isn't blank, a comment, the header or part of a note has to give a clip or a problem.
 import csv
 import unicode
 import ./cuts { Clip }
 import ./frames { Frame }
+import ./quoting { QuotedRow }
 import ./shots
 
 pub data Problem { key line: Size, message: Text }
@@ -11,7 +12,12 @@ pub data Reading { clips: List<Clip> = [], problems: List<Problem> = [] }
 
 type Unreadable { message: Text }
 
-type Separator = tab | semicolon | comma | spaces
+table Separator | mark: Ascii? {
+  tab           | '\t'
+  semicolon     | ';'
+  comma         | ','
+  spaces        | none
+}
 
 table Column | label: Str {
   code       | "the shot"
@@ -37,13 +43,15 @@ fn separator_in(line: Str) -> Separator {
 }
 
 fn cells_of(line: Str, separator: Separator) -> List<Text> {
-  cells: List<Text> = match separator {
+  tidied(match separator {
     :tab => line.split('\t').list().map(it => Text(it))
     :spaces => line.words().list().map(it => Text(it))
     :semicolon => csv_cells(line, ';')
     :comma => csv_cells(line, ',')
-  }
+  })
+}
 
+fn tidied(cells: [Text]) -> List<Text> {
   var trimmed = cells.map(it => Text(unicode.trim(it)))
   while trimmed.last() == "" { _ = trimmed.pop() }
 
@@ -103,16 +111,15 @@ spec fn agrees(clip: Clip, column: Column, cell: Str) -> Bool {
   }
 }
 
-fn Header.read_clip(self, line: Str) -> Clip {
-  claim if succeeds and cells_of(line, @separator) returns typed {
+fn Header.read_clip(self, cells: [Text]) -> Clip {
+  claim if succeeds {
     every column in Column.all {
-      if @columns.find(column) is some(at) and typed.get(at) is some(cell) {
+      if @columns.find(column) is some(at) and cells.get(at) is some(cell) {
         agrees(result, column, cell)
       }
     }
   }
 
-  cells = cells_of(line, @separator)
   if cells.size > @columns.size {
     fail Unreadable { message: "There are more cells here than in the header." }
   }
@@ -144,6 +151,53 @@ fn Header.check_comment(self) {
 fn Header.cell(self, cells: [Text], column: Column) -> Text {
   position = @columns.find(column) else return ""
   cells.get(position) else ""
+}
+
+const lone_line = QuotedRow { line_count: 1, cells: none }
+
+// Returns the row that begins on the first of these lines. If it has no cells, each of its lines
+// has to be judged alone.
+fn Header.first_row(self, lines: [Text]) -> QuotedRow {
+  if is_comment(lines[0]) { return lone_line }
+  mark = @separator.mark else return lone_line
+  row = quoting.first_row(lines, mark)
+  cells = row.cells else return row
+  is_doubtful = row.line_count > 1 and @hides_a_row(lines[..row.line_count], cells, mark)
+  QuotedRow { ..row, cells: if is_doubtful { none } else { tidied(cells) } }
+}
+
+// Two stray quotation marks would make a note of the rows between them.
+fn Header.hides_a_row(self, lines: [Text], cells: [Text], mark: Ascii) -> Bool {
+  inner_lines = cells.flat_map(it => it.split('\n').list()[1..].map(line => Text(line)))
+  if inner_lines.any(it => @is_like_a_row(loose_cells(it, mark))) { return true }
+
+  // A note can come before the shot and its frames, which are then on the line that it ends on.
+  // That line is no second row if its shot is kept, and the first line has no frame.
+  opening = loose_cells(lines[0], mark)
+  opens_with_a_frame = @has_number(opening, :first) or @has_number(opening, :last)
+  kept = tidied(cells)
+  for index, line in lines {
+    own = loose_cells(line, mark)
+    if not @is_like_a_row(own) { continue }
+    if not kept.has(@cell(own, :code)) or (index > 0 and opens_with_a_frame) { return true }
+  }
+
+  false
+}
+
+// Splits at every separator, since the line's quotation marks are in doubt.
+fn loose_cells(line: Str, mark: Ascii) -> List<Text> {
+  tidied(line.split(mark).list().map(it => Text(it.strip_prefix(`"`)?.strip_suffix(`"`) else it)))
+}
+
+fn Header.is_like_a_row(self, cells: [Text]) -> Bool {
+  shots.read_code(@cell(cells, :code)) is not none
+    and @has_number(cells, :first)
+    and @has_number(cells, :last)
+}
+
+fn Header.has_number(self, cells: [Text], column: Column) -> Bool {
+  @cell(cells, column).to_int() is not none
 }
 
 // Reads "HBR_010 1009 1056" or "HBR_010 1009-1056", either of which may end with a count.
@@ -214,23 +268,35 @@ pub fn lines_of(text: Str) -> List<Text> {
   text.replace("\u{feff}", "").replace("\r\n", "\n").replace("\r", "\n").lines().map(it => Text(it))
 }
 
+fn is_comment(line: Str) -> Bool { line.trim().starts_with("# ") }
+
 pub fn read_list(text: Str) -> Reading {
-  var reading = Reading {}, header: Header? = none
-  for index, line in lines_of(text) {
-    if line.bytes.all(it => it is ' ' | '\t' | ',' | ';') { continue }
-    {
-      if line.trim().starts_with("# ") {
-        if header is some(known) { known.check_comment() }
-      } else if header is some(known) {
-        reading.clips.push(known.read_clip(line))
-      } else if read_header(line) is some(found) {
-        header = found
-      } else {
-        reading.clips.push(read_plain_clip(line))
+  lines = lines_of(text)
+  var reading = Reading {}, header: Header? = none, start = 0
+  while start < lines.size {
+    row = header?.first_row(lines[start..]) else lone_line
+
+    // A row that has its cells is judged once, at its first line.
+    judged = if row.cells is none { row.line_count } else { 1 }
+    for index in start..start + judged {
+      line = lines[index]
+      if line.bytes.all(it => it is ' ' | '\t' | ',' | ';') { continue }
+      {
+        if is_comment(line) {
+          if header is some(known) { known.check_comment() }
+        } else if header is some(known) {
+          reading.clips.push(known.read_clip(row.cells else cells_of(line, known.separator)))
+        } else if read_header(line) is some(found) {
+          header = found
+        } else {
+          reading.clips.push(read_plain_clip(line))
+        }
+      } catch e {
+        reading.problems.push(Problem { line: index + 1, message: e.message })
       }
-    } catch e {
-      reading.problems.push(Problem { line: index + 1, message: e.message })
     }
+
+    start += row.line_count
   }
 
   reading

@@ -62,6 +62,20 @@ test "a list that the page writes reads back the same" (listed: [(u8, frames.Spa
   expect read_list(write_list(clips)) == Reading { clips }
 }
 
+// Counts the lines that the CSV library could read as the rest of an earlier line's row.
+fn lines_in_notes(lines: [Text]) -> Size {
+  var found = Set<Size>()
+  for first in 0..lines.size {
+    for last in first + 1..lines.size {
+      rows = csv.rows(lines[first..last + 1].join("\n"), ',') catch _ { continue }
+      if rows.size > 1 { continue }
+      for index in first + 1..=last { _ = found.add(index) }
+    }
+  }
+
+  found.size
+}
+
 test "no line is passed over in silence" (endings: [Text]) {
   header = each("", "Shot In Out\n", "Notes,Shot,In,Out,Frames\n")
   lines = endings.map(it => "9{it.replace("\n", "").replace("\r", "")}")
@@ -70,7 +84,12 @@ test "no line is passed over in silence" (endings: [Text]) {
   // A drawn line such as "9,Shot,In,Out" is the header, if there isn't one yet.
   is_one_a_header =
     header.is_empty() and lines.any(it => (read_header(it) catch _ { none }) is not none)
-  expect reading.clips.size + reading.problems.size == lines.size - Int(is_one_a_header)
+  left_out = lines.size - Int(is_one_a_header) - reading.clips.size - reading.problems.size
+  expect 0 <= left_out <= if header.has(',') { lines_in_notes(lines) } else { 0 }
+}
+
+test "a line inside a quoted cell belongs to the row before it" {
+  expect problems_in("Notes,Shot,In,Out,Frames\n9,\"\n9\"") == ["2: A frame number is missing."]
 }
 
 test "only the first header is passed over" {
@@ -345,4 +364,45 @@ test "stray quotation marks never hide a row, and between tabs they don't stop t
   } else {
     expect between != "\t" and strays.any(it => it != :plain)
   }
+}
+
+test "a note is read in any column, even where its last line has cells that could be a row's" {
+  text = each(
+    "Note,Shot,In,Out\n\"add smoke, fire\ngull\",A,5,9",
+    "Shot,Note,In,Out,Frames\nA,\"add smoke\ngull\",5,9,5",
+    "Reel,Note,Shot,In,Out,Frames\n1,\"add smoke\ngull\",A,5,9,5",
+    "Note,Shot,In,Out,Reply\n\"add\nsmoke\",A,5,9,\"will\n# 2 do\"",
+  )
+  expect read_list(text.replace(",", each(",", "\t", ";"))) == Reading { clips: [clip("A", 5, 9)] }
+}
+
+test "a quoted cell that would swallow a row has each of its lines judged alone" {
+  text = each(
+    "Shot,In,Out,Note\nA,5,9,\"wide\nB,5,9\"",
+    "Shot,In,Out,Note\nA,5,9,\"wide\nA,9,5,rope 12\"",
+    "Shot,Note,In,Out\nA,\"wide\nB,rope 12\",5,9",
+    "Note,Shot,In,Out\n\"wide,A,5,9x\nrope 12\",B,5,9",
+    "Note,Shot,In,Out\n\"wide,A,5,9\nrope 12\",\"A\",1,2",
+    "Reel,Note,Shot,In,Out\n1,\"wide,A,5,9\nrope 12\",B,5,9",
+  )
+  expect problems_in(text)
+    == ["2: A quotation mark is out of place.", "3: A quotation mark is out of place."]
+}
+
+test "the lines of a cell that never closes are judged alone" {
+  text = "Shot,In,Out,Note\nA,5,9,\"wide\n\n# a comment\nB,5,9,ok\nsmoke"
+  expect problems_in(text)
+    == ["2: A quotation mark is out of place.", "6: A frame number is missing."]
+  expect read_list(text.replace(",", "\t")).clips == [clip("A", 5, 9), clip("B", 5, 9)]
+}
+
+test "a quoted cell ends with its line where there's no header, or spaces separate the cells" {
+  expect problems_in("A,5,9,\"\n\"").size == 2
+  expect problems_in("Shot In Out Note\nA 5 9 \"add\nsmoke\"")
+    == ["3: “smoke\"” isn't a shot code."]
+}
+
+test "a quotation mark in a comment opens no cell" {
+  expect read_list("Shot,In,Out,Note\n# B,5,9,\"wide\nA,5,9,ok")
+    == Reading { clips: [clip("A", 5, 9)] }
 }
