@@ -73,6 +73,23 @@ test "a file that isn't a whole register is refused" {
   expect tab.is_visible("That file isn't a backup of a shot register.")
 }
 
+test "a backup with a code in small letters, or an artist who isn't there, is refused" {
+  tab = open_tab("/")
+  choose(tab, "Download a backup")
+  backup = tab.downloads()[0].text()
+  restore(
+    tab,
+    each(
+      backup.replace("HBR_010", "hbr_010"),
+      backup.replace(`matte painting","artist":1`, `matte painting","artist":5`),
+    ),
+  )
+  expect tab.is_visible("That file isn't a backup of a shot register.")
+  tab.click("Cancel")
+  choose(tab, "Download a backup")
+  expect tab.downloads()[1].text() == backup
+}
+
 test "a new film with no name doesn't replace the old one" {
   tab = open_tab("/")
   start_film(tab, " ")
