@@ -83,7 +83,7 @@ view BackupChooser() {
 
     file = files.first() else return
     text = (await Files.read_text(file)) else ""
-    other = register.from_json(text) else {
+    other = register.from_backup(text) else {
       @is_refused = true
       return
     }

@@ -229,6 +229,7 @@ fn to_clip(typed_code: Str, first: Str, last: Str, count: Str) -> Clip {
       and agrees(result, :first, first)
       and agrees(result, :last, last)
       and agrees(result, :count, count)
+      and shots.is_code(result.code)
   }
 
   code = shots.read_code(typed_code) else fail not_a("shot code", typed_code)

@@ -43,6 +43,10 @@ pub type Register {
   claim every method except [deliver, review] { keeps_versions(old @shots, @shots) }
   // An order, a description and an artist change only on purpose.
   claim every method except [set_brief, remove_artist] { keeps_briefs(old @shots, @shots) }
+  // No change makes a register whose backup would be refused. An edit has its own claim for that.
+  claim every method except [apply_edit, add_new_shots] {
+    if (old self).is_sound() { @is_sound() }
+  }
   // What the cuts use changes only by an edit, or by retiring or reactivating one.
   claim every method { @cuts.size >= old @cuts.size }
   claim every method except [apply_edit] { keeps_lists(old @cuts, @cuts) }
@@ -89,10 +93,37 @@ spec fn changes_only(code: Str, before: Map<Text, Shot>, after: Map<Text, Shot>)
   every other: Text { other == code or after.get(other) == before.get(other) }
 }
 
-pub fn Register.new(title: Str) -> Register { Register { title, cuts: [Cut { name: "Feature" }] } }
+pub fn Register.new(title: Str) -> Register {
+  claim result.is_sound()
+
+  Register { title, cuts: [Cut { name: "Feature" }] }
+}
 
 // Returns none unless the text is a register whose parts agree, since it may be any file at all.
 pub fn from_json(text: Str) -> Register? { json.try_decode<Register>(text) }
+
+// Returns none unless the text is a register that the page could have made.
+pub fn from_backup(text: Str) -> Register? {
+  claim (result is not none) == (from_json(text) is some(film) and film.is_sound())
+  claim result is none or identical(result, from_json(text))
+
+  // The harms to avoid are a shot that no list can name, and one that goes to the next artist.
+  claim if result is some(film) {
+    every code, shot in film.shots {
+      shots.read_code(code) == code and shot.brief.artist != film.next_artist
+    }
+  }
+
+  from_json(text)
+}
+
+// Every code is written as a list's codes are read, and every shot's artist is there. This isn't a
+// claim on the type, since a register that an earlier page saved without it still has to open.
+fn Register.is_sound(self) -> Bool {
+  every code, shot in @shots {
+    shots.is_code(code) and if shot.brief.artist is some(id) { @artists.has(id) } else { true }
+  }
+}
 
 fn unused_name(typed: Str, taken: [Text]) -> Text {
   name = unicode.trim(typed)
@@ -294,6 +325,8 @@ pub fn Register.apply_edit(
   claim every i, cut in old @cuts { i == index or @cuts[i] == cut }
   claim if succeeds { (old @cuts)[index].edits.is_prefix_of(@cuts[index].edits) }
 
+  claim if (old self).is_sound() and clips.all(it => shots.is_code(it.code)) { @is_sound() }
+
   // A shot that comes into the cut or leaves it has that in its history, so it can't be removed.
   claim every _, shot in @shots {
     if succeeds and @cuts[index].uses(shot.code) != (old @cuts)[index].uses(shot.code) {
@@ -322,6 +355,7 @@ pub fn Register.apply_edit(
 
 fn Register.add_new_shots(edit self, clips: [Clip], handles: Frame, day: Date) {
   claim every clip in clips { @shots.has(clip.code) }
+  claim if (old self).is_sound() and clips.all(it => shots.is_code(it.code)) { @is_sound() }
 
   for shot in recut.new_shots(@shots, clips, handles) {
     invariant every code, earlier in old @shots { @shots.get(code) == earlier }
@@ -345,4 +379,7 @@ fn log_recut(edit shot: Shot, before: [Cut], after: [Cut], index: Size, label: S
 }
 
 // Whatever is saved or downloaded can be opened again, just as it was.
-pub proof fn opens_again(film: Register) { claim from_json(json.encode(film)) == film }
+pub proof fn opens_again(film: Register) {
+  claim from_json(json.encode(film)) == film
+  claim if film.is_sound() { from_backup(json.encode(film)) == film }
+}

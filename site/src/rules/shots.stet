@@ -8,10 +8,17 @@ pub const usual_handles: Frame = 8
 
 const code_characters = ascii_set_where(c => c is 'A'..='Z' | '0'..='9' | '_' | '-' | '.')
 
+pub fn is_code(text: Str) -> Bool {
+  not text.is_empty() and text.bytes.all(it => code_characters.has(it))
+}
+
 // Codes are kept in capitals, so that "hbr_010" in a cut list finds HBR_010.
 pub fn read_code(typed: Str) -> Text? {
+  claim if result is some(code) { is_code(code) }
+  claim if is_code(typed) { result == typed }
+
   code = unicode.trim(typed).upper_ascii()
-  if code.is_empty() or not code.bytes.all(it => code_characters.has(it)) { return none }
+  if not is_code(code) { return none }
   code
 }
 
