@@ -41,6 +41,7 @@ The brief leaves these open, and the owner has settled them.
 - A delivery's range starts filled in, as the range that was asked for.
 - An unknown code adds a shot. Codes ignore case.
 - A list can't be applied if it's empty or if any line can't be read, since that could drop shots by mistake.
+- A backup is refused if a shot's code isn't one that a list could name, such as `hbr_010`, or if a shot's artist isn't there. A register that's already saved in the browser opens even so.
 - Cuts are retired, and never removed. A shot can be removed only if it has never been delivered or cut in, and no cut's list has it.
 
 ## What's proved, and what's tested
@@ -75,6 +76,7 @@ The first five cover every method of the register, including one that's added la
 - A shot's order, description and artist change only by editing that shot or removing an artist. Editing is refused unless they're still the ones that it started from. That removing an artist only unassigns their shots is only tested.
 - No cut is removed. Only an edit changes a list, and it gives its cut exactly that list and leaves the others alone, even retired ones. Only retiring or reactivating a cut changes whether it's active.
 - A register's parts always agree. It has a cut, no two cuts have the same name, every clip's shot is there under its own code, versions are numbered in order, and the next artist's id is unused. So the text that's saved or downloaded reads back as the same register. Text from storage or a backup is checked for this when it's read.
+- A backup is accepted exactly when, besides that, every shot has a code that a list can name, and no artist or one who's there. A new film is like that, and every change keeps it so, given codes as a list's are read, so its backups are accepted. That Restore goes by this check is only tested.
 - A valid edit, change of order, delivery, review, retirement or removal of a shot is accepted, and one that's refused changes nothing. The test behind the Remove button passes exactly when a removal would.
 - A shot that an edit puts into a cut or takes out has a recut in its history. The rest of what's written in a history is only tested.
 

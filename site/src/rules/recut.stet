@@ -120,6 +120,7 @@ pub fn new_shots(known: Map<Text, Shot>, clips: [Clip], handles: Frame) -> List<
   claim every shot in result {
     not known.has(shot.code)
       and shot.versions.is_empty()
+      and shot.brief.artist is none
       and any clip in clips { clip.code == shot.code }
   }
 

@@ -114,7 +114,8 @@ pub fn from_backup(text: Str) -> Register? {
     }
   }
 
-  from_json(text)
+  film = try from_json(text)
+  if film.is_sound() { film } else { none }
 }
 
 // Every code is written as a list's codes are read, and every shot's artist is there. This isn't a

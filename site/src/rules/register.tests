@@ -185,6 +185,22 @@ test "a backup whose parts disagree is refused" {
   expect from_json(backup.replace(good, bad)) is none
 }
 
+test "a backup is refused for a code that no list can name, or an artist who isn't there" {
+  (good, bad) = each(
+    (`"A"`, `"a"`),
+    (`"A"`, `" A"`),
+    (`"A"`, `"A B"`),
+    (`"A"`, `""`),
+    (`"handles":0`, `"handles":0,"artist":2`),
+    (`"handles":0`, `"handles":0,"artist":0`),
+  )
+  expect from_backup(backup.replace(`"handles":0`, `"handles":0,"artist":1`)) is not none
+  expect from_backup(backup.replace(good, bad)) is none
+
+  // An earlier page may have accepted it, and saved it.
+  expect from_json(backup.replace(good, bad)) is not none
+}
+
 test "a backup whose versions are out of order is refused" {
   saved = json.encode(finished())
   expect from_json(saved) == finished()
