@@ -1,24 +1,7 @@
-import test_tabs { BrowserTab, css, open_tab }
-import ./screens/helpers { tally }
+import test_tabs { css, open_tab }
+import ./screens/helpers { choose, restore, start_film, tally }
 
 with test_tabs
-
-fn choose(tab: BrowserTab, item: Str) {
-  tab.click("Film and backups")
-  tab.click(item)
-}
-
-fn start_film(tab: BrowserTab, title: Str) {
-  choose(tab, "Start a new film")
-  tab.type("Name", title)
-  tab.click("Save")
-}
-
-fn restore(tab: BrowserTab, text: Str) {
-  choose(tab, "Restore a backup")
-  tab.add_file("backup.json", "application/json", text.bytes)
-  tab.drop_files(css(".drop-zone"), ["backup.json"])
-}
 
 test "a new film is empty on every screen, and its first list adds its shots" {
   tab = open_tab("/")
