@@ -1,4 +1,5 @@
 import json
+import random
 import test_tabs { BrowserTab, css, open_tab }
 import ../rules/frames { Span }
 import ../rules/cuts { Clip }
@@ -76,4 +77,94 @@ test "3 MB of text that can't be read is offered as a download, and doesn't bloc
   expect alerts(tab) == []
   tab.reload()
   expect tab.texts(css("h1")) == ["Night Train"] and alerts(tab) == []
+}
+
+type Side = left | right
+type Step = add_cut(Side) | undo(Side) | redo(Side) | reload(Side) | set_full(Bool)
+
+// The names of the cuts that a tab shows, and those that were saved when it last looked.
+data TabModel {
+  shown: List<Text>,
+  last_seen: List<Text>,
+  earlier: List<List<Text>> = [],
+  later: List<List<Text>> = [],
+  has_warning: Bool = false,
+}
+
+fn TabModel.new(on_disk: [Text]) -> TabModel { TabModel { shown: on_disk, last_seen: on_disk } }
+
+data BrowserModel { on_disk: List<Text>, tabs: List<TabModel>, is_full: Bool = false }
+
+fn BrowserModel.save(edit self, side: Side) {
+  edit own = @tabs[Int(side)]
+  own.has_warning = @is_full or own.last_seen != @on_disk
+  if own.has_warning or own.shown == @on_disk { return }
+  (@on_disk, own.last_seen) = (own.shown, own.shown)
+  if not @tabs[1 - Int(side)].has_warning { @tabs[1 - Int(side)] = TabModel(@on_disk) }
+}
+
+fn take_step(edit model: BrowserModel, tabs: [BrowserTab], step: Step, new_name: Str) {
+  match step {
+    :add_cut(side) => {
+      tabs[Int(side)].click("Add a cut")
+      tabs[Int(side)].type("Name", new_name)
+      tabs[Int(side)].click("Save")
+      edit own = model.tabs[Int(side)]
+      own.earlier.push(own.shown)
+      own.later.clear()
+      own.shown.push(new_name)
+      model.save(side)
+    }
+    :undo(side) => {
+      edit own = model.tabs[Int(side)]
+      names = own.earlier.pop() else return
+      tabs[Int(side)].click("Undo")
+      own.later.push(replace(edit own.shown, names))
+      model.save(side)
+    }
+    :redo(side) => {
+      edit own = model.tabs[Int(side)]
+      names = own.later.pop() else return
+      tabs[Int(side)].click("Redo")
+      own.earlier.push(replace(edit own.shown, names))
+      model.save(side)
+    }
+    :reload(side) => {
+      tabs[Int(side)].reload()
+      model.tabs[Int(side)] = TabModel(model.on_disk)
+    }
+    :set_full(is_full) => {
+      for tab in tabs { tab.set_storage_full(is_full) }
+      model.is_full = is_full
+    }
+  }
+}
+
+test "what's saved outlasts a reload and shows in every tab, and a tab that couldn't save says so" {
+  set_time_limit(4m)
+  var rng = random.new(each(0..4))
+  tabs = [open_tab("/cuts"), open_tab("/cuts")]
+
+  // Nothing may depend on the 5 MB that a site has for text.
+  tabs[0].store(:local, "filler", "x".repeat(5_235_000))
+
+  on_disk: List<Text> = ["Feature", "Trailer", "Teaser"]
+  var model = BrowserModel { on_disk, tabs: List.filled(2, TabModel(on_disk)) }
+  for number in 0..30 {
+    side = Side.all[rng.below(2)]
+    step: Step = match rng.below(8) {
+      0..=2 => :add_cut(side)
+      3 | 4 => :undo(side)
+      5 => :redo(side)
+      6 => :reload(side)
+      else => :set_full(not model.is_full)
+    }
+
+    take_step(edit model, tabs, step, "{number}")
+    for at, tab in tabs {
+      expect tab.texts(css("article h2")) == model.tabs[at].shown
+      expect tab.is_visible("Download them now") == model.tabs[at].has_warning
+      expect tab.is_disabled("Undo") == model.tabs[at].earlier.is_empty()
+    }
+  }
 }
