@@ -13,8 +13,15 @@ The first visit shows a sample film. Press **Compare Week 14** to see a recut, o
 - **New edit** takes the whole list for one cut, and sorts its shots into unchanged, absorbed by handles, needing extension, dropped and new. Nothing changes until you apply it.
 - **Work** has every open job, to copy as a message or download as CSV.
 - **Cuts** has the feature and its trailers, with their lists, and **Artists** has each person's workload.
-- The top bar has Find (Ctrl+K), Undo (Ctrl+Z), Redo and backups. Undo goes back 30 steps, and starts over after a reload or another tab's change. A browser holds about 5 MB, and the page says so if a save fails. The browser asks before a reload or a closed tab loses such changes, or a list that hasn't been applied. If what was saved can't be read, the page offers it as a download.
+- The top bar has Find (Ctrl+K), Undo (Ctrl+Z), Redo and backups. Undo goes back 30 steps, and starts over after a reload or another tab's change. The page says so if a save fails. The browser asks before a reload or a closed tab loses such changes, one that's still being saved, or a list that hasn't been applied.
 - Tabs share the register. A form or a question is refused if another tab has changed what it would overwrite. If one tab's save fails and another then saves, the first can only download its changes.
+
+The register is kept in IndexedDB, and may grow as large as the browser lets a site's data grow. A change shows once it's on disk, or together with the warning that it isn't.
+
+- While the register is being opened, the page shows no film and takes no change. If the browser won't open its storage, the page says so, shows the sample, and saves nothing until it's reloaded.
+- A register that an earlier page kept in localStorage opens as it was, and moves at the first change. That old copy is then removed, and is never read again even if it comes back. So reload any tab that still has the earlier page.
+- If what was saved can't be read, the page offers it as a download until the first change, and it doesn't block saves.
+- Tabs take turns to save. Over plain http, other than on localhost, a browser has no lock for that, so of two changes that are saved at the same moment, one can be lost.
 
 A cut list has a line for each use of a shot, such as `HBR_020 1009 1056` or `HBR_020 1009-1056`. Spaces, tabs, commas or semicolons separate the cells. A line may end with a frame count, which is checked. Under a header such as `Shot, Cut In, Cut Out`, the columns can be in any order. A count is checked under `Frames`, `Frame Count`, `Count`, `Duration`, `Cut Duration` or `Length`, and other columns are ignored. Where spaces separate the cells, two words such as `Cut In` are one heading, and only the last columns can be left blank. A line that begins with `#` and a space is a comment. Under a header whose first column is ignored it could be a row, so there it's refused.
 
@@ -82,12 +89,15 @@ The first five cover every method of the register, including one that's added la
 
 The rest is only tested, by `stet test`. That includes refusing an empty or unreadable list, adding a shot, artists, the browser's storage, Undo, two tabs at once, the questions before work is lost, and all that the page draws or exports. The piles are also compared with a model that looks at each frame. Random runs of every kind of change check that an applied edit is the one that was shown, and that each history adds up to its shot.
 
-It was timed by hand with 1,500 shots. A paste took about a second and a half, a keystroke in the list about a quarter of one, and applying it about half of one.
+Page tests save films of 7 MB and 14 MB. site/test/slow_disk.py holds up Chromium's storage, to try a register that's still being opened and two tabs that save at once. It needs Python, and runs with `stet test --scripts`.
+
+It was timed by hand with 1,500 shots, each with eight versions and a long history, which is 7 MB. Opening it took under two seconds, and a review, a comparison or applying a list up to one. Twice that film takes about twice as long.
 
 ## The page's parts
 
 In site/src, state/ has what's saved, parts/ has the shared views, and the screens are in edit/, jobs/, screens/ and shot/. They use Stet's look, data table, code field, dialogs, tabs, menus, toasts, tooltips, shortcuts, uploads, avatars, icons and undo. These parts were left out:
 
+- storage.records lets the later of two tabs' saves win, and doesn't give back a record that can't be read, so state/ keeps one file itself.
 - extra/diff_view compares text, and what matters here is frames.
 - extra/sortable isn't needed, since the order of a cut belongs to the editor.
 - extra/zoomable enlarges both ways, and a long timeline only needs to scroll sideways.

@@ -7,11 +7,15 @@ import ./layout { Layout }
 import ./screens/artists
 import ./screens/cut_cards
 import ./screens/overview
+import ./state/disk { BrowserDisk, Disk }
 import ./state/store
+import ./state/turns
+
+with Disk = BrowserDisk {}
 
 // The router's own question would also hold up links and Back, which lose nothing here.
 task ask_before_unloading {
-  run while store.is_unsaved or new_edit.has_own_list
+  run while turns.is_saving or store.is_unsaved or new_edit.has_own_list
 
   window.on_beforeunload(event => event.prevent_default())
 }

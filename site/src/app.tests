@@ -1,6 +1,7 @@
 import json
 import test_tabs { css, open_tab }
 import ./rules/sample
+import ./screens/helpers { save_elsewhere, saved }
 
 with test_tabs
 
@@ -45,9 +46,9 @@ test "no dialog changes something that another tab has changed since it opened" 
 
   tab = open_tab(address)
   for opener in openers { tab.click(opener) }
-  tab.store(:unsent, "register", other)
+  save_elsewhere(tab, other)
   tab.click(answer)
-  expect tab.stored(:unsent, "register") == other
+  expect saved(tab) == other
   expect tab.screen().contains("changed in another tab")
 }
 

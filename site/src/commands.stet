@@ -16,11 +16,15 @@ pub const all = [
 
 var is_finding = false
 
-pub fn run(command: Command) {
+pub action run(command: Command) {
+  overlap if running
+
   match command {
     :find => @is_finding = true
-    :undo => if store.step_back() { toasts.show("The last change was undone.", duration: 2s) }
-    :redo => if store.step_forward() { toasts.show("The change was made again.", duration: 2s) }
+    :undo => if await store.step_back() { toasts.show("The last change was undone.", duration: 2s) }
+    :redo => if await store.step_forward() {
+      toasts.show("The change was made again.", duration: 2s)
+    }
   }
 }
 

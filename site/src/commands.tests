@@ -1,5 +1,6 @@
 import test_tabs { BrowserTab, css, open_tab }
-import ./screens/helpers { tally }
+import ./screens/helpers { FakeDisk, saved, tally }
+import ./state/disk { Disk }
 
 with test_tabs
 
@@ -33,15 +34,10 @@ test "two tabs keep each other's changes, and neither can undo the other's" {
   expect tally(second) == "11 1 0 1 1" and first.is_disabled("Undo")
 }
 
-test "Undo doesn't erase a change that this tab hasn't heard of yet" {
+test "Undo doesn't erase a change that this tab hasn't heard of yet" with Disk = FakeDisk {} {
   tab = open_tab("/")
   decide(tab, "STM_050", "Approve v002")
-  tab.store(
-    :unsent,
-    "register",
-    tab.stored(:unsent, "register")?.replace("Lantern", "Lamp"),
-    is_heard: false,
-  )
+  Disk.text = Disk.text?.replace("Lantern", "Lamp")
   tab.click("Undo")
   expect tab.texts(css("h1")) == ["The Lamp Keeper"]
 }
@@ -54,7 +50,7 @@ test "a tab whose save failed never erases what another tab has saved since" {
   first.click("Undo")
   first.set_storage_full(false)
   decide(second, "HBR_020", "Reject v001")
-  saved = second.stored(:unsent, "register")
+  theirs = saved(second)
 
   match each(0..3) {
     0 => decide(first, "STM_050", "Reject v002")
@@ -62,7 +58,7 @@ test "a tab whose save failed never erases what another tab has saved since" {
     else => first.click("Redo")
   }
 
-  expect second.stored(:unsent, "register") == saved
+  expect theirs is not none and saved(second) == theirs
   expect tally(second) == "9 1 1 2 1" and first.is_visible("Download them now")
 }
 

@@ -24,8 +24,8 @@ fn download_backup() {
 }
 
 fn download_unreadable() {
-  text = store.saved_text() else return
-  Files.download(File([text], "Unreadable register {store.today()}.json"))
+  bytes = store.unreadable_bytes() else return
+  Files.download(Files.from_bytes("Unreadable register {store.today()}.json", "", bytes))
 }
 
 action replace_film(other: Register) {
@@ -39,7 +39,7 @@ action replace_film(other: Register) {
     accept: "Replace",
     is_destructive: true,
   ) {
-    store.change_as_asked(seen, (film, _) => film = other)
+    await store.change_as_asked(seen, (film, _) => film = other)
   }
 }
 
@@ -122,7 +122,7 @@ pub view SavingProblems() {
         <button class="link" on.click={download_backup()}>"Download them now"</button>
       </span>
     </div>
-  } else if store.is_unreadable {
+  } else if store.access == :unreadable {
     <div class="alert danger" role="alert">
       <span>
         "The saved register can't be read, so this is the sample. "
@@ -130,5 +130,9 @@ pub view SavingProblems() {
         " before you change anything, and then restore a backup."
       </span>
     </div>
+  } else if store.access == :refused {
+    <p class="alert danger" role="alert">
+      "This browser wouldn't open its storage, so this is the sample, and changes won't be saved. Reload to try again."
+    </p>
   }
 }

@@ -1,5 +1,5 @@
-import test_tabs { css, open_tab }
-import ./screens/helpers { choose, restore, start_film, tally }
+import test_tabs { BrowserTab, css, open_tab }
+import ./screens/helpers { choose, restore, save_elsewhere, saved, start_film, tally }
 
 with test_tabs
 
@@ -110,9 +110,14 @@ test "once there's room again, the next save has the changes that failed" {
   expect tally(tab) == "11 0 1 1 1"
 }
 
+// Saves the text where this page keeps the register, or where earlier pages did.
+fn save_anywhere(tab: BrowserTab, text: Str) {
+  if each(true, false) { save_elsewhere(tab, text) } else { tab.store(:unsent, "register", text) }
+}
+
 test "the page says so when what was saved can't be read" {
   tab = open_tab("/")
-  tab.store(:unsent, "register", "damaged")
+  save_anywhere(tab, "damaged")
   expect tab.has_text(css("main"), "The saved register can't be read")
 }
 
@@ -126,10 +131,11 @@ test "what was saved can be downloaded even if it can't be read, and a new film 
   )
 
   tab = open_tab("/cuts")
-  tab.store(:unsent, "register", damaged)
+  save_anywhere(tab, damaged)
   tab.reload()
   tab.click("Download what was saved")
   expect tab.downloads()[0].text() == damaged
   start_film(tab, "Night Train")
-  expect register.from_json(tab.stored(:unsent, "register") else "")?.title == "Night Train"
+  expect register.from_json(saved(tab) else "")?.title == "Night Train"
+  expect tab.stored_file("register.unread")?.text() == damaged
 }

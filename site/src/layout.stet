@@ -31,11 +31,15 @@ pub view Layout(children: view()) {
         <a href="/cuts" aria-current={current("cuts")}><Icon name={icons.film}/>"Cuts"</a>
         <a href="/artists" aria-current={current("artists")}><Icon name={icons.users}/>"Artists"</a>
       </nav>
-      <Tools/>
+      if store.access != :opening { <Tools/> }
     </header>
     <main class="flow">
       <SavingProblems/>
-      children()
+      if store.access == :opening {
+        <p class="empty" role="status">"Opening the register…"</p>
+      } else {
+        children()
+      }
     </main>
     if opened.code is some(code) and store.film.shots.get(code) is some(shot) {
       <ShotPanel key={code} shot={shot}/>

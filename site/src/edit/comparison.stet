@@ -25,7 +25,7 @@ pub view Comparison(cut: Cut, label: Str, clips: [Clip], changes: [Change], on.a
 
   <div class="row">
     <h2>{headline(changes.count(it => it.loses_approval()), @added)}</h2>
-    <button class="primary end" on.click={on.apply()}>"Apply {label}"</button>
+    <button class="primary end" on.click={await on.apply()}>"Apply {label}"</button>
   </div>
   <dl class="tally">
     for outcome in Outcome.all {

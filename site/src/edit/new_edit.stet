@@ -74,15 +74,17 @@ action open_file(file: File) {
 }
 
 fn apply(label: Str, new_handles: Frame) {
-  store.change(
-    (film, day) => film.apply_edit(@chosen_cut, label, @reading.clips, new_handles, day)
+  // The fields can change during the wait.
+  (cut, text, clips) = (@chosen_cut, copy @list, copy @reading.clips)
+  await store.change(
+    (film, day) => film.apply_edit(cut, label, clips, new_handles, day)
   ) catch refusal {
     toasts.show(refusal.message, kind: :error)
     return
   }
 
   toasts.show("{label} is now in the register.", kind: :success)
-  fill_in("")
+  if @list == text { fill_in("") }
   @typed_label = ""
   router.push("/work")
 }
@@ -112,7 +114,7 @@ view NewEdit() at "/edit" in Layout {
             cut={cut}
             label={label}
             clips={@reading.clips}
-            on.apply={apply(label, handles)}
+            on.apply={await apply(label, handles)}
             changes={@changes}
           />
         } else {

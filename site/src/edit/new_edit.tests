@@ -1,6 +1,7 @@
 import test_tabs { BrowserTab, css, open_tab }
 import ../rules/sample { week_14 }
-import ../screens/helpers { history, tally }
+import ../screens/helpers { FakeDisk, history, tally }
+import ../state/disk { Disk }
 
 with test_tabs
 
@@ -159,16 +160,16 @@ test "a shot that's short at both ends has each of its frames counted once, on e
   expect tab.texts(css(".lane small"))[0] == "999–1020, 1067 (23)"
 }
 
-test "a list isn't applied to a cut that another tab has just retired" {
+test "a list isn't applied to a cut that another tab has just retired" with Disk = FakeDisk {} {
   tab = with_list(week_14)
   tab.click("Apply Week 14")
   tab.click("New edit")
   tab.type("Cut list", "HBR_010 1009 1104")
-  retired = tab.stored(:unsent, "register")?.replace(`"is_active":true`, `"is_active":false`)
-  tab.store(:unsent, "register", retired, is_heard: false)
+  retired = Disk.text?.replace(`"is_active":true`, `"is_active":false`)
+  Disk.text = retired
   tab.click("Apply Week 15")
   expect tab.is_visible("That cut is retired. Make it active before you give it a new list.")
-  expect tab.stored(:unsent, "register") == retired
+  expect Disk.text == retired
   expect tab.value("Cut list") == "HBR_010 1009 1104"
 }
 

@@ -9,7 +9,7 @@ pub const bad_range = "Give a first frame and a last frame, in that order."
 // A click outside doesn't close it, since that would lose what was typed.
 pub view FormDialog(title: Str, accept: Str, problem: Str, on.submit, on.close, children: view()) {
   <dialog.AlertDialog aria-label={title} on.close={on.close()}>
-    <form on.submit={on.submit()}>
+    <form on.submit={await on.submit()}>
       <h2>{title}</h2>
       children()
       if not problem.is_empty() { <p class="alert danger" role="alert">{problem}</p> }
@@ -73,7 +73,7 @@ pub view NameDialog(title: Str, named: Named, warning: Str = "", on.close) {
   }
 
   fn save() {
-    store.change((film, _) => give_name(edit film)) catch refusal {
+    await store.change((film, _) => give_name(edit film)) catch refusal {
       @problem = refusal.message
       return
     }
@@ -85,7 +85,7 @@ pub view NameDialog(title: Str, named: Named, warning: Str = "", on.close) {
     title={title}
     accept="Save"
     problem={@problem}
-    on.submit={save()}
+    on.submit={await save()}
     on.close={on.close()}
   >
     if not warning.is_empty() { <p class="alert warning">{warning}</p> }

@@ -54,7 +54,7 @@ pub type Register {
     every i, cut in old @cuts { @cuts.get(i)?.is_active == cut.is_active }
   }
 
-pub Register is Json
+pub Register is Json { is_saved = true }
 
 spec fn keeps_history(before: Map<Text, Shot>, after: Map<Text, Shot>) -> Bool {
   every code, earlier in before {

@@ -43,12 +43,12 @@ view CutCard(index: Size, cut: Cut) {
     detail = "No other active cut uses {locale.list(first_few(dropped))}. All versions and history will be kept."
     question = "Retire {cut.name} and drop {dropped.size.with_noun("shot", "shots")}?"
     if dropped.is_empty() or await dialog.confirm(question, detail: detail, accept: "Retire it") {
-      store.change_as_asked(seen, (film, day) => film.set_active(index, false, day))
+      await store.change_as_asked(seen, (film, day) => film.set_active(index, false, day))
     }
   }
 
   fn reactivate() {
-    store.change_or_warn((film, day) => film.set_active(index, true, day))
+    await store.change_or_warn((film, day) => film.set_active(index, true, day))
   }
 
   <article class="card stack" aria-label={cut.name}>
@@ -70,7 +70,9 @@ view CutCard(index: Size, cut: Cut) {
             "Edit the list"
           </button>
         } else {
-          <button aria-label="Reactivate {cut.name}" on.click={reactivate()}>"Reactivate"</button>
+          <button aria-label="Reactivate {cut.name}" on.click={await reactivate()}>
+            "Reactivate"
+          </button>
         }
       </div>
     </div>

@@ -1,5 +1,6 @@
 // Steps and questions that the page tests share.
 import test_tabs { BrowserTab, css }
+import ../state/disk { Disk }
 
 // Returns the counts along the top of a screen, from left to right.
 pub fn tally(tab: BrowserTab) -> Text { tab.texts(css(".tally dd")).join(" ") }
@@ -23,4 +24,27 @@ pub fn restore(tab: BrowserTab, text: Str) {
   choose(tab, "Restore a backup")
   tab.add_file("backup.json", "application/json", text.bytes)
   tab.drop_files(css(".drop-zone"), ["backup.json"])
+}
+
+// Returns the text of the saved register.
+pub fn saved(tab: BrowserTab) -> Text? { tab.stored_file("register")?.text() }
+
+// Saves this text as the register, as another tab would.
+pub fn save_elsewhere(tab: BrowserTab, text: Str) { tab.store_file("register", text.bytes) }
+
+// A test changes `text` as another tab would whose save this one hasn't heard of.
+pub data FakeDisk { text: Text? = none, is_refusing: Bool = false }
+
+pub FakeDisk is Disk {
+  fn read(self) -> Disk.read {
+    if @is_refusing { return :refused }
+    :found((@text else return :missing).bytes)
+  }
+
+  fn write(edit self, bytes: [u8]) -> Disk.write {
+    @text = bytes.utf8_lossy()
+    :saved
+  }
+
+  fn set_aside(self, _bytes: [u8]) -> Disk.set_aside { :saved }
 }

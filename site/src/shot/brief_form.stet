@@ -31,7 +31,7 @@ pub view BriefForm(shot: Shot?, on.close) {
       return
     }
 
-    store.change((film, day) => match @seen {
+    await store.change((film, day) => match @seen {
       some(existing) => film.set_brief(existing.code, existing.brief, brief, day)
       none => film.add_shot(@code, brief, day)
     }) catch refusal {
@@ -47,7 +47,7 @@ pub view BriefForm(shot: Shot?, on.close) {
     title={if shot is some(existing) { "Edit {existing.code}" } else { "A new shot" }}
     accept="Save"
     problem={@problem}
-    on.submit={save()}
+    on.submit={await save()}
     on.close={on.close()}
   >
     if shot is none {

@@ -19,7 +19,7 @@ pub view ShotPanel(shot: Shot) {
   live artist = store.film.artist_name(shot.brief.artist) else "Unassigned"
 
   fn remove() {
-    store.change_or_warn((film, _) => film.remove_shot(shot.code))
+    await store.change_or_warn((film, _) => film.remove_shot(shot.code))
     opened.close()
   }
 
@@ -33,7 +33,7 @@ pub view ShotPanel(shot: Shot) {
             <Icon name={icons.pencil}/>"Edit"
           </button>
           if store.film.can_remove(shot.code) {
-            <button class="ghost" on.click={remove()}>"Remove"</button>
+            <button class="ghost" on.click={await remove()}>"Remove"</button>
           }
           <button class="ghost icon" aria-label="Close" autofocus on.click={opened.close()}>
             <Icon name={icons.x}/>

@@ -1,7 +1,7 @@
 import json
 import test_tabs { css, open_tab }
 import ../rules/sample
-import ../screens/helpers { history, verdict }
+import ../screens/helpers { history, save_elsewhere, verdict }
 
 with test_tabs
 
@@ -58,6 +58,6 @@ test "a shot that a cut has isn't offered for removal, even if a backup left out
   tab = open_tab("/?shot=TWR_020")
   shot = sample.film().shots.get("TWR_020") else panic("the sample has it")
   forgetful = json.encode(Shot { ..shot, history: [] })
-  tab.store(:unsent, "register", json.encode(sample.film()).replace(json.encode(shot), forgetful))
+  save_elsewhere(tab, json.encode(sample.film()).replace(json.encode(shot), forgetful))
   expect history(tab).is_empty() and not tab.is_visible("Remove")
 }

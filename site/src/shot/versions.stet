@@ -40,7 +40,7 @@ view VersionRow(code: Str, version: Version) {
   ]
 
   fn decide(review: Review) {
-    store.change_or_warn((film, day) => film.review(code, version.number, review, day))
+    await store.change_or_warn((film, day) => film.review(code, version.number, review, day))
   }
 
   <li>
@@ -55,7 +55,7 @@ view VersionRow(code: Str, version: Version) {
     // Reopen.
     <div class="row">
       if version.review != :pending {
-        <button class="small ghost" aria-label="Reopen {@name}" on.click={decide(:pending)}>
+        <button class="small ghost" aria-label="Reopen {@name}" on.click={await decide(:pending)}>
           "Reopen"
         </button>
       }
@@ -64,7 +64,7 @@ view VersionRow(code: Str, version: Version) {
           class="small"
           aria-label="Reject {@name}"
           aria-pressed={version.review == :rejected}
-          on.click={decide(:rejected)}
+          on.click={await decide(:rejected)}
         >
           "Reject"
         </button>
@@ -72,7 +72,7 @@ view VersionRow(code: Str, version: Version) {
           class="small"
           aria-label="Approve {@name}"
           aria-pressed={version.review == :approved}
-          on.click={decide(:approved)}
+          on.click={await decide(:approved)}
         >
           "Approve"
         </button>
@@ -92,7 +92,7 @@ view DeliveryForm(code: Str, expected: Span, on.close) {
       return
     }
 
-    store.change((film, day) => film.deliver(code, delivered, @note, day)) catch refusal {
+    await store.change((film, day) => film.deliver(code, delivered, @note, day)) catch refusal {
       @problem = refusal.message
       return
     }
@@ -104,7 +104,7 @@ view DeliveryForm(code: Str, expected: Span, on.close) {
     title="A new version of {code}"
     accept="Log it"
     problem={@problem}
-    on.submit={save()}
+    on.submit={await save()}
     on.close={on.close()}
   >
     <p class="muted">"Give the whole range that was delivered, including its handles."</p>

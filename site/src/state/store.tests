@@ -1,9 +1,10 @@
 import json
 import random
 import test_tabs { BrowserTab, css, open_tab }
+import ../rules/cut_list
 import ../rules/frames { Span }
 import ../rules/cuts { Clip }
-import ../screens/helpers { choose, restore, start_film, tally }
+import ../screens/helpers { FakeDisk, choose, restore, save_elsewhere, start_film, tally }
 
 with test_tabs
 
@@ -77,6 +78,80 @@ test "3 MB of text that can't be read is offered as a download, and doesn't bloc
   expect alerts(tab) == []
   tab.reload()
   expect tab.texts(css("h1")) == ["Night Train"] and alerts(tab) == []
+}
+
+// Returns the sample with Week 14 applied.
+fn week_14_applied() -> Text {
+  var recut = sample.film()
+  day = Date.of(2027, 1, 8) else panic("that's a date")
+  recut.apply_edit(0, "Week 14", cut_list.read_list(sample.week_14).clips, 8, day)
+  json.encode(recut)
+}
+
+test "a register that an earlier page saved opens, and never comes back over later work" {
+  set_time_limit(2m)
+  tab = with_old_copy(week_14_applied(), "/cuts")
+  expect tab.texts(css(".edits strong"))[0] == "Week 14"
+  tab.visit("/?shot=STM_050")
+  tab.click("Approve v002")
+
+  // A crash can bring the old copy back, and so can a tab that still has the earlier page.
+  if each(false, true) { tab.store(:unsent, "register", week_14_applied()) }
+  for _ in 0..2 {
+    tab.reload()
+    expect tab.attribute("Approve v002", "aria-pressed") == "true"
+  }
+
+  tab.click("Close")
+  expect tally(tab) == "9 3 0 2 1" and alerts(tab) == []
+
+  // Nor does it stand in for a later register that can't be read.
+  tab.store_file("register", [0xff, 0xfe])
+  tab.reload()
+  tab.click("Download what was saved")
+  expect tally(tab) == "10 1 1 1 1" and tab.downloads()[0].body == [0xff, 0xfe]
+}
+
+test "the old copy stays until the register has been saved in its new place" {
+  tab = with_old_copy(week_14_applied(), "/cuts")
+  tab.set_storage_full(true)
+  tab.click("Reactivate Teaser")
+  expect tab.stored(:unsent, "register") == week_14_applied()
+  tab.set_storage_full(false)
+  tab.click("Rename Teaser")
+  tab.type("Name", "Promo")
+  tab.click("Save")
+  expect tab.stored(:unsent, "register") is none and alerts(tab) == []
+}
+
+test "a register that an earlier page saved opens, even if it would be refused as a backup" {
+  tab = with_old_copy(week_14_applied().replace("HBR_010", "hbr_010"))
+  expect tab.is_visible("hbr_010") and alerts(tab) == []
+}
+
+test "the sample never shows in place of a register that's being opened" {
+  tab = open_tab(each("/", "/?shot=STM_050", "/cuts"))
+  save_elsewhere(tab, json.encode(Register("Night Train")))
+  expect tab.title().ends_with("Night Train")
+  always(() => not (tab.title() + tab.screen()).contains("Lantern"), () => tab.reload())
+  expect tab.title().ends_with("Night Train")
+}
+
+test "a register that the browser wouldn't open is never saved over"
+    with Disk = FakeDisk { text: week_14_applied(), is_refusing: true } {
+  tab = open_tab("/cuts")
+  expect tab.has_text(css("main"), "This browser wouldn't open its storage")
+  Disk.is_refusing = each(true, false)
+  start_film(tab, "Night Train")
+  expect tab.is_visible("Download them now") and Disk.text == week_14_applied()
+}
+
+test "a change isn't saved while the browser won't say what it would replace"
+    with Disk = FakeDisk {} {
+  tab = open_tab("/cuts")
+  Disk.is_refusing = true
+  tab.click("Reactivate Teaser")
+  expect tab.is_visible("Download them now") and Disk.text is none
 }
 
 type Side = left | right
