@@ -1,6 +1,6 @@
 import test_tabs { BrowserTab, css, open_tab }
 import ../rules/sample { week_14 }
-import ../screens/helpers { FakeDisk, history, tally }
+import ../screens/helpers { FakeDisk, choose, history, restore, start_film, tally }
 import ../state/disk { Disk }
 
 with test_tabs
@@ -189,4 +189,23 @@ test "new shots aren't ordered with other handles than the ones that were typed"
   tab.type("Handles for new shots", "12f")
   expect not tab.is_visible("Apply Week 14")
   expect tab.is_visible("Give the handles for new shots, or 0 for none.")
+}
+
+test "the sample's list doesn't follow into a new film" {
+  tab = open_tab("/")
+  tab.click("Compare Week 14")
+  start_film(tab, "Night Train")
+  expect tab.value("Cut list") == "" and tab.texts(css("option:checked")) == ["Feature"]
+}
+
+test "a list of one's own waits for a cut to be chosen, once the film has been replaced" {
+  tab = with_list("HBR_010 1030 1040")
+  tab.type("Cut", "Trailer")
+  expect tab.is_visible("Apply Trailer 2")
+  choose(tab, "Load the sample film")
+  tab.click("Replace")
+  expect tab.value("Cut list") == "HBR_010 1030 1040"
+  expect tab.texts(css(".results")) == ["Choose an active cut to compare the list with."]
+  tab.type("Cut", "Feature")
+  expect tab.is_visible("Apply Week 14")
 }
