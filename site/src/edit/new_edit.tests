@@ -1,4 +1,6 @@
+import json
 import test_tabs { BrowserTab, css, open_tab }
+import ../rules/register { Register }
 import ../rules/sample { week_14 }
 import ../screens/helpers { FakeDisk, choose, history, restore, start_film, tally }
 import ../state/disk { Disk }
@@ -208,4 +210,101 @@ test "a list of one's own waits for a cut to be chosen, once the film has been r
   expect tab.texts(css(".results")) == ["Choose an active cut to compare the list with."]
   tab.type("Cut", "Feature")
   expect tab.is_visible("Apply Week 14")
+}
+
+type Waiting = blank | given | changed
+type Way = new_film | backup | sample | undo | redo | other_tab
+
+// Replaces the film in this way. `prepare` runs while the sample is still there.
+fn replace_film(tab: BrowserTab, way: Way, prepare: fn()) {
+  match way {
+    :undo => {
+      start_film(tab, "Night Train")
+      choose(tab, "Load the sample film")
+      tab.click("Replace")
+    }
+    :redo => {
+      start_film(tab, "Night Train")
+      tab.click("Undo")
+    }
+    else => {}
+  }
+
+  prepare()
+  match way {
+    :new_film => start_film(tab, "Night Train")
+    :backup => restore(
+      tab,
+      json.encode(sample.film())
+        .replace(`"Feature","is_active":true`, `"Feature","is_active":false`),
+    )
+    :sample => choose(tab, "Load the sample film")
+    :undo => tab.click("Undo")
+    :redo => tab.click("Redo")
+    :other_tab => start_film(open_tab("/cuts"), "Night Train")
+  }
+
+  if way is :backup | :sample { tab.click("Replace") }
+}
+
+test "however a film is replaced, no list is compared with a cut that wasn't chosen for it" {
+  set_time_limit(6m)
+  (way, waiting) = (each(Way.all), each(Waiting.all))
+  tab = open_tab("/edit")
+  replace_film(tab, way, () => {
+    tab.type("Cut", "Trailer")
+    if waiting != :blank { tab.click("Start from the current list") }
+    if waiting == :changed { tab.type("Cut list", "STM_010 1040 1087") }
+  })
+
+  if waiting == :changed {
+    expect tab.value("Cut list") == "STM_010 1040 1087" and tab.value("Cut") == ""
+    expect tab.texts(css(".results")) == ["Choose an active cut to compare the list with."]
+  } else {
+    // The backup's first cut is retired.
+    expect tab.value("Cut list") == ""
+      and tab.value("Cut") == if way == :backup { "1" } else { "0" }
+  }
+}
+
+test "a list keeps its cut for as long as the film is the same one" {
+  set_time_limit(3m)
+  tab = open_tab("/edit")
+  start_film(tab, "Night Train")
+  choose(tab, "Load the sample film")
+  tab.click("Replace")
+  tab.type("Cut", "Trailer")
+  tab.click("Start from the current list")
+
+  changer = if each(true, false) { tab } else { open_tab("/cuts") }
+  choose(changer, "Rename this film")
+  changer.type("Name", "Lamp")
+  changer.click("Save")
+  changer.click("Undo")
+  changer.click("Redo")
+  choose(changer, "Load the sample film")
+  changer.click("Cancel")
+  start_film(changer, " ")
+  changer.click("Cancel")
+  expect tab.title() == "New edit · Lamp" and tab.is_visible("Apply Trailer 2")
+}
+
+test "a list isn't applied to a film that has just replaced its own" with Disk = FakeDisk {} {
+  tab = with_list(week_14)
+  other = json.encode(Register("Night Train"))
+  Disk.text = other
+  tab.click("Apply Week 14")
+  expect Disk.text == other and tab.screen().contains("changed in another tab")
+  expect tab.value("Cut list") == week_14 and tab.value("Cut") == ""
+}
+
+test "a yes to a cut's list doesn't bring it into a film that has replaced that cut's" {
+  tab = with_list("HBR_010 1009 1100")
+  tab.click("Cuts")
+  tab.click("Edit the list of Feature")
+  start_film(open_tab("/cuts"), "Night Train")
+  tab.click("Discard it")
+  expect tab.screen().contains("changed in another tab")
+  tab.click("New edit")
+  expect tab.value("Cut list") == "HBR_010 1009 1100"
 }
