@@ -49,6 +49,7 @@ The brief leaves these open, and the owner has settled them.
 - An unknown code adds a shot. Codes ignore case.
 - A list can't be applied if it's empty or if any line can't be read, since that could drop shots by mistake.
 - A backup is refused if a shot's code isn't one that a list could name, such as `hbr_010`, or if a shot's artist isn't there. A register that's already saved in the browser opens even so.
+- When the film is replaced, by a new film, a backup or the sample, a list that the page filled in and nobody has changed is cleared. A list of your own is kept, but is compared with nothing until you choose a cut again. If no list is left, the first active cut is chosen. The same goes when Undo, Redo or another tab replaces the film.
 - Cuts are retired, and never removed. A shot can be removed only if it has never been delivered or cut in, and no cut's list has it.
 
 ## What's proved, and what's tested

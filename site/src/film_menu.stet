@@ -24,8 +24,8 @@ fn download_backup() {
 }
 
 fn download_unreadable() {
-  bytes = store.unreadable_bytes() else return
-  Files.download(Files.from_bytes("Unreadable register {store.today()}.json", "", bytes))
+  saved = store.unreadable() else return
+  Files.download(Files.from_bytes("Unreadable register {store.today()}.json", "", saved.bytes))
 }
 
 action replace_film(other: Register) {
@@ -39,7 +39,7 @@ action replace_film(other: Register) {
     accept: "Replace",
     is_destructive: true,
   ) {
-    await store.change_as_asked(seen, (film, _) => film = other)
+    await store.change_as_asked(seen, (film, _) => film = other, replaces_film: true)
   }
 }
 

@@ -11,6 +11,7 @@ import ../rules/cut_list
 import ../rules/cuts { Cut }
 import ../rules/frames { Frame }
 import ../rules/recut
+import ../rules/register { Refusal }
 import ../rules/shots
 import ../state/store
 import ./comparison { Comparison }
@@ -18,7 +19,7 @@ import ./comparison { Comparison }
 const problems_shown = 20
 
 // These are outside the screen's view, so that a list outlasts a look at another screen.
-var chosen_cut: Size = 0
+var chosen_cut: Size? = 0
 var list = ""
 var typed_label = ""
 var handles: Frame? = shots.usual_handles
@@ -29,26 +30,43 @@ var given_list = ""
 pub live has_own_list = not @list.is_blank() and @list != @given_list
 live reading = cut_list.read_list(@list)
 
-// This is none if the cut has been retired since it was chosen. The list then waits for another
-// choice, since it would be wrong for any other cut.
-live active_cut: Cut? = if store.film.cuts.get(@chosen_cut) is some(cut) and cut.is_active {
+// This is none if the cut has been retired since it was chosen, or the film has been replaced. The
+// list then waits for another choice, since it would be wrong for any other cut.
+live active_cut: Cut? = if @chosen_cut is some(index)
+    and store.film.cuts.get(index) is some(cut)
+    and cut.is_active {
   cut
 } else {
   none
 }
 
-live changes: List<recut.Change> = if @active_cut is not none and @handles is some(handles) {
-  recut.compare(store.film.shots, store.film.cuts, @chosen_cut, @reading.clips, handles)
+live changes: List<recut.Change> = if @active_cut is not none
+    and @chosen_cut is some(index)
+    and @handles is some(handles) {
+  recut.compare(store.film.shots, store.film.cuts, index, @reading.clips, handles)
 } else {
   []
 }
 
 fn fill_in(text: Str) { (@list, @given_list) = (text, text) }
 
+task leave_replaced_film {
+  run while store.replacements > 0
+  restart on store.replacements
+
+  if @has_own_list {
+    (@chosen_cut, @given_list) = (none, "")
+  } else {
+    fill_in("")
+    @chosen_cut = store.film.cuts.find_where(it => it.is_active)
+  }
+}
+
 // Opens the screen with this list for this cut.
 pub action start(cut: Size, text: Text) {
   skip if running
 
+  replacements_seen = store.replacements
   if @has_own_list
       and not await dialog.confirm(
         "Discard the list under New edit?",
@@ -56,6 +74,11 @@ pub action start(cut: Size, text: Text) {
         accept: "Discard it",
         is_destructive: true,
       ) {
+    return
+  }
+
+  if store.replacements != replacements_seen {
+    toasts.show(Refusal.outdated.message, kind: :error)
     return
   }
 
@@ -75,7 +98,8 @@ action open_file(file: File) {
 
 fn apply(label: Str, new_handles: Frame) {
   // The fields can change during the wait.
-  (cut, text, clips) = (@chosen_cut, copy @list, copy @reading.clips)
+  cut = @chosen_cut else return
+  (text, clips) = (copy @list, copy @reading.clips)
   await store.change(
     (film, day) => film.apply_edit(cut, label, clips, new_handles, day)
   ) catch refusal {
@@ -138,6 +162,7 @@ view ListFields() {
       <label>
         "Cut"
         <select value={edit @chosen_cut}>
+          if @chosen_cut is none { <option value="" disabled>"Choose a cut"</option> }
           for index, cut in store.film.cuts key index {
             <option value="{index}" disabled={not cut.is_active}>
               if cut.is_active { "{cut.name}" } else { "{cut.name} (retired)" }

@@ -293,6 +293,7 @@ test "a list isn't applied to a film that has just replaced its own" with Disk =
   tab = with_list(week_14)
   other = json.encode(Register("Night Train"))
   Disk.text = other
+  Disk.film_id = "another"
   tab.click("Apply Week 14")
   expect Disk.text == other and tab.screen().contains("changed in another tab")
   expect tab.value("Cut list") == week_14 and tab.value("Cut") == ""

@@ -73,7 +73,10 @@ pub view NameDialog(title: Str, named: Named, warning: Str = "", on.close) {
   }
 
   fn save() {
-    await store.change((film, _) => give_name(edit film)) catch refusal {
+    await store.change(
+      (film, _) => give_name(edit film),
+      replaces_film: named == :new_film,
+    ) catch refusal {
       @problem = refusal.message
       return
     }

@@ -1,6 +1,6 @@
 // Steps and questions that the page tests share.
 import test_tabs { BrowserTab, css }
-import ../state/disk { Disk }
+import ../state/disk { Disk, Saved }
 
 // Returns the counts along the top of a screen, from left to right.
 pub fn tally(tab: BrowserTab) -> Text { tab.texts(css(".tally dd")).join(" ") }
@@ -33,18 +33,18 @@ pub fn saved(tab: BrowserTab) -> Text? { tab.stored_file("register")?.text() }
 pub fn save_elsewhere(tab: BrowserTab, text: Str) { tab.store_file("register", text.bytes) }
 
 // A test changes `text` as another tab would whose save this one hasn't heard of.
-pub data FakeDisk { text: Text? = none, is_refusing: Bool = false }
+pub data FakeDisk { text: Text? = none, film_id: Text = "", is_refusing: Bool = false }
 
 pub FakeDisk is Disk {
   fn read(self) -> Disk.read {
     if @is_refusing { return :refused }
-    :found((@text else return :missing).bytes)
+    :found(Saved { film_id: @film_id, bytes: (@text else return :missing).bytes })
   }
 
-  fn write(edit self, bytes: [u8]) -> Disk.write {
-    @text = bytes.utf8_lossy()
+  fn write(edit self, saved: Saved) -> Disk.write {
+    (@text, @film_id) = (saved.bytes.utf8_lossy(), saved.film_id)
     :saved
   }
 
-  fn set_aside(self, _bytes: [u8]) -> Disk.set_aside { :saved }
+  fn set_aside(self, _saved: Saved) -> Disk.set_aside { :saved }
 }

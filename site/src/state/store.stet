@@ -1,45 +1,60 @@
 // The register that's saved in this browser. Every change goes through `change`.
 import json
 import locale
+import page
 import storage
 import time { Date }
 import extra/undo
 import widgets/toasts
 import ../rules/register { Refusal, Register }
 import ../rules/sample
-import ./disk { Disk }
+import ./disk { Disk, Saved }
 import ./turns
 
 // Unless the register is `open`, the sample stands in for it, or nothing while it's `opening`.
 pub type Access = opening | open | unreadable | refused
 
-type Contents = nothing | bytes(List<u8>)
+type Contents = nothing | found(Saved)
+
+// `id` is new each time that the film is replaced.
+data Film { id: Text, register: Register }
 
 pub var access = Access.opening
-pub var film = Register("")
 pub var is_unsaved = false
+var shown = Film { id: "", register: Register("") }
+
+// Counts the times that the film has been replaced, including by Undo or in another tab.
+pub var replacements = 0
 
 // What was on disk when this tab last took it in or saved.
 var last_seen = Contents.nothing
 
 // Each step is a whole register, which can be megabytes.
-var history = undo.History<Register>.new(max_steps: 30)
+var history = undo.History<Film>.new(max_steps: 30)
 
 live other_tabs = storage.watch(disk.key, on.outside_change: hear_other_tab())
 
+pub live film = @shown.register
 pub live can_undo = @history.can_undo()
 pub live can_redo = @history.can_redo()
 pub live standings = @film.standings()
 
-pub fn unreadable_bytes() -> List<u8>? {
-  if @access == :unreadable and @last_seen is :bytes(bytes) { bytes } else { none }
+pub fn unreadable() -> Saved? {
+  if @access == :unreadable and @last_seen is :found(saved) { saved } else { none }
 }
 
 pub fn today() -> Date { locale.local_date(Clock.now()) else time.date(Clock.now()) }
 
+fn stand_in() -> Film { Film { id: "sample", register: sample.film() } }
+
+fn show(take newer: Film) {
+  if @access != :opening and newer.id != @shown.id { @replacements += 1 }
+  @shown = newer
+}
+
 fn read_disk() -> Contents? {
   match await Disk.read() {
-    :found(bytes) => Contents.bytes(bytes)
+    :found(saved) => Contents.found(saved)
     :missing => Contents.nothing
     else => none
   }
@@ -49,7 +64,7 @@ task open {
   _turn = await turns.wait(:reading)
   match await read_disk() {
     some(found) => take_in(found)
-    none => (@film, @access) = (sample.film(), :refused)
+    none => (@shown, @access) = (stand_in(), :refused)
   }
 }
 
@@ -60,15 +75,17 @@ action hear_other_tab() {
   _ = await catch_up()
 }
 
+fn film_in(contents: Contents) -> Film? {
+  :found(saved) = contents else return stand_in()
+  Film { id: saved.film_id, register: try register.from_json(try saved.bytes.utf8()) }
+}
+
 // Undo starts over, since it would otherwise erase another tab's change.
 fn take_in(take found: Contents) {
-  saved: Register? = match found {
-    :nothing => sample.film()
-    :bytes(bytes) => if bytes.utf8() is some(text) { register.from_json(text) } else { none }
-  }
-
-  @access = if saved is none { :unreadable } else { :open }
-  @film = saved else sample.film()
+  theirs = film_in(found)
+  is_readable = theirs is not none
+  show(theirs else stand_in())
+  @access = if is_readable { :open } else { :unreadable }
   @last_seen = found
   @history.clear()
 }
@@ -85,47 +102,66 @@ fn catch_up() -> Bool {
 }
 
 // A change shows only once it's on disk, or together with the warning that it isn't.
-fn save(take newer: Register, is_up_to_date: Bool) {
-  bytes = json.encode(newer).into_bytes()
-  is_saved = is_up_to_date and (await Disk.write(bytes)) is :saved
+fn save(take newer: Film, is_up_to_date: Bool) {
+  saved = Saved { film_id: newer.id, bytes: json.encode(newer.register).into_bytes() }
+  is_saved = is_up_to_date and (await Disk.write(saved)) is :saved
   if is_saved {
-    if unreadable_bytes() is some(replaced) { _ = await Disk.set_aside(replaced) }
-    (@last_seen, @access) = (:bytes(bytes), :open)
+    if unreadable() is some(replaced) { _ = await Disk.set_aside(replaced) }
+    (@last_seen, @access) = (:found(saved), :open)
   }
 
-  (@film, @is_unsaved) = (newer, not is_saved)
+  @is_unsaved = not is_saved
+  show(newer)
 }
 
 // Gives `make_change` the newest register and today's date, and saves the result unless it fails.
-pub fn change(make_change: fn(edit Register, Date) fails Refusal) {
+// A change that was meant for one film is never made to the next.
+pub fn change(make_change: fn(edit Register, Date) fails Refusal, replaces_film: Bool = false) {
+  replacements_seen = @replacements
   _turn = await turns.wait(:saving)
   is_up_to_date = await catch_up()
-  before = copy @film
-  var changed = copy before
+  if @replacements != replacements_seen { fail Refusal.outdated }
+
+  before = copy @shown
+  var changed = copy before.register
   make_change(edit changed, today())
-  if changed == before { return }
-  await save(changed, is_up_to_date)
+  if changed == before.register {
+    if replaces_film { @replacements += 1 }
+    return
+  }
+
+  id = if replaces_film { page.uuid() } else { before.id }
+  await save(Film { id, register: changed }, is_up_to_date)
   @history.record(before)
 }
 
 // This is for a control that has nowhere of its own to show a refusal.
-pub fn change_or_warn(make_change: fn(edit Register, Date) fails Refusal) {
-  await change(make_change) catch refusal { toasts.show(refusal.message, kind: :error) }
+pub fn change_or_warn(
+  make_change: fn(edit Register, Date) fails Refusal,
+  replaces_film: Bool = false,
+) {
+  await change(make_change, replaces_film: replaces_film) catch refusal {
+    toasts.show(refusal.message, kind: :error)
+  }
 }
 
 // This is for the answer to a question, which holds only for the register that was `seen` then.
-pub fn change_as_asked(seen: Register, make_change: fn(edit Register, Date) fails Refusal) {
+pub fn change_as_asked(
+  seen: Register,
+  make_change: fn(edit Register, Date) fails Refusal,
+  replaces_film: Bool = false,
+) {
   await change_or_warn((newest, day) => {
     if newest != seen { fail Refusal.outdated }
     make_change(edit newest, day)
-  })
+  }, replaces_film: replaces_film)
 }
 
 // These two return false if there's no step to take.
 pub fn step_back() -> Bool {
   _turn = await turns.wait(:saving)
   is_up_to_date = await catch_up()
-  var earlier = copy @film
+  var earlier = copy @shown
   if not @history.undo(edit earlier) { return false }
   await save(earlier, is_up_to_date)
   true
@@ -134,7 +170,7 @@ pub fn step_back() -> Bool {
 pub fn step_forward() -> Bool {
   _turn = await turns.wait(:saving)
   is_up_to_date = await catch_up()
-  var later = copy @film
+  var later = copy @shown
   if not @history.redo(edit later) { return false }
   await save(later, is_up_to_date)
   true
