@@ -5,6 +5,11 @@ A page for a visual effects coordinator. Paste the editor's new cut list, and it
     stet run        # serves it at http://127.0.0.1:8080, and needs Node 22.15 or later
     stet release    # writes site/dist, for a host that serves index.html at every path
 
+## Open questions for the owner
+
+1. **What should become of a saved register that came from a bad backup?** An earlier page may have accepted one with `hbr_010` or a missing artist. It opens as it was, with the same wrong answers, and its own backups are refused until they're mended by hand. The page could mend it on opening, but would have to choose between two histories if it has both `hbr_010` and `HBR_010`.
+2. **Should one frame be enough to tell a row from a line of a note?** It takes a shot code and two frames now. So a row with a mistyped frame, such as `10x4`, is read as part of a note if it lies between two stray quotation marks, and its shot shows as dropped. Asking for one frame would catch that, but would refuse a note with a line such as `smoke, 2, please`.
+
 ## Using it
 
 The first visit shows a sample film. Press **Compare Week 14** to see a recut, or **Start your own**.
@@ -25,7 +30,7 @@ The register is kept in IndexedDB, and may grow as large as the browser lets a s
 
 A cut list has a line for each use of a shot, such as `HBR_020 1009 1056` or `HBR_020 1009-1056`. Spaces, tabs, commas or semicolons separate the cells. A line may end with a frame count, which is checked. Under a header such as `Shot, Cut In, Cut Out`, the columns can be in any order. A count is checked under `Frames`, `Frame Count`, `Count`, `Duration`, `Cut Duration` or `Length`, and other columns are ignored. Where spaces separate the cells, two words such as `Cut In` are one heading, and only the last columns can be left blank. A line that begins with `#` and a space is a comment. Under a header whose first column is ignored it could be a row, so there it's refused.
 
-Below a header with tabs, commas or semicolons, a cell in quotation marks is read through to its closing mark, with `""` for a mark inside it. So a note can have line breaks, blank lines and lines that begin with `# `. If the cell never closes, or a later line of it has a shot code and two frames in their columns, each of its lines is judged alone. A note can still come before its own row's shot and frames. A problem gives the line of the box on which its row begins.
+Below a header with tabs, commas or semicolons, a cell in quotation marks is read through to its closing mark, with `""` for a mark inside it. So a note can have line breaks, blank lines and lines that begin with `# `. If the cell never closes, or a later line of it has a shot code and two frames in their columns, each of its lines is judged alone. The same goes if the cell would swallow a shot code and two frames on its first line. A note can still come before its own row's shot and frames, which are then on the line that it ends on. A problem gives the line of the box on which its row begins.
 
 The page doesn't read timecode or EDLs. An unquoted `1,009` between commas is two cells, so write frames without a thousands mark: under a header with columns to spare, it can be read as frames 1 and 9.
 
@@ -36,6 +41,11 @@ These come from [the brief](SPEC.md).
 1. A shot stays approved only if one approved version contains every frame that the active cuts use.
 2. A frame count includes both the first frame and the last.
 3. A shot is dropped only when no active cut uses it, and its history is kept.
+
+These two must always hold as well.
+
+4. What the page has saved is there after a reload, and it says so whenever a change couldn't be saved.
+5. No row of a cut list is passed over in silence. It's a clip, or the list is refused.
 
 The brief leaves these open, and the owner has settled them.
 
@@ -83,12 +93,12 @@ The first five cover every method of the register, including one that's added la
 - Only a review changes a version's review, and just that of the version that it names. Only a delivery adds a version, which has the range that was given and awaits review.
 - A shot's order, description and artist change only by editing that shot or removing an artist. Editing is refused unless they're still the ones that it started from. That removing an artist only unassigns their shots is only tested.
 - No cut is removed. Only an edit changes a list, and it gives its cut exactly that list and leaves the others alone, even retired ones. Only retiring or reactivating a cut changes whether it's active.
-- A register's parts always agree. It has a cut, no two cuts have the same name, every clip's shot is there under its own code, versions are numbered in order, and the next artist's id is unused. So the text that's saved or downloaded reads back as the same register. Text from storage or a backup is checked for this when it's read.
-- A backup is accepted exactly when, besides that, every shot has a code that a list can name, and no artist or one who's there. A new film is like that, and every change keeps it so, given codes as a list's are read, so its backups are accepted. That Restore goes by this check is only tested.
+- A register's parts always agree. It has a cut, no two cuts have the same name, every clip's shot is there under its own code, versions are numbered in order, and the next artist's id is unused. So the text that's saved reads back as the same register. Text from storage or a backup is checked for this when it's read.
+- A backup is accepted exactly when, besides that, every shot has a code that a list can name, and no artist or one who's there. A new film is like that, and every change keeps it so, given codes as a list's are read, so its backups read back as the same register. That Restore goes by this check is only tested.
 - A valid edit, change of order, delivery, review, retirement or removal of a shot is accepted, and one that's refused changes nothing. The test behind the Remove button passes exactly when a removal would.
 - A shot that an edit puts into a cut or takes out has a recut in its history. The rest of what's written in a history is only tested.
 
-The rest is only tested, by `stet test`. That includes refusing an empty or unreadable list, adding a shot, artists, the browser's storage, Undo, two tabs at once, the questions before work is lost, and all that the page draws or exports. The piles are also compared with a model that looks at each frame. Random runs of every kind of change check that an applied edit is the one that was shown, and that each history adds up to its shot.
+The rest is only tested, by `stet test`. That includes refusing an empty or unreadable list, adding a shot, artists, the browser's storage, Undo, two tabs at once, what becomes of a list when the film is replaced, the questions before work is lost, and all that the page draws or exports. The piles are also compared with a model that looks at each frame. Random runs of every kind of change check that an applied edit is the one that was shown, and that each history adds up to its shot.
 
 Page tests save films of 7 MB and 14 MB. site/test/slow_disk.py holds up Chromium's storage, to try a register that's still being opened and two tabs that save at once. It needs Python, and runs with `stet test --scripts`.
 
