@@ -7,8 +7,7 @@ A page for a visual effects coordinator. Paste the editor's new cut list, and it
 
 ## Open questions for the owner
 
-1. **What should become of a saved register that came from a bad backup?** An earlier page may have accepted one with `hbr_010` or a missing artist. It opens as it was, with the same wrong answers, and its own backups are refused until they're mended by hand. The page could mend it on opening, but would have to choose between two histories if it has both `hbr_010` and `HBR_010`.
-2. **Should one frame be enough to tell a row from a line of a note?** It takes a shot code and two frames now. So a row with a mistyped frame, such as `10x4`, is read as part of a note if it lies between two stray quotation marks, and its shot shows as dropped. Asking for one frame would catch that, but would refuse a note with a line such as `smoke, 2, please`.
+1. **Should a sheet's old `final` or `retake` overrule a later review of yours?** It does now, since only pending and blank are said to lag. If you reject a version that the house's sheet goes on calling `final`, the next sheet approves it again. The page shows that as a changed review before you apply it.
 
 ## Using it
 
@@ -16,23 +15,47 @@ The first visit shows a sample film. Press **Compare Week 14** to see a recut, o
 
 - **Shots** has every shot and what's left of its handles. Open one to log a delivery, review it, assign an artist or read its history.
 - **New edit** takes the whole list for one cut, and sorts its shots into unchanged, absorbed by handles, needing extension, dropped and new. Nothing changes until you apply it.
+- **Deliveries** takes the effects house's sheet, and logs and reviews all of its versions at once. Nothing changes until you apply it.
 - **Work** has every open job, to copy as a message or download as CSV.
 - **Cuts** has the feature and its trailers, with their lists, and **Artists** has each person's workload.
-- The top bar has Find (Ctrl+K), Undo (Ctrl+Z), Redo and backups. Undo goes back 30 steps, and starts over after a reload or another tab's change. The page says so if a save fails. The browser asks before a reload or a closed tab loses such changes, one that's still being saved, or a list that hasn't been applied.
+- The top bar has Find (Ctrl+K), Undo (Ctrl+Z), Redo and backups. Undo goes back 30 steps, and starts over after a reload or another tab's change. The page says so if a save fails. The browser asks before a reload or a closed tab loses such changes, one that's still being saved, or a list or a sheet that hasn't been applied.
 - Tabs share the register. A form or a question is refused if another tab has changed what it would overwrite. If one tab's save fails and another then saves, the first can only download its changes.
 
 The register is kept in IndexedDB, and may grow as large as the browser lets a site's data grow. A change shows once it's on disk, or together with the warning that it isn't.
 
 - While the register is being opened, the page shows no film and takes no change. If the browser won't open its storage, the page says so, shows the sample, and saves nothing until it's reloaded.
 - A register that an earlier page kept in localStorage opens as it was, and moves at the first change. That old copy is then removed, and is never read again even if it comes back. So reload any tab that still has the earlier page.
+- A register that an earlier page saved from a bad backup, with `hbr_010` or a missing artist, opens as it was. It keeps its wrong answers, and its own backups are refused until they're mended by hand.
 - If what was saved can't be read, the page offers it as a download until the first change, and it doesn't block saves.
 - Tabs take turns to save. Over plain http, other than on localhost, a browser has no lock for that, so of two changes that are saved at the same moment, one can be lost.
 
 A cut list has a line for each use of a shot, such as `HBR_020 1009 1056` or `HBR_020 1009-1056`. Spaces, tabs, commas or semicolons separate the cells. A line may end with a frame count, which is checked. Under a header such as `Shot, Cut In, Cut Out`, the columns can be in any order. A count is checked under `Frames`, `Frame Count`, `Count`, `Duration`, `Cut Duration` or `Length`, and other columns are ignored. Where spaces separate the cells, two words such as `Cut In` are one heading, and only the last columns can be left blank. A line that begins with `#` and a space is a comment. Under a header whose first column is ignored it could be a row, so there it's refused.
 
-Below a header with tabs, commas or semicolons, a cell in quotation marks is read through to its closing mark, with `""` for a mark inside it. So a note can have line breaks, blank lines and lines that begin with `# `. If the cell never closes, or a later line of it has a shot code and two frames in their columns, each of its lines is judged alone. The same goes if the cell would swallow a shot code and two frames on its first line. A note can still come before its own row's shot and frames, which are then on the line that it ends on. A problem gives the line of the box on which its row begins.
+Below a header with tabs, commas or semicolons, a cell in quotation marks is read through to its closing mark, with `""` for a mark inside it. So a note can have line breaks, blank lines and lines that begin with `# `. If the cell never closes, or a later line of it has a shot code and one frame in their columns, each of its lines is judged alone. The same goes if the cell would swallow a shot code and a frame on its first line. A note can still come before its own row's shot and frames, which are then on the line that it ends on. A problem gives the line of the box on which its row begins.
+
+So a note with a line such as `smoke, 2, please` can be refused. And a row that lies between two stray quotation marks is still read as part of a note if its code is mistyped, as in `HBR 020`, or if both of its frames are. In a cut list, its shot then shows as dropped.
 
 The page doesn't read timecode or EDLs. An unquoted `1,009` between commas is two cells, so write frames without a thousands mark: under a header with columns to spare, it can be read as frames 1 and 9.
+
+### Delivery sheets
+
+A sheet is read as a cut list is, but needs a header with the shot, both frames and `Version`. `Status`, `Artist` and `Note` or `Notes` are optional, and case is ignored.
+
+- A version is a number from 0 to 9999, such as `12`, `v12` or `v012`. A status is `approved` or `final`, `rejected` or `retake`, or `pending` or blank.
+- Anything else there is a problem at its line. So is a second row for the same shot and version, and a logged version with other frames. Any problem stops the whole sheet.
+- An artist or a note can hold anything, so a line that begins with `#` and a space is refused where one of those is the first column.
+- Where spaces separate the cells, a name or a note can only be one word, and a row is refused if it isn't clear which of its cells is blank.
+
+The order of the rows makes no difference.
+
+- A new version is logged under the house's number, with its status and note. Its artist is the one named, or else whoever had the shot before this sheet. An unknown name adds an artist, as it's spelled for the first shot and version that has it.
+- A shot with no artist goes to the one named for its highest new version that names one. Other shots keep theirs.
+- Of a version that's already logged, only the review can change, so its row adds no artist. Pending or blank never undoes a decision.
+- An unknown code adds a shot that's in no cut. Its order just spans its rows, including handles of 8, or of 0 if that would leave no frame between them.
+
+Before you apply a sheet, the page counts its new versions, changed reviews and rows already known, and names the shots and artists that it would add. It gives each changed shot's status before and after, with lost approvals first. It marks a new version as short, unless it's rejected, if it lacks frames that the active cuts use, and gives those frames.
+
+Apply is offered only if something would change, and is refused if another tab has changed the register since it was shown. It's one step for Undo. A shot's history gets its deliveries, reviews and any change of artist, and then one change of status for the whole sheet. If the film is replaced, a waiting sheet is kept, but is compared with nothing until you ask or change it.
 
 ## The rules
 
@@ -42,10 +65,12 @@ These come from [the brief](SPEC.md).
 2. A frame count includes both the first frame and the last.
 3. A shot is dropped only when no active cut uses it, and its history is kept.
 
-These two must always hold as well.
+These must always hold as well.
 
 4. What the page has saved is there after a reload, and it says so whenever a change couldn't be saved.
 5. No row of a cut list is passed over in silence. It's a clip, or the list is refused.
+6. No sheet changes the frames of a logged version, or removes one, and no shot has two versions with one number.
+7. Applying the same sheet again changes nothing.
 
 The brief leaves these open, and the owner has settled them.
 
@@ -55,7 +80,9 @@ The brief leaves these open, and the owner has settled them.
 - A shot with no approved version is compared with those awaiting review, or else with the range that was ordered. A rejected version never counts.
 - An extension builds on the version that takes the fewest new frames, and each end that grows gets a fresh handle. If a version awaiting review already has the frames, the job is to review it.
 - An extension's range is worked out afresh at each edit, even if it's under way. If an edit takes 2 frames of the fresh handle, the job grows by 2 frames.
-- A delivery's range starts filled in, as the range that was asked for.
+- A delivery's range starts filled in, as the range that was asked for. Its number starts one above the highest, or at 1, and is refused if it's taken or isn't from 0 to 9999.
+- Version numbers may skip, and arrive out of order. A shot's newest version is always its highest number.
+- A timeline shows a clip's label whole or not at all.
 - An unknown code adds a shot. Codes ignore case.
 - A list can't be applied if it's empty or if any line can't be read, since that could drop shots by mistake.
 - A backup is refused if a shot's code isn't one that a list could name, such as `hbr_010`, or if a shot's artist isn't there. A register that's already saved in the browser opens even so.
