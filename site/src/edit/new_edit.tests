@@ -104,6 +104,12 @@ test "a note with line breaks doesn't stop a list, and a problem has its line in
   expect tab.texts(css(".problems li")) == ["Line 6: “10x4” isn't a frame number."]
 }
 
+test "a row with a mistyped frame isn't read as part of a note" {
+  tab = with_list("Shot\tIn\tOut\tNote\nHBR_010\t1009\t1104\t\"\nHBR_020\t1009\t10x4\t\"")
+  expect tab.texts(css(".problems li")) == ["Line 3: “10x4” isn't a frame number."]
+  expect not tab.is_visible("Apply Week 14")
+}
+
 test "a list can come from a file" {
   tab = open_tab("/edit")
   tab.add_file("list.csv", "text/csv", "Shot,Cut In,Cut Out\r\nHBR_010,1009,1104\r\n".bytes)

@@ -171,15 +171,17 @@ fn Header.hides_a_row(self, lines: [Text], cells: [Text], mark: Ascii) -> Bool {
   inner_lines = cells.flat_map(it => it.split('\n').list()[1..].map(line => Text(line)))
   if inner_lines.any(it => @is_like_a_row(loose_cells(it, mark))) { return true }
 
-  // A note can come before the shot and its frames, which are then on the line that it ends on.
-  // That line is no second row if its shot is kept, and the first line has no frame.
+  // A note can come before some of its row's cells, which are then on the line that it ends on.
+  // That line is no second row if its shot is kept, and the two lines have too little for two rows.
   opening = loose_cells(lines[0], mark)
-  opens_with_a_frame = @has_number(opening, :first) or @has_number(opening, :last)
   kept = tidied(cells)
   for index, line in lines {
     own = loose_cells(line, mark)
     if not @is_like_a_row(own) { continue }
-    if not kept.has(@cell(own, :code)) or (index > 0 and opens_with_a_frame) { return true }
+    if not kept.has(@cell(own, :code)) { return true }
+    if index > 0 and (@is_like_a_row(opening) or @frames_in(opening) + @frames_in(own) > 2) {
+      return true
+    }
   }
 
   false
@@ -190,14 +192,13 @@ fn loose_cells(line: Str, mark: Ascii) -> List<Text> {
   tidied(line.split(mark).list().map(it => Text(it.strip_prefix(`"`)?.strip_suffix(`"`) else it)))
 }
 
+// One frame is enough, since the other may be mistyped.
 fn Header.is_like_a_row(self, cells: [Text]) -> Bool {
-  shots.read_code(@cell(cells, :code)) is not none
-    and @has_number(cells, :first)
-    and @has_number(cells, :last)
+  shots.read_code(@cell(cells, :code)) is not none and @frames_in(cells) > 0
 }
 
-fn Header.has_number(self, cells: [Text], column: Column) -> Bool {
-  @cell(cells, column).to_int() is not none
+fn Header.frames_in(self, cells: [Text]) -> Int {
+  [Column.first, Column.last].count(it => @cell(cells, it).to_int() is not none)
 }
 
 // Reads "HBR_010 1009 1056" or "HBR_010 1009-1056", either of which may end with a count.

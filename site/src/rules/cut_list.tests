@@ -406,3 +406,30 @@ test "a quotation mark in a comment opens no cell" {
   expect read_list("Shot,In,Out,Note\n# B,5,9,\"wide\nA,5,9,ok")
     == Reading { clips: [clip("A", 5, 9)] }
 }
+
+test "stray quotation marks don't hide a row that has one mistyped frame" (
+  strays: [Stray],
+  mistyped: u8,
+  places: [u8; 5],
+) {
+  if strays.is_empty() { return }
+  between = each(",", "\t", ";")
+  (first, last) = each(("5x", "9"), ("5", "9x"), ("5", ""))
+  at_fault = Int(mistyped) % strays.size
+  var lines: List<Text> = [in_order(["Shot", "In", "Out", "Frames", "Notes"], places).join(between)]
+  for at, stray in strays {
+    var cells: List<Text> = ["S{at}", "5", "9", "5", stray.note]
+    if at == at_fault { (cells[1], cells[2]) = (first, last) }
+    lines.push(in_order(cells, places).join(between))
+  }
+
+  expect read_list(lines.join("\n")).problems.any(it => it.line == at_fault + 2)
+}
+
+test "a line of a note is taken for a row if it has a shot code and a frame, and not with less" {
+  text = "Shot,In,Out,Note\nA,5,9,\"add\nLINE\nthanks\""
+  expect problems_in(text.replace("LINE", "smoke, 2, please"))[1]
+    == "3: “please” isn't a frame number."
+  expect read_list(text.replace("LINE", each("B,5x,9x", "B 2,5,9")))
+    == Reading { clips: [clip("A", 5, 9)] }
+}
