@@ -32,11 +32,21 @@
   clip-path: inset(0 min(1px, 8%) round 4px);
   background: var(--tone);
   color: #0c0e12;
-  font: 700 .7rem/1.15 var(--mono);
+  font-family: var(--mono);
+  /* This makes an em as long as the label's longest line, if its letters were square. */
+  font-size: calc(var(--letters) * .7rem + 3px);
 }
 .clip:hover { filter: brightness(1.15) }
-.clip span { display: block; width: min-content; margin: auto; text-align: center }
-@container (max-width: 1.5rem) {
+.clip span {
+  display: block;
+  width: max-content;
+  margin: auto;
+  font: 700 .7rem/1.15 var(--mono);
+  white-space: pre;
+  text-align: center;
+}
+/* A monospaced letter is a little under .63 of its size wide. */
+@container (width < .63em) {
   .clip span { display: none }
 }
 

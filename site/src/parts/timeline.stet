@@ -73,16 +73,18 @@ view Strip(name: Str, clips: [Clip], longest: Int, tones: Map<Text, Literal>) {
 
   <div class="strip" style.width="{scale.percent(cuts.length(clips), longest)}%">
     for i, (clip, tone) in @toned key i {
+      label = timeline_layout.label_lines(clip.code)
       <button
         type="button"
         class="plain clip tone-{tone}"
         tabindex="-1"
         style.flex-grow="{clip.frames.count()}"
+        style.--letters="{label.map(it => it.size).max() else 0}"
         aria-label="{clip.code} in {name}"
         data-tip="{clip.code}, {clip.frames.text()}"
         on.click={if store.film.shots.has(clip.code) { opened.open(clip.code) }}
       >
-        <span>{clip.code.replace("_", " ")}</span>
+        <span>{label.join("\n")}</span>
       </button>
     }
   </div>

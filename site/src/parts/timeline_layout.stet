@@ -2,6 +2,8 @@
 import ../rules/cuts { Clip }
 import ./scale
 
+const lines_in_a_clip = 3
+
 // `left` and `right` are percentages of the timeline. `repeat` counts the shot's earlier clips.
 pub data Block { clip: Clip, repeat: Int, left: F64, right: F64 }
 
@@ -36,4 +38,11 @@ pub fn ribbon(top: Block, bottom: Block) -> Text {
   down = "M{top.left} 0C{top.left} 5 {bottom.left} 5 {bottom.left} 10"
   up = "H{bottom.right}C{bottom.right} 5 {top.right} 5 {top.right} 0Z"
   down + up
+}
+
+// Breaks a code at its underscores and after its hyphens, into no more lines than a clip can hold.
+pub fn label_lines(code: Str) -> List<Text> {
+  parts = code.replace("_", " ").replace("-", "- ").words().list().map(it => Text(it))
+  if parts.is_empty() { return [] }
+  parts.chunks(parts.size.ceil_div(lines_in_a_clip)).map(it => it.join(" ").replace("- ", "-"))
 }

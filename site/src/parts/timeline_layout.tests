@@ -12,3 +12,10 @@ test "a ribbon joins a clip to where it has moved, and a new or cut clip has non
   expect ribbon(joined[0].0, joined[0].1).replace(".0", "")
     == "M0 0C0 5 20 5 20 10H25C25 5 10 5 10 0Z"
 }
+
+test "a label has its whole code, in at most three lines" {
+  expect label_lines("SQ00_0200") == ["SQ00", "0200"]
+  expect label_lines("HBR-010") == ["HBR-", "010"]
+  expect label_lines("EP1_SQ2_03-A_FG") == ["EP1 SQ2", "03-A", "FG"]
+  expect label_lines("_") == []
+}

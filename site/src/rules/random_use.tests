@@ -17,7 +17,7 @@ data Use { shot: Name, from: Small, to: Small }
 type Step =
   | paste(cut: Few, uses: List<Use>, handles: Few)
   | switch(cut: Few, is_active: Bool)
-  | deliver(made: Use, review: Review)
+  | deliver(made: Use, number: Small, review: Review)
   | review(shot: Name, number: Few, review: Review)
   | order(wanted: Use, handles: Few, artist: Few?)
   | remove(shot: Name)
@@ -34,8 +34,8 @@ fn take_step(edit film: Register, step: Step) {
     :paste(cut, uses, handles) =>
       film.apply_edit(cut, "Edit", uses.map(it => it.clip()), handles, day)
     :switch(cut, is_active) => film.set_active(cut, is_active, day)
-    :deliver(made, review) => {
-      number = film.deliver(made.shot.text(), made.clip().frames, "", day)
+    :deliver(made, number, review) => {
+      film.deliver(made.shot.text(), number, made.clip().frames, "", day)
       film.review(made.shot.text(), number, review, day)
     }
     :review(shot, number, review) => film.review(shot.text(), number, review, day)
@@ -96,14 +96,14 @@ fn expect_edit_as_shown(before: Register, after: Register, cut: Size, clips: [Cl
 // Replays a history, which has to end at the shot as it is now.
 fn expect_history_adds_up(shot: Shot, film: Register) {
   var status = Status.not_cut_in, is_assigned = false, order: frames.Span? = none
-  var versions = List<(frames.Span, Review)>()
+  var versions = Map<Int, (frames.Span, Review)>()
   for entry in shot.history {
     match entry.event {
       :ordered(range) => order = range
       :assigned(_) => is_assigned = true
       :unassigned => is_assigned = false
-      :delivered(_, range) => versions.push((range, :pending))
-      :reviewed(number, review) => versions[number - 1].1 = review
+      :delivered(number, range) => expect versions.put(number, (range, :pending)) is none
+      :reviewed(number, review) => versions[number].1 = review
       :recut(_, _, before, after) => expect before != after
       :cut_switched(..) => {}
       :status_changed(before, after) => {
@@ -117,7 +117,7 @@ fn expect_history_adds_up(shot: Shot, film: Register) {
   expect order == shot.brief.ordered()
   expect is_assigned == (film.artist_name(shot.brief.artist) is not none)
   expect is_assigned == (shot.brief.artist is not none)
-  expect versions == shot.versions.map(it => (it.frames, it.review))
+  expect versions == Map.of(shot.versions, it => (it.number, (it.frames, it.review)))
 }
 
 // Shot A starts approved in the feature and the trailer, so that early steps can cost it that.
@@ -127,7 +127,8 @@ fn started() -> Register {
   film.add_cut("Trailer")
   film.apply_edit(0, "Edit", [clip("A", 4, 12), clip("B", 2, 6)], 2, day)
   film.apply_edit(1, "Edit", [clip("A", 6, 8)], 2, day)
-  film.review("A", film.deliver("A", helpers.between(2, 14), "", day), :approved, day)
+  film.deliver("A", 1, helpers.between(2, 14), "", day)
+  film.review("A", 1, :approved, day)
   film
 }
 

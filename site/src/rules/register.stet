@@ -6,7 +6,7 @@ import ./approval
 import ./cuts { Clip, Cut, Edit }
 import ./frames { Frame, Span }
 import ./recut
-import ./shots { Brief, Review, Shot, Status, Version }
+import ./shots { Brief, Review, Shot, Status, Version, VersionNumber }
 import ./standing { Standing }
 
 pub table Refusal | message: Str {
@@ -14,6 +14,7 @@ pub table Refusal | message: Str {
   name_taken      | "That name is already in use."
   bad_code        | "A shot code has only letters, digits, dots, hyphens and underscores."
   code_taken      | "That shot is already in the register."
+  number_taken    | "This shot already has a version with that number."
   has_history     | "A shot that has been delivered or cut in is kept for its history."
   retired         | "That cut is retired. Make it active before you give it a new list."
   missing         | "That's no longer in the register. It may have been changed in another tab."
@@ -231,30 +232,33 @@ pub fn Register.remove_shot(edit self, code: Str) {
   _ = @shots.swap_remove(code)
 }
 
-// Returns the new version's number. It awaits review, whatever was decided about earlier ones.
-pub fn Register.deliver(edit self, code: Str, range: Span, note: Str, day: Date) -> ignorable Int {
+// The new version awaits review, whatever was decided about the others.
+pub fn Register.deliver(
+  edit self,
+  code: Str,
+  number: VersionNumber,
+  range: Span,
+  note: Str,
+  day: Date,
+) {
   spec earlier = versions_of(old @shots, code)
-  claim succeeds == (old @shots).has(code)
+  claim succeeds == ((old @shots).has(code) and earlier.all(it => it.number != number))
   claim if fails { identical(self, old self) }
   claim changes_only(code, old @shots, @shots)
   claim if succeeds {
     versions = versions_of(@shots, code)
     versions.size == earlier.size + 1
-      and versions[..earlier.size] == earlier
-      and versions[earlier.size].number == result
-      and versions[earlier.size].frames == range
-      and versions[earlier.size].review == :pending
+      and earlier.all(it => versions.has(it))
+      and versions.any(it => it.number == number and it.frames == range and it.review == :pending)
   }
 
   artist = @artist_name(@shots.get(code)?.brief.artist)
   edit shot = @shots.get(code) else fail Refusal.missing
+  if shot.version(number) is not none { fail Refusal.number_taken }
 
   before = approval.status(shot, @cuts)
-  number = shot.versions.size + 1
-  shot.versions.push(Version { number, frames: range, day, artist, note: unicode.trim(note) })
-  shot.log(day, :delivered(number, range))
+  shot.add_version(Version { number, frames: range, day, artist, note: unicode.trim(note) })
   log_status(edit shot, before, @cuts, day)
-  number
 }
 
 pub fn Register.review(edit self, code: Str, number: Int, review: Review, day: Date) {

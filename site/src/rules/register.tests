@@ -8,7 +8,7 @@ fn finished() -> Register {
   film.add_artist("Ines")
   film.add_shot("a", brief, day)
   film.apply_edit(0, "Week 1", [clip("A", 1009, 1056)], 8, day)
-  film.deliver("A", between(1001, 1064), "", day)
+  film.deliver("A", 1, between(1001, 1064), "", day)
   film.review("A", 1, :approved, day)
   film
 }
@@ -112,7 +112,8 @@ test "an edit does what its comparison said, and a history ends at the present s
       :switch(is_trailer, is_active) =>
         film.set_active(if is_trailer { 1 } else { 0 }, is_active, day)
       :deliver(is_a, a, b, review) => if film.shots.has(code_for(is_a)) {
-        number = film.deliver(code_for(is_a), between(a, b), "", day)
+        number = film.shot(code_for(is_a)).next_number()
+        film.deliver(code_for(is_a), number, between(a, b), "", day)
         film.review(code_for(is_a), number, review, day)
       }
     }
@@ -144,7 +145,7 @@ test "a film of 1,500 shots is compared" {
 
 test "a new order, even for fewer frames, reviews nothing" {
   var film = finished()
-  film.deliver("A", between(990, 1100), "", day)
+  film.deliver("A", 2, between(990, 1100), "", day)
   film.set_brief("A", brief, Brief { ..brief, frames: between(each(1000, 1020), 1056) }, day)
   expect film.shot("A").versions.map(it => it.review) == [:approved, :pending]
 }
@@ -201,8 +202,26 @@ test "a backup is refused for a code that no list can name, or an artist who isn
   expect from_json(backup.replace(good, bad)) is not none
 }
 
-test "a backup whose versions are out of order is refused" {
-  saved = json.encode(finished())
-  expect from_json(saved) == finished()
-  expect from_json(saved.replace(`"versions":[{"number":1`, `"versions":[{"number":2`)) is none
+test "a backup's version numbers may skip, but it's refused if they repeat, fall or are out of range" {
+  var film = finished()
+  film.deliver("A", 5, between(1001, 1064), "", day)
+  saved = json.encode(film)
+  expect from_json(saved) == film
+  (good, bad) = each((1, 5), (1, 6), (1, -1), (5, 10000))
+  expect from_json(saved.replace(`"number":` + "{good}", `"number":` + "{bad}")) is none
+}
+
+test "versions are kept in order of number, and a number is never used twice" (numbers: [Small]) {
+  var film = finished(), taken: List<Int> = [1]
+  for number in numbers {
+    if taken.has(number) {
+      expect film.deliver("A", number, between(1, 2), "", day) fails Refusal.number_taken
+    } else {
+      film.deliver("A", number, between(1, 2), "", day)
+      taken.push(number)
+    }
+  }
+
+  expect film.shot("A").versions.map(it => it.number) == taken.sorted()
+  expect film.shot("A").next_number() - 1 == taken.max()
 }

@@ -98,9 +98,9 @@ fn build() -> Register {
 
   for (code, _, last, _, reviews) in turnover {
     for index, review in reviews {
-      number =
-        film.deliver(code, Span { first: 1009, last }.with_handles(handles), "", day(1 + 2 * index))
-      film.review(code, number, review, day(2 + 2 * index))
+      range = Span { first: 1009, last }.with_handles(handles)
+      film.deliver(code, index + 1, range, "", day(1 + 2 * index))
+      film.review(code, index + 1, review, day(2 + 2 * index))
     }
   }
 

@@ -22,6 +22,16 @@ pub fn read_code(typed: Str) -> Text? {
   code
 }
 
+pub const max_version = 9999
+
+pub type VersionNumber = Int where 0 <= it <= max_version
+
+// Reads "12", "v12" or "V012".
+pub fn read_version(typed: Str) -> VersionNumber? {
+  text = unicode.trim(typed).lower_ascii()
+  VersionNumber.of(try (text.strip_prefix("v") else text).parse_digits(10))
+}
+
 pub table Review | label: Str {
   pending        | "Awaiting review"
   approved       | "Approved"
@@ -37,7 +47,7 @@ pub table Status  | label: Str {
   not_cut_in      | "Not in a cut"
 }
 
-// `artist` is the name of whoever had the shot when this was delivered.
+// `artist` is the name that a sheet gave, or else that of whoever had the shot at the time.
 pub data Version {
   key number: Int,
   frames: Span,
@@ -81,8 +91,25 @@ pub fn Shot.new(code: Str, brief: Brief, day: time.Date) -> Shot {
 
 pub fn Shot.was_ever_cut_in(self) -> Bool { @history.any(it => it.event is :recut(..)) }
 
+// The numbers may skip, but they rise, so the newest version is the last. Earlier pages counted
+// from 1 with no limit.
 pub fn Shot.has_versions_in_order(self) -> Bool {
-  every i in 0..@versions.size { @versions[i].number == i + 1 }
+  (every i in 1..@versions.size { @versions[i - 1].number < @versions[i].number })
+    and @versions.all(it => 0 <= it.number <= max(max_version, @versions.size))
+}
+
+pub fn Shot.version(self, number: Int) -> read Version? {
+  @versions.first_where(it => it.number == number)
+}
+
+pub fn Shot.next_number(self) -> Int { (@versions.last()?.number else 0) + 1 }
+
+pub fn Shot.add_version(edit self, take version: Version) {
+  require @version(version.number) is none
+
+  @log(version.day, :delivered(version.number, version.frames))
+  position = @versions.find_where(it => it.number > version.number) else @versions.size
+  @versions.insert(position, version)
 }
 
 // Such a shot may have been entered by mistake, and has no work to remember.
@@ -91,10 +118,9 @@ pub fn Shot.is_untouched(self) -> Bool { @versions.is_empty() and not @was_ever_
 // The history has only been added to, and no version has changed apart from its review.
 pub spec fn Shot.remembers(self, earlier: Shot) -> Bool {
   @history.size >= earlier.history.size
-    and @versions.size >= earlier.versions.size
     and (every i in 0..earlier.history.size { @history[i] == earlier.history[i] })
-    and every i in 0..earlier.versions.size {
-      @versions[i] == Version { ..earlier.versions[i], review: @versions[i].review }
+    and every was in earlier.versions {
+      any now in @versions { now == Version { ..was, review: now.review } }
     }
 }
 
@@ -107,3 +133,6 @@ pub fn version_name(number: Int) -> Text { "v{number.zero_pad(3)}" }
 expect read_code(" hbr_010 ") == "HBR_010"
 expect read_code("HBR 010") is none
 expect read_code("") is none
+expect read_version(each("12", "v12", " V012 ")) == 12
+expect read_version("v0") == 0 and read_version("9999") == 9999
+expect read_version(each("", "v", "vv1", "v2b", "-1", "+1", "1.0", "v 1", "10000")) is none

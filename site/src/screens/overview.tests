@@ -36,3 +36,21 @@ test "each active cut has a timeline, whose clips show their status and open the
   tab.click("STM_030 in Trailer")
   expect tab.address() == "/?shot=STM_030"
 }
+
+test "a clip's label shows whole or not at all" {
+  set_time_limit(2m)
+  tab = open_tab("/edit")
+  for code in ["A_1", "SQ00_0200", "SEQUENCE0010200", "EP1_SQ2_030_FG_A"] {
+    tab.type("Cut list", List.filled_by(20, it => "{code} 1 {it * it * it + 1}").join("\n"))
+    clips = tab.bounding_boxes(css("svg + .strip .clip"))
+    labels = tab.bounding_boxes(css("svg + .strip .clip span"))
+    expect 0 < labels.size < 20
+
+    // The clips get wider, so it's the last ones that have labels.
+    for at, label in labels {
+      clip = clips[20 - labels.size + at]
+      expect clip.x < label.x and label.x + label.width < clip.x + clip.width
+      expect clip.y <= label.y and label.y + label.height <= clip.y + clip.height
+    }
+  }
+}

@@ -25,7 +25,12 @@ pub view Versions(shot: Shot, expected: Span) {
       </ul>
     }
     if @is_logging {
-      <DeliveryForm code={shot.code} expected={expected} on.close={@is_logging = false}/>
+      <DeliveryForm
+        code={shot.code}
+        next_number={shot.next_number()}
+        expected={expected}
+        on.close={@is_logging = false}
+      />
     }
   </section>
 }
@@ -81,18 +86,26 @@ view VersionRow(code: Str, version: Version) {
   </li>
 }
 
-view DeliveryForm(code: Str, expected: Span, on.close) {
+view DeliveryForm(code: Str, next_number: Int, expected: Span, on.close) {
+  var typed_number = "{next_number}"
   var range = TypedRange(expected)
   var note = ""
   var problem = ""
 
   fn save() {
+    number = shots.read_version(@typed_number) else {
+      @problem = "Give a version number from 0 to {shots.max_version}."
+      return
+    }
+
     delivered = @range.span() else {
       @problem = forms.bad_range
       return
     }
 
-    await store.change((film, day) => film.deliver(code, delivered, @note, day)) catch refusal {
+    await store.change(
+      (film, day) => film.deliver(code, number, delivered, @note, day)
+    ) catch refusal {
       @problem = refusal.message
       return
     }
@@ -107,6 +120,7 @@ view DeliveryForm(code: Str, expected: Span, on.close) {
     on.submit={await save()}
     on.close={on.close()}
   >
+    <label>"Version number" <input inputmode="numeric" value={edit @typed_number}/></label>
     <p class="muted">"Give the whole range that was delivered, including its handles."</p>
     <RangeFields range={edit @range}/>
     <label>"Note" <input value={edit @note}/></label>

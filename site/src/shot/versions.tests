@@ -51,3 +51,28 @@ test "a double click approves a version once" {
   tab.double_click("Approve v002")
   expect history(tab)[..3] == ["In review → Approved", "v002 approved.", "In progress → In review"]
 }
+
+test "a delivery's number starts one above the highest, and can be any that isn't taken" {
+  set_time_limit(2m)
+  tab = open_tab("/?shot=TWR_020")
+  tab.click("Log a delivery")
+  expect tab.value("Version number") == "1"
+  tab.type("Version number", "9")
+  tab.click("Log it")
+  tab.click("Log a delivery")
+  expect tab.value("Version number") == "10"
+  for (typed, problem) in [
+    ("9", "This shot already has a version with that number."),
+    ("", "Give a version number from 0 to 9999."),
+    ("10000", "Give a version number from 0 to 9999."),
+  ] {
+    tab.type("Version number", typed)
+    tab.click("Log it")
+    expect tab.is_visible(problem)
+  }
+
+  tab.type("Version number", "0")
+  tab.click("Log it")
+  expect tab.texts(css(".versions strong")) == ["v009", "v000"]
+  expect verdict(tab) == "v009 has every frame in use, and is awaiting review."
+}

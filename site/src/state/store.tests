@@ -18,7 +18,8 @@ fn big_backup(shot_count: Size) -> Text {
     frames = Span { first: 1009, last: 1056 + 9 * week }
     big.apply_edit(0, "Week {week + 1}", [Clip { code: "CODE", frames }], 8, day)
     if week < 2 { continue }
-    big.review("CODE", big.deliver("CODE", frames.with_handles(8), "", day), :approved, day)
+    big.deliver("CODE", week - 1, frames.with_handles(8), "", day)
+    big.review("CODE", week - 1, :approved, day)
   }
 
   codes = List.filled_by(shot_count, it => "S_{it.zero_pad(4)}")
