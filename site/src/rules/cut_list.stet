@@ -1,5 +1,6 @@
 // Reads a pasted cut list. A line that was skipped would look like a dropped shot, so every line
-// that isn't blank, a comment, the header or part of a note has to give a clip or a problem.
+// that isn't blank, a comment, the header or part of a note has to give a clip or a problem. A
+// delivery sheet's lines are read here too, and sheet.stet takes its other columns from them.
 import csv
 import unicode
 import ./cuts { Clip }
@@ -10,7 +11,7 @@ import ./shots
 pub data Problem { key line: Size, message: Text }
 pub data Reading { clips: List<Clip> = [], problems: List<Problem> = [] }
 
-type Unreadable { message: Text }
+pub data Unreadable { message: Text }
 
 table Separator | mark: Ascii? {
   tab           | '\t'
@@ -19,23 +20,35 @@ table Separator | mark: Ascii? {
   spaces        | none
 }
 
-table Column | label: Str {
-  code       | "the shot"
-  first      | "the first frame"
-  last       | "the last frame"
-  count      | "the frame count"
+pub type Kind = cut_list | sheet
+
+pub table Column | label: Str        | is_required: Bool | is_in_a_cut_list: Bool {
+  code           | "the shot"        | true              | true
+  first          | "the first frame" | true              | true
+  last           | "the last frame"  | true              | true
+  count          | "the frame count" | false             | true
+  version        | "the version"     | true              | false
+  status         | "the status"      | false             | false
+  artist         | "the artist"      | false             | false
+  note           | "the note"        | false             | false
 }
+
+fn Kind.reads(self, column: Column) -> Bool { self == :sheet or column.is_in_a_cut_list }
 
 table column_named(heading: Str) -> Column? {
   "shot" or "shot code" or "shot name" or "code" or "vfx id" => :code
   "first" or "first frame" or "in" or "cut in" or "start" => :first
   "last" or "last frame" or "out" or "cut out" or "end" => :last
   "frames" or "frame count" or "count" or "duration" or "cut duration" or "length" => :count
-  else => none
+  "version"         => :version
+  "status"          => :status
+  "artist"          => :artist
+  "note" or "notes" => :note
+  else              => none
 }
 
 // A column that the page has no use for is none.
-data Header { separator: Separator, columns: List<Column?> }
+pub type Header { kind: Kind, separator: Separator, columns: List<Column?> }
 
 fn separator_in(line: Str) -> Separator {
   if line.trim().has('\t') { return :tab }
@@ -68,6 +81,11 @@ fn csv_cells(line: Str, separator: csv.Separator) -> List<Text> {
 
 fn column_headed(typed: Str) -> Column? { column_named(typed.lower_ascii().replace("_", " ")) }
 
+fn Kind.column_for(self, heading: Str) -> Column? {
+  column = try column_headed(heading)
+  if @reads(column) { column } else { none }
+}
+
 // Two words with one space between them are a single heading if they make a known one, as "Cut In"
 // does.
 fn spaced_headings(line: Str) -> List<Text> {
@@ -86,19 +104,19 @@ fn spaced_headings(line: Str) -> List<Text> {
   headings
 }
 
-// Returns none if the line doesn't name the columns that a clip needs.
-fn read_header(line: Str) -> Header? {
+// Returns none if the line doesn't name the columns that a row needs.
+fn read_header(line: Str, kind: Kind) -> Header? {
   separator = separator_in(line)
   headings = if separator == :spaces { spaced_headings(line) } else { cells_of(line, separator) }
-  columns = headings.map(it => column_headed(it))
-  if not (columns.has(:code) and columns.has(:first) and columns.has(:last)) { return none }
+  columns = headings.map(it => kind.column_for(it))
+  if Column.all.any(it => it.is_required and kind.reads(it) and not columns.has(it)) { return none }
   for column in Column.all {
     if columns.count(it => it == column) > 1 {
       fail Unreadable { message: "More than one column could be {column.label}." }
     }
   }
 
-  Header { separator, columns }
+  Header { kind, separator, columns }
 }
 
 // The clip has what was typed in this cell. A count can be left blank, and includes both ends.
@@ -108,10 +126,11 @@ spec fn agrees(clip: Clip, column: Column, cell: Str) -> Bool {
     :first => cell.to_int() == clip.frames.first
     :last => cell.to_int() == clip.frames.last
     :count => cell.is_empty() or cell.to_int() == clip.frames.last - clip.frames.first + 1
+    :version | :status | :artist | :note => true
   }
 }
 
-fn Header.read_clip(self, cells: [Text]) -> Clip {
+pub fn Header.read_clip(self, cells: [Text]) -> Clip {
   claim if succeeds {
     every column in Column.all {
       if @columns.find(column) is some(at) and cells.get(at) is some(cell) {
@@ -124,7 +143,7 @@ fn Header.read_clip(self, cells: [Text]) -> Clip {
     fail Unreadable { message: "There are more cells here than in the header." }
   }
 
-  if cells.size < @columns.size and @can_hide_a_blank() {
+  if cells.size < @columns.size and @can_hide_a_blank(cells.size) {
     fail Unreadable {
       message: "A cell is blank, and spaces don't show which. Use commas or tabs between the cells.",
     }
@@ -134,21 +153,25 @@ fn Header.read_clip(self, cells: [Text]) -> Clip {
 }
 
 // Between spaces, a cell that's left blank moves the later ones into the wrong columns.
-fn Header.can_hide_a_blank(self) -> Bool {
-  optional = @columns.find_where(it => it is none or it == :count) else return false
-  @separator == :spaces and @columns[optional + 1..].any(it => it is not none)
+fn Header.can_hide_a_blank(self, cell_count: Size) -> Bool {
+  optional = @columns.find_where(it => it?.is_required != true) else return false
+  if @separator != :spaces or (@kind == :sheet and cell_count <= optional) { return false }
+
+  // A stray cell does no harm in a count's place, since that's only checked.
+  @columns[optional] is some(:status | :artist | :note)
+    or @columns[optional + 1..].any(it => it is not none)
 }
 
-// A column that the page ignores can hold anything, such as the take "# 3".
+// A name, a note or a column that the page ignores can hold anything, such as the take "# 3".
 fn Header.check_comment(self) {
-  if @columns[0] is none {
+  if @columns[0] is none | some(:artist | :note) {
     fail Unreadable {
       message: "This could be a row or a comment. Remove the “#”, or the whole line.",
     }
   }
 }
 
-fn Header.cell(self, cells: [Text], column: Column) -> Text {
+pub fn Header.cell(self, cells: [Text], column: Column) -> Text {
   position = @columns.find(column) else return ""
   cells.get(position) else ""
 }
@@ -179,12 +202,17 @@ fn Header.hides_a_row(self, lines: [Text], cells: [Text], mark: Ascii) -> Bool {
     own = loose_cells(line, mark)
     if not @is_like_a_row(own) { continue }
     if not kept.has(@cell(own, :code)) { return true }
-    if index > 0 and (@is_like_a_row(opening) or @frames_in(opening) + @frames_in(own) > 2) {
-      return true
-    }
+    if index > 0 and @could_be_two_rows(opening, own) { return true }
   }
 
   false
+}
+
+// The cells after a note's closing mark are shifted to the left, so one may look like a frame by
+// chance. They only count as a row if they reach the other frame's column too.
+fn Header.could_be_two_rows(self, opening: [Text], later: [Text]) -> Bool {
+  reaches_both = [Column.first, Column.last].all(it => @columns.first_items(later.size).has(it))
+  reaches_both and (@is_like_a_row(opening) or @frames_in(opening) + @frames_in(later) > 2)
 }
 
 // Splits at every separator, since the line's quotation marks are in doubt.
@@ -260,7 +288,7 @@ fn check_count(range: frames.Span, cell: Str) {
   }
 }
 
-fn not_a(thing: Str, cell: Str) -> Unreadable {
+pub fn not_a(thing: Str, cell: Str) -> Unreadable {
   Unreadable {
     message: if cell.is_empty() { "A {thing} is missing." } else { "“{cell}” isn't a {thing}." },
   }
@@ -272,9 +300,16 @@ pub fn lines_of(text: Str) -> List<Text> {
 
 fn is_comment(line: Str) -> Bool { line.trim().starts_with("# ") }
 
-pub fn read_list(text: Str) -> Reading {
+// Gives what each row is read as, and the problems. `read_row` gets a row under the header, with
+// the number of its first line, and `read_plain` a line that has no header above it.
+pub fn read_rows<T: Owned>(
+  text: Str,
+  kind: Kind,
+  read_row: fn(Header, [Text], Size) -> T fails Unreadable,
+  read_plain: fn(Str) -> T fails Unreadable,
+) -> (List<T>, List<Problem>) {
   lines = lines_of(text)
-  var reading = Reading {}, header: Header? = none, start = 0
+  var found = List<T>(), problems = List<Problem>(), header: Header? = none, start = 0
   while start < lines.size {
     row = header?.first_row(lines[start..]) else lone_line
 
@@ -287,21 +322,27 @@ pub fn read_list(text: Str) -> Reading {
         if is_comment(line) {
           if header is some(known) { known.check_comment() }
         } else if header is some(known) {
-          reading.clips.push(known.read_clip(row.cells else cells_of(line, known.separator)))
-        } else if read_header(line) is some(found) {
-          header = found
+          found.push(read_row(known, row.cells else cells_of(line, known.separator), index + 1))
+        } else if read_header(line, kind) is some(first) {
+          header = first
         } else {
-          reading.clips.push(read_plain_clip(line))
+          found.push(read_plain(line))
         }
       } catch e {
-        reading.problems.push(Problem { line: index + 1, message: e.message })
+        problems.push(Problem { line: index + 1, message: e.message })
       }
     }
 
     start += row.line_count
   }
 
-  reading
+  (found, problems)
+}
+
+pub fn read_list(text: Str) -> Reading {
+  (clips, problems) =
+    read_rows(text, :cut_list, (header, cells, _) => header.read_clip(cells), read_plain_clip)
+  Reading { clips, problems }
 }
 
 pub fn write_list(clips: [Clip]) -> Text {

@@ -83,7 +83,7 @@ test "no line is passed over in silence" (endings: [Text]) {
 
   // A drawn line such as "9,Shot,In,Out" is the header, if there isn't one yet.
   is_one_a_header =
-    header.is_empty() and lines.any(it => (read_header(it) catch _ { none }) is not none)
+    header.is_empty() and lines.any(it => (read_header(it, :cut_list) catch _ { none }) is not none)
   left_out = lines.size - Int(is_one_a_header) - reading.clips.size - reading.problems.size
   expect 0 <= left_out <= if header.has(',') { lines_in_notes(lines) } else { 0 }
 }
@@ -432,4 +432,17 @@ test "a line of a note is taken for a row if it has a shot code and a frame, and
     == "3: “please” isn't a frame number."
   expect read_list(text.replace("LINE", each("B,5x,9x", "B 2,5,9")))
     == Reading { clips: [clip("A", 5, 9)] }
+}
+
+test "a row with a mistyped frame isn't hidden in the spare columns after a note" {
+  expect problems_in("Take,Shot,In,Out,Note,X,Y,Z\n1,A,5,9,\"wide\n2\",B,5,9x").size == 2
+}
+
+test "a cut list still ignores the columns of a delivery sheet" {
+  text = each(
+    "Shot,Version,In,Out,Status\nHBR_010,x,1009,1104,cbb",
+    "Shot,In,Out,Note,Notes,Artist,Artist\nHBR_010,1009,1104,a,b,c,d",
+    "Shot In Out Status Artist\nHBR_010 1009 1104 cbb",
+  )
+  expect read_list(text) == Reading { clips: [clip("HBR_010", 1009, 1104)] }
 }
