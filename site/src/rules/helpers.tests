@@ -2,6 +2,7 @@
 import time
 import ./cuts { Clip, Cut }
 import ./frames { Span }
+import ./sheet { Sheet }
 import ./shots { Brief, Review, Shot, Version }
 
 // Small numbers make generated ranges overlap and touch often.
@@ -12,6 +13,12 @@ pub const day = time.Date.of(2027, 1, 8) else panic("that's a date")
 pub fn between(a: Int, b: Int) -> Span { Span { first: min(a, b), last: max(a, b) } }
 
 pub fn clip(code: Str, a: Int, b: Int) -> Clip { Clip { code, frames: between(a, b) } }
+
+pub fn sheet_of(text: Str) -> Sheet {
+  reading = sheet.read_sheet(text)
+  expect reading.problems == []
+  reading.sheet
+}
 
 // Returns shot A, which was ordered as 1001–1064 with its handles.
 pub fn shot_with(delivered: [(Int, Int, Review)]) -> Shot {

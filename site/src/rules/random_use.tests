@@ -6,6 +6,7 @@ import ./frames
 import ./helpers { Small, clip, day }
 import ./recut
 import ./register { Register }
+import ./sheet
 import ./shots { Brief, Review, Shot, Status }
 import ./standing { Standing }
 
@@ -18,6 +19,7 @@ type Step =
   | paste(cut: Few, uses: List<Use>, handles: Few)
   | switch(cut: Few, is_active: Bool)
   | deliver(made: Use, number: Small, review: Review)
+  | sheet(rows: List<(Use, Few, Review, Name?)>)
   | review(shot: Name, number: Few, review: Review)
   | order(wanted: Use, handles: Few, artist: Few?)
   | remove(shot: Name)
@@ -37,6 +39,17 @@ fn take_step(edit film: Register, step: Step) {
     :deliver(made, number, review) => {
       film.deliver(made.shot.text(), number, made.clip().frames, "", day)
       film.review(made.shot.text(), number, review, day)
+    }
+    :sheet(rows) => {
+      lines = rows.map(((made, number, review, artist)) => {
+        range = made.clip().frames
+        "{made.shot.name},{number},{range.first},{range.last},{review.name},{artist?.name else ""}"
+      })
+
+      film.apply_sheet(
+        sheet.read_sheet("Shot,Version,In,Out,Status,Artist\n{lines.join("\n")}").sheet,
+        day,
+      )
     }
     :review(shot, number, review) => film.review(shot.text(), number, review, day)
     :order(wanted, handles, artist) => {

@@ -4,8 +4,10 @@ import time { Date }
 import unicode
 import ./approval
 import ./cuts { Clip, Cut, Edit }
+import ./deliveries { Artist, Roster, versions_of }
 import ./frames { Frame, Span }
 import ./recut
+import ./sheet { Sheet }
 import ./shots { Brief, Review, Shot, Status, Version, VersionNumber }
 import ./standing { Standing }
 
@@ -15,6 +17,7 @@ pub table Refusal | message: Str {
   bad_code        | "A shot code has only letters, digits, dots, hyphens and underscores."
   code_taken      | "That shot is already in the register."
   number_taken    | "This shot already has a version with that number."
+  other_frames    | "The sheet has other frames for a version that's already logged."
   has_history     | "A shot that has been delivered or cut in is kept for its history."
   retired         | "That cut is retired. Make it active before you give it a new list."
   missing         | "That's no longer in the register. It may have been changed in another tab."
@@ -40,10 +43,12 @@ pub type Register {
   claim @artists.all((id, _) => id < @next_artist)
 
   claim every method { keeps_history(old @shots, @shots) }
-  // An approval comes only from a review, and a version only from a delivery.
-  claim every method except [deliver, review] { keeps_versions(old @shots, @shots) }
+  // An approval comes only from a review or a sheet, and a version only from a delivery or a sheet.
+  claim every method except [deliver, review, apply_sheet] { keeps_versions(old @shots, @shots) }
   // An order, a description and an artist change only on purpose.
-  claim every method except [set_brief, remove_artist] { keeps_briefs(old @shots, @shots) }
+  claim every method except [set_brief, remove_artist, apply_sheet] {
+    keeps_briefs(old @shots, @shots)
+  }
   // No change makes a register whose backup would be refused. An edit has its own claim for that.
   claim every method except [apply_edit, add_new_shots] {
     if (old self).is_sound() { @is_sound() }
@@ -64,10 +69,6 @@ spec fn keeps_history(before: Map<Text, Shot>, after: Map<Text, Shot>) -> Bool {
       none => earlier.versions.is_empty() and not earlier.history.any(it => it.event is :recut(..))
     }
   }
-}
-
-spec fn versions_of(all_shots: Map<Text, Shot>, code: Str) -> [Version] {
-  if all_shots.get(code) is some(shot) { shot.versions } else { [] }
 }
 
 spec fn keeps_versions(before: Map<Text, Shot>, after: Map<Text, Shot>) -> Bool {
@@ -271,13 +272,50 @@ pub fn Register.review(edit self, code: Str, number: Int, review: Review, day: D
   }
 
   edit shot = @shots.get(code) else fail Refusal.missing
-  position = shot.versions.find_where(it => it.number == number) else fail Refusal.missing
-  if shot.versions[position].review == review { return }
+  if shot.version(number) is none { fail Refusal.missing }
 
   before = approval.status(shot, @cuts)
-  shot.versions[position].review = review
-  shot.log(day, :reviewed(number, review))
+  shot.set_review(number, review, day)
   log_status(edit shot, before, @cuts, day)
+}
+
+// Delivery sheets
+
+pub fn Register.apply_sheet(edit self, delivered: Sheet, day: Date) {
+  if not deliveries.conflicts(@shots, delivered).is_empty() { fail Refusal.other_frames }
+  if deliveries.changes_nothing(@shots, delivered) { return }
+
+  earlier_artists = copy @artists
+  roster = @add_named_artists(deliveries.artists_named(@shots, delivered))
+  @add_delivered_shots(delivered, day)
+  for code, edit shot in @shots {
+    rows = delivered.rows.get(code) else continue
+    holder: Text? = if shot.brief.artist is some(id) { earlier_artists.get(id) } else { none }
+    before = approval.status(shot, @cuts)
+    deliveries.receive(edit shot, rows, holder, roster, day)
+    log_status(edit shot, before, @cuts, day)
+  }
+}
+
+// Adds an artist for each name that's unknown, and returns all the artists.
+fn Register.add_named_artists(edit self, names: [Text]) -> Roster {
+  var by_key =
+    Map.of(@artists.map((id, name) => Artist { id, name }), it => (unicode.name_key(it.name), it))
+  for name in names {
+    key = unicode.name_key(name)
+    if by_key.has(key) { continue }
+    by_key[key] = Artist { id: @next_artist, name }
+    @artists[@next_artist] = name
+    @next_artist += 1
+  }
+
+  Roster { by_key }
+}
+
+fn Register.add_delivered_shots(edit self, delivered: Sheet, day: Date) {
+  for code, rows in delivered.rows {
+    if not @shots.has(code) { @shots[code] = Shot(code, deliveries.order_for(rows), day) }
+  }
 }
 
 // Cuts

@@ -69,8 +69,9 @@ pub fn read_sheet(text: Str) -> Reading {
     message: "A sheet needs a header above its rows, such as Shot, Version, In, Out.",
   })
 
+  // With the shots in order of code, nothing depends on the order of the rows.
   var sheet = Sheet {}, problems = unreadable
-  for (code, row) in rows {
+  for (code, row) in rows.sorted_by(it => it.0[..]) {
     earlier = sheet.add(code, row) else continue
     problems.push(Problem {
       line: row.line,

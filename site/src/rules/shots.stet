@@ -112,6 +112,13 @@ pub fn Shot.add_version(edit self, take version: Version) {
   @versions.insert(position, version)
 }
 
+pub fn Shot.set_review(edit self, number: Int, review: Review, day: time.Date) {
+  position = @versions.find_where(it => it.number == number) else panic("the version is logged")
+  if @versions[position].review == review { return }
+  @versions[position].review = review
+  @log(day, :reviewed(number, review))
+}
+
 // Such a shot may have been entered by mistake, and has no work to remember.
 pub fn Shot.is_untouched(self) -> Bool { @versions.is_empty() and not @was_ever_cut_in() }
 

@@ -1,0 +1,118 @@
+// What the rows of a delivery sheet do to a shot.
+import time { Date }
+import unicode
+import ./cut_list { Problem }
+import ./frames { Span }
+import ./sheet { Row, Sheet }
+import ./shots { Brief, Shot, Version, usual_handles, version_name }
+
+pub table Effect | label: Str {
+  new_version    | "New versions"
+  changed_review | "Changed reviews"
+  known          | "Already known"
+}
+
+pub data Artist { id: Int, name: Text }
+
+// Has each artist under the key of their name, so that a sheet can spell it in any case.
+pub data Roster { by_key: Map<Text, Artist> = Map() }
+
+fn Roster.named_in(self, row: Row) -> read Artist? { @by_key.get(unicode.name_key(try row.artist)) }
+
+// An unknown shot has no versions.
+pub fn versions_of(all_shots: Map<Text, Shot>, code: Str) -> [Version] {
+  if all_shots.get(code) is some(shot) { shot.versions } else { [] }
+}
+
+pub fn effect(versions: [Version], row: Row) -> Effect {
+  logged = versions.first_where(it => it.number == row.number) else return :new_version
+
+  // The house's sheet lags behind the reviews, so pending never undoes a decision.
+  if row.review == :pending or row.review == logged.review { :known } else { :changed_review }
+}
+
+pub fn changes_nothing(known: Map<Text, Shot>, delivered: Sheet) -> Bool {
+  delivered.rows.all((code, rows) => rows.all(it => effect(versions_of(known, code), it) == :known))
+}
+
+// No row gives a logged version other frames.
+pub spec fn agrees(known: Map<Text, Shot>, delivered: Sheet) -> Bool {
+  every code, rows in delivered.rows {
+    every row in rows {
+      every logged in versions_of(known, code) {
+        logged.number != row.number or logged.frames == row.frames
+      }
+    }
+  }
+}
+
+// Returns a problem for each row that gives a logged version other frames.
+pub fn conflicts(known: Map<Text, Shot>, delivered: Sheet) -> List<Problem> {
+  claim result.is_empty() == agrees(known, delivered)
+
+  var problems = List<Problem>()
+  for code, rows in delivered.rows {
+    for row in rows {
+      logged = versions_of(known, code)
+          .first_where(it => it.number == row.number and it.frames != row.frames)
+        else continue
+      problems.push(Problem {
+        line: row.line,
+        message: "{code} {version_name(row.number)} is logged as {logged.frames.text()}, but this row has {row.frames.text()}.",
+      })
+    }
+  }
+
+  problems
+}
+
+// Returns the names that the sheet gives for its new versions.
+pub fn artists_named(known: Map<Text, Shot>, delivered: Sheet) -> List<Text> {
+  delivered.rows
+    .map((code, rows) => {
+      rows
+        .filter(it => effect(versions_of(known, code), it) == :new_version)
+        .filter_map(it => it.artist)
+    })
+    .flatten()
+}
+
+// Orders an unknown shot so that, with its handles, it just spans its rows.
+pub fn order_for(rows: [Row]) -> Brief {
+  require not rows.is_empty()
+  claim result.ordered() == frames.extent(rows.map(it => it.frames))
+  claim result.handles == if result.ordered().count() > 16 { 8 } else { 0 }
+  claim result.artist is none
+
+  whole = frames.extent(rows.map(it => it.frames)) else panic("there's a row")
+  inner = frames.span(whole.first + usual_handles, whole.last - usual_handles)
+    else return Brief { frames: whole, handles: 0 }
+
+  Brief { frames: inner, handles: usual_handles }
+}
+
+// `holder` is the name of whoever had the shot before this sheet.
+pub fn receive(edit shot: Shot, rows: [Row], holder: Text?, roster: Roster, day: Date) {
+  if holder is none
+      and rows.last_where(it => it.artist is not none and shot.version(it.number) is none)
+        is some(highest)
+      and roster.named_in(highest) is some(artist) {
+    shot.brief.artist = artist.id
+    shot.log(day, :assigned(artist.name))
+  }
+
+  for row in rows {
+    if shot.version(row.number) is none {
+      artist: Text? = if roster.named_in(row) is some(named) { named.name } else { holder }
+      shot.add_version(Version {
+        number: row.number,
+        frames: row.frames,
+        day,
+        artist,
+        note: row.note,
+      })
+    }
+
+    if row.review != :pending { shot.set_review(row.number, row.review, day) }
+  }
+}
