@@ -1,0 +1,63 @@
+// What a delivery sheet would do, which is found by applying it to a copy of the register.
+import time { Date }
+import ./approval
+import ./cuts { Cut }
+import ./deliveries { Effect, versions_of }
+import ./frames { Span }
+import ./register { Register }
+import ./sheet { Sheet }
+import ./shots { Review, Shot, Status }
+
+// `was` is none for a new version. `missing` has the frames in use that it's short of.
+pub data VersionChange { key number: Int, was: Review?, now: Review, missing: List<Span> }
+
+// `before` is none for a shot that the sheet adds.
+pub data ShotChange { code: Text, before: Status?, after: Status, versions: List<VersionChange> }
+
+pub fn ShotChange.gains_approval(self) -> Bool { @before != :approved and @after == :approved }
+
+pub fn ShotChange.loses_approval(self) -> Bool { @before == :approved and @after != :approved }
+
+pub fn ShotChange.short_count(self) -> Int { @versions.count(it => not it.missing.is_empty()) }
+
+// `effects` has one for each row.
+pub data Preview { effects: List<Effect>, new_artists: List<Text>, changes: List<ShotChange> }
+
+pub fn Preview.new(film: Register, delivered: Sheet, day: Date) -> Preview {
+  var after = copy film
+  after.apply_sheet(delivered, day)
+  Preview {
+    effects: delivered.rows
+      .map((code, rows) => rows.map(it => deliveries.effect(versions_of(film.shots, code), it)))
+      .flatten(),
+    new_artists: after.artists.filter((id, _) => not film.artists.has(id)).values(),
+    changes: compare(film.shots, after.shots, film.cuts),
+  }
+}
+
+// Returns the shots whose versions differ. Lost approvals come first, and then short versions.
+fn compare(before: Map<Text, Shot>, after: Map<Text, Shot>, all_cuts: [Cut]) -> List<ShotChange> {
+  after
+    .filter_map((code, shot) => {
+      if versions_of(before, code) == shot.versions { return none }
+      ShotChange(before.get(code), shot, all_cuts)
+    })
+    .sorted_by(it => (not it.loses_approval(), it.short_count() == 0, it.code[..]))
+}
+
+fn ShotChange.new(earlier: read Shot?, shot: Shot, all_cuts: [Cut]) -> ShotChange {
+  own_cuts = cuts.narrowed(all_cuts, shot.code)
+  used = frames.merged(cuts.used_frames(own_cuts, shot.code))
+  ShotChange {
+    code: shot.code,
+    before: if earlier is some(known) { approval.status(known, own_cuts) } else { none },
+    after: approval.status(shot, own_cuts),
+    versions: shot.versions.filter_map(it => {
+      was = earlier?.version(it.number)?.review
+      if was == it.review { return none }
+      is_wanted = was is none and it.review != :rejected
+      missing = if is_wanted { frames.difference(used, [it.frames]) } else { [] }
+      VersionChange { number: it.number, was, now: it.review, missing }
+    }),
+  }
+}
