@@ -43,3 +43,13 @@ button.shot-code:hover { text-decoration: underline }
 }
 .tally dt { font-size: .85rem; color: var(--muted-foreground) }
 .tally dd { margin: 0; font-size: 1.7rem; font-weight: 650; line-height: 1.2 }
+
+/* Pasted text, beside what it would do. */
+.desk { display: grid; grid-template-columns: 20rem minmax(0, 1fr); gap: 2rem; align-items: start }
+.desk > .fields { position: sticky; top: 4.5rem; --code-min-height: 20rem; --code-max-height: 55vh }
+.desk > .results { gap: 1.25rem }
+
+@media (max-width: 66rem) {
+  .desk { grid-template-columns: minmax(0, 1fr) }
+  .desk > .fields { position: static; --code-min-height: 9rem; --code-max-height: 14rem }
+}

@@ -1,11 +1,10 @@
 // The screen on which a new cut list is pasted, compared and applied.
-import icons { Icon }
 import router
 import uploads
-import extra/code_view { CodeField, Mark }
 import widgets/dialog
 import widgets/toasts
 import ../layout { Layout }
+import ../parts/pasting { OpenButton, PasteField, Problems }
 import ../parts/words
 import ../rules/cut_list
 import ../rules/cuts { Cut }
@@ -15,8 +14,6 @@ import ../rules/register { Refusal }
 import ../rules/shots
 import ../state/store
 import ./comparison { Comparison }
-
-const problems_shown = 20
 
 // These are outside the screen's view, so that a list outlasts a look at another screen.
 var chosen_cut: Size? = 0
@@ -90,10 +87,7 @@ pub action start(cut: Size, text: Text) {
 action open_file(file: File) {
   restart if running
 
-  @list = await Files.read_text(file) else {
-    toasts.show("That file isn't plain text. Save it as CSV, or paste its cells.", kind: :error)
-    return
-  }
+  @list = await pasting.text_of(file) else return
 }
 
 fn apply(label: Str, new_handles: Frame) {
@@ -126,7 +120,11 @@ view NewEdit() at "/edit" in Layout {
     <div class="stack results">
       match @active_cut {
         none => <p class="empty">"Choose an active cut to compare the list with."</p>
-        some(_) if not @reading.problems.is_empty() => <Problems/>
+        some(_) if not @reading.problems.is_empty() => <Problems
+          title="{@reading.problems.size.with_noun("line", "lines")} can't be read"
+          advice="Leaving a line out could drop a shot by mistake, so the comparison waits for every line."
+          problems={@reading.problems}
+        />
         some(cut) if @reading.clips.is_empty() => <Instructions cut={cut}/>
         some(cut) => if @handles is some(handles) {
           label: Text = if @typed_label.is_blank() {
@@ -150,10 +148,6 @@ view NewEdit() at "/edit" in Layout {
 }
 
 view ListFields() {
-  live lines = cut_list.lines_of(@list)
-  live marks =
-    @reading.problems.map(it => Mark { line: it.line, start: 0, end: @lines[it.line - 1].size })
-
   <uploads.DropZone
     class="stack fields"
     on.files={if value.first() is some(file) { open_file(file) }}
@@ -175,21 +169,10 @@ view ListFields() {
         <input placeholder={@active_cut.map(it => words.next_label(it))} value={edit @typed_label}/>
       </label>
     </div>
-    <CodeField
-      aria-label="Cut list"
-      placeholder="Paste the cut list here"
-      marks={@marks}
-      value={edit @list}
-    />
+    <PasteField text={edit @list} label="Cut list" problems={@reading.problems}/>
     <div class="pair">
       <label>"Handles for new shots" <input inputmode="numeric" value={edit @handles}/></label>
-      <uploads.FileButton
-        accept=".csv,.tsv,.txt"
-        multiple={false}
-        on.files={if value.first() is some(file) { open_file(file) }}
-      >
-        <Icon name={icons.upload}/>"Open a file"
-      </uploads.FileButton>
+      <OpenButton on.open={open_file(value)}/>
     </div>
   </uploads.DropZone>
 }
@@ -211,21 +194,5 @@ view Instructions(cut: Cut) {
         </button>
       </div>
     }
-  </div>
-}
-
-view Problems() {
-  live count = @reading.problems.size
-
-  <div class="card stack" role="alert">
-    <h2 class="danger">"{@count.with_noun("line", "lines")} can't be read"</h2>
-    <p>
-      "Leaving a line out could drop a shot by mistake, so the comparison waits for every line."
-    </p>
-    <ul class="problems">
-      for problem in @reading.problems[..min(@count, problems_shown)] {
-        <li>"Line {problem.line}: {problem.message}"</li>
-      }
-    </ul>
   </div>
 }
