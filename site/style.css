@@ -11,10 +11,10 @@
 /* Each status and each pile has one color, wherever it's drawn. */
 .tone-approved, .tone-absorbed { --tone: light-dark(#1f9d6b, #3fc78f) }
 .tone-needs_extension, .tone-extension { --tone: light-dark(#e0463c, #ff7468) }
-.tone-in_review, .tone-pending { --tone: light-dark(#d99412, #f2b53f) }
-.tone-in_progress, .tone-new_shot { --tone: light-dark(#3b82e0, #6aa8ff) }
+.tone-in_review, .tone-pending, .tone-changed_review { --tone: light-dark(#d99412, #f2b53f) }
+.tone-in_progress, .tone-new_shot, .tone-new_version { --tone: light-dark(#3b82e0, #6aa8ff) }
 .tone-dropped { --tone: light-dark(#8d68cf, #b394f0) }
-.tone-not_cut_in, .tone-unchanged, .tone-rejected { --tone: light-dark(#8993a1, #8793a3) }
+.tone-not_cut_in, .tone-unchanged, .tone-rejected, .tone-known { --tone: light-dark(#8993a1, #8793a3) }
 
 .badge.toned {
   background: color-mix(in srgb, var(--tone) 15%, transparent);

@@ -5,12 +5,17 @@ import ./screens/helpers { save_elsewhere, saved }
 
 with test_tabs
 
-test "every screen fits a phone" {
+test "every screen fits a phone, and a tablet" {
   set_time_limit(2m)
   tab = open_tab("/")
-  tab.resize(360, 740)
+  tab.resize(each(360, 770), 740)
   tab.click("Compare Week 14")
-  for screen in ["Shots", "New edit", "Work", "Cuts", "Artists"] {
+  tab.click("Deliveries")
+  tab.type(
+    "Delivery sheet",
+    "Shot,Version,In,Out,Status\nTWR_010,1,1001,1106,retake\nTWR_010,4,1020,1100",
+  )
+  for screen in ["Shots", "New edit", "Deliveries", "Work", "Cuts", "Artists"] {
     tab.click(screen)
     expect not tab.overflows_horizontally(css("html"))
   }
@@ -52,7 +57,16 @@ test "no dialog changes something that another tab has changed since it opened" 
   expect tab.screen().contains("changed in another tab")
 }
 
-type Work = nothing | saved | unsaved | given_list | typed_list | opened_list | applied_list
+type Work =
+  | nothing
+  | saved
+  | unsaved
+  | given_list
+  | typed_list
+  | opened_list
+  | applied_list
+  | sheet
+  | applied_sheet
 
 test "the browser asks before the page goes exactly when work would go with it" {
   set_time_limit(4m)
@@ -67,6 +81,11 @@ test "the browser asks before the page goes exactly when work would go with it" 
     }
     :given_list => tab.click("Start from the current list")
     :typed_list | :applied_list => tab.type("Cut list", "HBR_010 1009 1100")
+    :sheet | :applied_sheet => {
+      tab.click("Deliveries")
+      tab.type("Delivery sheet", "Shot Version In Out\nTWR_020 9 1001 1070")
+      if work == :applied_sheet { tab.click("Apply the sheet") }
+    }
     :opened_list => {
       tab.add_file("list.csv", "text/csv", "HBR_010,1009,1100".bytes)
       tab.drop_files(css(".drop-zone"), ["list.csv"])
@@ -86,12 +105,12 @@ test "the browser asks before the page goes exactly when work would go with it" 
 
   tab.reload()
   expect tab.browser_messages()
-    == if work is :unsaved | :typed_list | :opened_list { ["Leave site?"] } else { [] }
+    == if work is :unsaved | :typed_list | :opened_list | :sheet { ["Leave site?"] } else { [] }
 }
 
 test "random use never breaks the page, or saves what it can't read back" {
   set_time_limit(3m)
-  tab = open_tab(each("/", "/?shot=STM_040", "/cuts", "/edit"))
+  tab = open_tab(each("/", "/?shot=STM_040", "/cuts", "/edit", "/deliveries"))
   tab.run_random_steps(50)
   tab.visit("/")
   expect not tab.has_text(css("main"), "The saved register can't be read")

@@ -46,6 +46,8 @@ pub view ShotPanel(shot: Shot) {
       <div class="stack">
         if router.segments().has("edit") {
           <p class="alert">"This is how the shot stands before the new edit is applied."</p>
+        } else if router.segments().has("deliveries") {
+          <p class="alert">"This is how the shot stands before the sheet is applied."</p>
         }
         <p class="verdict" role="status">{words.verdict(@standing)}</p>
         <Chart shot={shot} all_cuts={store.film.cuts}/>
