@@ -1,7 +1,9 @@
 import json
 import test_tabs { BrowserTab, css, open_tab }
+import ../rules/helpers as rule_helpers { day }
 import ../rules/sample
-import ../screens/helpers { history, tally }
+import ../screens/helpers { FakeDisk, choose, history, restore, start_film, tally }
+import ../state/disk { Disk }
 
 with test_tabs
 
@@ -102,4 +104,130 @@ test "any problem stops the whole sheet" {
   expect tab.is_visible("1 line has a problem") and not tab.is_visible("Apply the sheet")
   tab.type("Delivery sheet", "Shot Version In Out")
   expect tab.is_visible("One row for each version") and not tab.is_visible("Apply the sheet")
+}
+
+test "the newest version is the highest number, in whatever order they arrive" {
+  set_time_limit(2m)
+  tab = open_tab("/")
+  for number in [9, 5] {
+    paste(tab, "Shot Version In Out\nTWR_020 {number} 1001 1070")
+    tab.click("Apply the sheet")
+  }
+
+  expect jobs(tab).has("TWR_020: Review v009")
+  tab.click("TWR_020")
+  expect tab.texts(css(".versions strong")) == ["v009", "v005"]
+  tab.click("Log a delivery")
+  expect tab.value("Version number") == "10"
+  tab.type("Version number", "5")
+  tab.click("Log it")
+  expect tab.is_visible(Refusal.number_taken.message)
+  tab.type("Version number", "7")
+  tab.click("Log it")
+  tab.click("Close")
+  expect jobs(tab).has("TWR_020: Review v009")
+  tab.click("TWR_020")
+  tab.click("Approve v005")
+  tab.click("Close")
+
+  if each(true, false) {
+    tab.reload()
+  } else {
+    choose(tab, "Download a backup")
+    start_film(tab, "Night Train")
+    restore(tab, tab.downloads()[0].text())
+    tab.click("Replace")
+  }
+
+  tab.visit("/?shot=TWR_020")
+  expect tab.texts(css(".versions strong")) == ["v009", "v007", "v005"]
+  expect tab.texts(css(".versions .badge")) == ["Awaiting review", "Awaiting review", "Approved"]
+  tab.click("Log a delivery")
+  expect tab.value("Version number") == "10"
+}
+
+test "a sheet from a file adds a shot and an artist, and leaves other shots with theirs" {
+  set_time_limit(2m)
+  cells = """
+    Shot,Version,In,Out,Status,Artist,Note
+    CAV_010,3,1001,1060,final,Comp Team,"bats
+    added"
+    CAV_010,2,997,1050,retake,kofi mensah
+    TWR_020,1,1001,1070,,Comp Team
+    """
+  tab = open_tab("/deliveries")
+  tab.add_file("sheet.tsv", "text/plain", cells.replace(",", "\t").bytes)
+  tab.drop_files(css(".drop-zone"), ["sheet.tsv"])
+  expect tally(tab) == "3 0 0 0 0 0"
+  expect tab.texts(css(".added")) == ["Adds 1 shot: CAV_010", "Adds 1 artist: Comp Team"]
+  tab.click("Apply the sheet")
+
+  tab.visit("/?shot=CAV_010")
+  expect tab.texts(css("dialog .badge")) == ["Not in a cut", "Approved", "Rejected"]
+  expect history(tab).last_items(2)
+    == ["Assigned to Comp Team.", "Ordered as 997–1060, including handles."]
+  details = tab.texts(css(".versions small"))
+  expect details[0].ends_with("Comp Team · bats added") and details[1].ends_with("Kofi Mensah")
+  tab.click("Edit")
+  expect tab.value("Handles at each end") == "8"
+
+  tab.visit("/?shot=TWR_020")
+  expect tab.is_visible("Spiral stair, set extension · Priya Nair")
+  expect tab.texts(css(".versions small"))[0].ends_with("Comp Team")
+
+  tab.visit("/edit")
+  tab.type("Cut list", "CAV_010 1009 1064")
+  tab.click("Apply Week 14")
+  expect jobs(tab).has("CAV_010: Extend v003: tail 1061–1072")
+}
+
+test "a sheet of 12,000 rows approves 1,500 shots" {
+  set_time_limit(6m)
+  codes = List.filled_by(1500, it => "S_{it.zero_pad(4)}")
+  rows = codes.flat_map(code => List.filled_by(8, it => {
+    "{code},{it + 1},1001,1064,{if it == 7 { "final" } else { "retake" }}"
+  }))
+
+  tab = open_tab("/edit")
+  start_film(tab, "Big Film")
+  tab.paste("Cut list", codes.map(it => "{it} 1009 1056").join("\n"))
+  tab.click("Apply Edit 1")
+  tab.click("Deliveries")
+  tab.paste("Delivery sheet", "Shot,Version,In,Out,Status\n{rows.join("\n")}")
+  expect tally(tab) == "12,000 0 0 1,500 0 0"
+  tab.click("Apply the sheet")
+  tab.reload()
+  expect counts(tab) == "1500 0 0 0 0" and tab.browser_messages() == []
+}
+
+test "a waiting sheet is shown afresh when another tab reviews one of its versions" {
+  tab = with_sheet(case_1)
+  open_tab("/?shot=STM_050").click("Approve v002")
+  expect tally(tab) == "2 0 2 1 0 0"
+}
+
+test "a sheet isn't applied to a register other than the one that it was shown for"
+    with Disk = FakeDisk {} {
+  tab = with_sheet(case_1)
+  var other = sample.film()
+  other.review("STM_050", 2, :rejected, day)
+  (Disk.text, Disk.film_id) = (json.encode(other), "sample")
+  tab.click("Apply the sheet")
+  expect Disk.text == json.encode(other) and tab.is_visible(Refusal.outdated.message)
+  expect tab.texts(css("td li")).has("v002 rejected → approved")
+  tab.click("Apply the sheet")
+  expect counts(tab) == "12 0 1 0 1"
+}
+
+test "a sheet that was waiting when the film was replaced isn't compared until it's asked for" {
+  tab = with_sheet(case_1)
+  start_film(tab, "Night Train")
+  expect tab.value("Delivery sheet") == case_1 and not tab.is_visible("Apply the sheet")
+  if each(true, false) {
+    tab.click("Compare it with Night Train")
+  } else {
+    tab.type("Delivery sheet", "{case_1}\n")
+  }
+
+  expect tally(tab) == "4 0 0 0 0 0" and tab.is_visible("Apply the sheet")
 }

@@ -1,0 +1,69 @@
+#!/usr/bin/env python3
+"""Puts sheets of 12,000 rows, in several shapes, through the built page, and prints the times."""
+import http.server, json, sys, tempfile, threading, time
+
+sys.dont_write_bytecode = True
+from slow_disk import SCREEN, Browser, Site, Tab, button
+
+CODES = [f"S_{number:04}" for number in range(1500)]
+USUAL = [
+    f"{code},{version},1001,1064,{'final' if version == 8 else 'retake'}"
+    for version in range(1, 9) for code in CODES]
+
+# Each has its name, its rows, what the page then says, and whether it can be applied.
+SHEETS = [
+    ("eight versions of each shot", USUAL, "changes 1,500 shots", True),
+    ("the same again", USUAL, "already has all of this sheet", False),
+    ("other frames in every row", [it.replace("1064", "1065") for it in USUAL], "12,000 lines", False),
+    ("short versions of two shots",
+        [f"S_000{n % 2},{9999 - n // 2},1020,1064" for n in range(12000)], "changes 2 shots", True),
+    ("a new shot and artist in every row",
+        [f"N_{n},1,1001,1064,,Artist {n}" for n in range(12000)], "Adds 12,000 artists", True),
+]
+
+
+def paste(tab, text):
+    tab.wait_for("""document.querySelector("textarea")""")
+    tab.run(f"""{{
+        const field = document.querySelector("textarea")
+        field.value = {json.dumps(text)}
+        field.dispatchEvent(new InputEvent("input", {{bubbles: true, inputType: "insertFromPaste"}}))
+    }}""")
+
+
+def seconds_until(tab, words, step):
+    start = time.monotonic()
+    step()
+    tab.wait_for(f"{SCREEN}.includes({json.dumps(words)})")
+    return f"{time.monotonic() - start:.1f} s"
+
+
+def try_page(browser):
+    tab = Tab(browser, "/edit")
+    paste(tab, "\n".join(f"{code} 1009 1056" for code in CODES))
+    seconds_until(tab, "Work to do", lambda: tab.click("Apply Week 14"))
+    for name, rows, words, can_apply in SHEETS:
+        tab.run("""document.querySelector("a[href='/deliveries']").click()""")
+        text = "\n".join(["Shot,Version,In,Out,Status,Artist", *rows])
+        print(f"{name}: shown in", seconds_until(tab, words, lambda: paste(tab, text)))
+        assert tab.run(f"Boolean({button('Apply the sheet')})") == can_apply
+        if can_apply:
+            print("  applied in", seconds_until(tab, "Work to do", lambda: tab.click("Apply the sheet")))
+
+    reopened = Tab(browser, "/")
+    reopened.wait_for("""document.querySelector(".tally dd")?.textContent == "1505" """)
+
+
+def main():
+    server = http.server.ThreadingHTTPServer(("127.0.0.1", 0), Site)
+    threading.Thread(target=server.serve_forever, daemon=True).start()
+    with tempfile.TemporaryDirectory(ignore_cleanup_errors=True) as profile:
+        browser = Browser(profile, f"http://127.0.0.1:{server.server_port}")
+        try:
+            try_page(browser)
+        finally:
+            browser.close()
+
+
+if __name__ == "__main__":
+    main()
