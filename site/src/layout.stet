@@ -27,7 +27,9 @@ pub view Layout(children: view()) {
       <nav>
         <a href="/" aria-current={current("")}><Icon name={icons.layout_list}/>"Shots"</a>
         <a href="/edit" aria-current={current("edit")}><Icon name={icons.scissors}/>"New edit"</a>
-        <a href="/deliveries" aria-current={current("deliveries")}><Icon name={icons.inbox}/>"Deliveries"</a>
+        <a href="/deliveries" aria-current={current("deliveries")}>
+          <Icon name={icons.inbox}/>"Deliveries"
+        </a>
         <a href="/work" aria-current={current("work")}><Icon name={icons.list_checks}/>"Work"</a>
         <a href="/cuts" aria-current={current("cuts")}><Icon name={icons.film}/>"Cuts"</a>
         <a href="/artists" aria-current={current("artists")}><Icon name={icons.users}/>"Artists"</a>

@@ -33,11 +33,19 @@ pub view Summary(shown: Preview, on.apply) {
   </div>
   <dl class="tally">
     for effect in Effect.all {
-      <Count label={effect.label} count={shown.effects.count(it => it == effect)} class="tone-{effect.name}"/>
+      <Count
+        label={effect.label}
+        count={shown.effects.count(it => it == effect)}
+        class="tone-{effect.name}"
+      />
     }
     <Count label="Approvals gained" count={@gained} class="tone-approved"/>
     <Count label="Approvals lost" count={@lost} class="tone-needs_extension"/>
-    <Count label="Short versions" count={shown.changes.sum(it => it.short_count())} class="tone-needs_extension"/>
+    <Count
+      label="Short versions"
+      count={shown.changes.sum(it => it.short_count())}
+      class="tone-needs_extension"
+    />
   </dl>
   <Added noun="shot" names={@new_shots}/>
   <Added noun="artist" names={shown.new_artists}/>
@@ -50,7 +58,9 @@ view Count(label: Str, count: Int, ...div) {
 
 view Added(noun: Str, names: [Text]) {
   if names.is_empty() { return }
-  <p class="added"><strong>"Adds {names.size.with_noun(noun, "{noun}s")}: "</strong>{names.join(", ")}</p>
+  <p class="added">
+    <strong>"Adds {names.size.with_noun(noun, "{noun}s")}: "</strong>{names.join(", ")}
+  </p>
 }
 
 view Changes(changes: [ShotChange]) {
@@ -63,7 +73,9 @@ view Changes(changes: [ShotChange]) {
       match field {
         "code" => <ShotLink code={change.code}/>
         "status" => <StatusChange change={change}/>
-        else => <ul>for version in change.versions.reversed() { <VersionLine version={version}/> }</ul>
+        else => <ul>
+          for version in change.versions.reversed() { <VersionLine version={version}/> }
+        </ul>
       }
     }
   </data_table.DataTable>
@@ -86,7 +98,10 @@ view VersionLine(version: VersionChange) {
       none => " new, {version.now.name}"
     }
     if not version.missing.is_empty() {
-      " " <span class="badge toned tone-needs_extension">"Short of {frames.text(version.missing)}"</span>
+      " "
+      <span class="badge toned tone-needs_extension">
+        "Short of {frames.text(version.missing)}"
+      </span>
     }
   </li>
 }

@@ -31,18 +31,54 @@ pub fn effect(versions: [Version], row: Row) -> Effect {
   if row.review == :pending or row.review == logged.review { :known } else { :changed_review }
 }
 
+// The row's version is logged with its frames, and with its decision if it has one.
+pub spec fn is_logged(row: Row, versions: [Version]) -> Bool {
+  any version in versions {
+    version.number == row.number
+      and version.frames == row.frames
+      and (row.review == :pending or version.review == row.review)
+  }
+}
+
+pub spec fn has_all_of(known: Map<Text, Shot>, delivered: Sheet) -> Bool {
+  every code, rows in delivered.rows {
+    every row in rows { is_logged(row, versions_of(known, code)) }
+  }
+}
+
+// Each version is as it was, or has a row's decision, or is a new one that's just as its row says.
+pub spec fn come_from(versions: [Version], earlier: [Version], rows: [Row]) -> Bool {
+  every version in versions {
+    earlier.has(version) or any row in rows {
+      (row.number, row.frames, row.review) == (version.number, version.frames, version.review)
+        and if earlier.any(it => it.number == row.number) {
+          row.review != :pending
+        } else {
+          row.note == version.note
+        }
+    }
+  }
+}
+
 pub fn changes_nothing(known: Map<Text, Shot>, delivered: Sheet) -> Bool {
+  proved require known.all((_, shot) => shot.has_versions_in_order()) and agrees(known, delivered)
+  claim result == has_all_of(known, delivered)
+
+  prove every _, shot in known { shot.versions.all_distinct(it => it.number) } by {
+    shots.numbers_rise(shot.versions)
+  }
+
   delivered.rows.all((code, rows) => rows.all(it => effect(versions_of(known, code), it) == :known))
 }
 
 // No row gives a logged version other frames.
 pub spec fn agrees(known: Map<Text, Shot>, delivered: Sheet) -> Bool {
-  every code, rows in delivered.rows {
-    every row in rows {
-      every logged in versions_of(known, code) {
-        logged.number != row.number or logged.frames == row.frames
-      }
-    }
+  every code, rows in delivered.rows { have_same_frames(versions_of(known, code), rows) }
+}
+
+spec fn have_same_frames(versions: [Version], rows: [Row]) -> Bool {
+  every row in rows {
+    every logged in versions { logged.number != row.number or logged.frames == row.frames }
   }
 }
 
@@ -91,8 +127,25 @@ pub fn order_for(rows: [Row]) -> Brief {
   Brief { frames: inner, handles: usual_handles }
 }
 
+// The shot has had just what the rows say done to its versions, and has forgotten nothing.
+pub spec fn has_received(shot: Shot, earlier: Shot, rows: [Row]) -> Bool {
+  shot.code == earlier.code
+    and shot.has_versions_in_order()
+    and shot.remembers(earlier)
+    and (every row in rows { is_logged(row, shot.versions) })
+    and come_from(shot.versions, earlier.versions, rows)
+}
+
 // `holder` is the name of whoever had the shot before this sheet.
 pub fn receive(edit shot: Shot, rows: [Row], holder: Text?, roster: Roster, day: Date) {
+  proved require shot.has_versions_in_order() and sheet.are_in_order(rows)
+  proved require have_same_frames(shot.versions, rows)
+  claim has_received(shot, old shot, rows)
+  claim shot.brief == old shot.brief
+    or (holder is none and any _, artist in roster.by_key {
+      shot.brief == Brief { ..old shot.brief, artist: artist.id }
+    })
+
   if holder is none
       and rows.last_where(it => it.artist is not none and shot.version(it.number) is none)
         is some(highest)
@@ -101,7 +154,9 @@ pub fn receive(edit shot: Shot, rows: [Row], holder: Text?, roster: Roster, day:
     shot.log(day, :assigned(artist.name))
   }
 
-  for row in rows {
+  for at, row in rows {
+    invariant has_received(shot, old shot, rows[..at])
+
     if shot.version(row.number) is none {
       artist: Text? = if roster.named_in(row) is some(named) { named.name } else { holder }
       shot.add_version(Version {

@@ -37,6 +37,19 @@ pub fn Preview.new(film: Register, delivered: Sheet, day: Date) -> Preview {
 
 // Returns the shots whose versions differ. Lost approvals come first, and then short versions.
 fn compare(before: Map<Text, Shot>, after: Map<Text, Shot>, all_cuts: [Cut]) -> List<ShotChange> {
+  claim every change in result {
+    any code, shot in after { change.describes(before.get(code), shot, all_cuts) }
+  }
+
+  claim every code, shot in after {
+    versions_of(before, code) == shot.versions
+      or result.any(it => it.describes(before.get(code), shot, all_cuts))
+  }
+
+  claim every at in 1..result.size {
+    result[at - 1].loses_approval() or not result[at].loses_approval()
+  }
+
   after
     .filter_map((code, shot) => {
       if versions_of(before, code) == shot.versions { return none }
@@ -45,13 +58,33 @@ fn compare(before: Map<Text, Shot>, after: Map<Text, Shot>, all_cuts: [Cut]) -> 
     .sorted_by(it => (not it.loses_approval(), it.short_count() == 0, it.code[..]))
 }
 
+// The statuses are those that the rules give, and each new version that wasn't rejected is listed
+// with just the frames in use that it lacks.
+spec fn ShotChange.describes(self, earlier: Shot?, shot: Shot, all_cuts: [Cut]) -> Bool {
+  @code == shot.code
+    and @before
+      == (if earlier is some(known) { some(approval.due_status(known, all_cuts)) } else { none })
+    and @after == approval.due_status(shot, all_cuts)
+    and every version in shot.versions {
+      if version.review != :rejected and earlier?.version(version.number) is none {
+        any listed in @versions {
+          listed.number == version.number and every frame: Int {
+            frames.includes(listed.missing, frame)
+              == (cuts.is_used(all_cuts, shot.code, frame) and not version.frames.has(frame))
+          }
+        }
+      }
+    }
+}
+
 fn ShotChange.new(earlier: read Shot?, shot: Shot, all_cuts: [Cut]) -> ShotChange {
-  own_cuts = cuts.narrowed(all_cuts, shot.code)
-  used = frames.merged(cuts.used_frames(own_cuts, shot.code))
+  claim result.describes(earlier, shot, all_cuts)
+
+  used = frames.merged(cuts.used_frames(all_cuts, shot.code))
   ShotChange {
     code: shot.code,
-    before: if earlier is some(known) { approval.status(known, own_cuts) } else { none },
-    after: approval.status(shot, own_cuts),
+    before: if earlier is some(known) { approval.status(known, all_cuts) } else { none },
+    after: approval.status(shot, all_cuts),
     versions: shot.versions.filter_map(it => {
       was = earlier?.version(it.number)?.review
       if was == it.review { return none }

@@ -282,6 +282,29 @@ pub fn Register.review(edit self, code: Str, number: Int, review: Review, day: D
 // Delivery sheets
 
 pub fn Register.apply_sheet(edit self, delivered: Sheet, day: Date) {
+  claim succeeds == deliveries.agrees(old @shots, delivered)
+  claim if fails { identical(self, old self) }
+  claim @cuts == old @cuts
+
+  // Every row is logged, so applying the same sheet again changes nothing.
+  claim if succeeds { deliveries.has_all_of(@shots, delivered) }
+  claim if deliveries.has_all_of(old @shots, delivered) { identical(self, old self) }
+
+  // No version and no review is made up.
+  claim every code, shot in @shots {
+    match delivered.rows.get(code) {
+      some(rows) => deliveries.come_from(shot.versions, versions_of(old @shots, code), rows)
+      none => (old @shots).get(code) == shot
+    }
+  }
+
+  // A sheet changes no order or description, and takes no shot from its artist.
+  claim every code, earlier in old @shots {
+    @shots.get(code) is some(shot)
+      and shot.brief == Brief { ..earlier.brief, artist: shot.brief.artist }
+      and ((old self).artist_name(earlier.brief.artist) is none or shot.brief == earlier.brief)
+  }
+
   if not deliveries.conflicts(@shots, delivered).is_empty() { fail Refusal.other_frames }
   if deliveries.changes_nothing(@shots, delivered) { return }
 
@@ -289,6 +312,10 @@ pub fn Register.apply_sheet(edit self, delivered: Sheet, day: Date) {
   roster = @add_named_artists(deliveries.artists_named(@shots, delivered))
   @add_delivered_shots(delivered, day)
   for code, edit shot in @shots {
+    invariant every done, rows in delivered.rows {
+      _rest.has(done) or rows.all(it => deliveries.is_logged(it, versions_of(@shots, done)))
+    }
+
     rows = delivered.rows.get(code) else continue
     holder: Text? = if shot.brief.artist is some(id) { earlier_artists.get(id) } else { none }
     before = approval.status(shot, @cuts)
@@ -299,6 +326,10 @@ pub fn Register.apply_sheet(edit self, delivered: Sheet, day: Date) {
 
 // Adds an artist for each name that's unknown, and returns all the artists.
 fn Register.add_named_artists(edit self, names: [Text]) -> Roster {
+  claim identical(@shots, old @shots) and identical(@cuts, old @cuts)
+  claim every id, name in old @artists { @artists.get(id) == name }
+  claim every _, artist in result.by_key { @artists.has(artist.id) }
+
   var by_key =
     Map.of(@artists.map((id, name) => Artist { id, name }), it => (unicode.name_key(it.name), it))
   for name in names {
@@ -313,7 +344,14 @@ fn Register.add_named_artists(edit self, names: [Text]) -> Roster {
 }
 
 fn Register.add_delivered_shots(edit self, delivered: Sheet, day: Date) {
+  claim identical(self, Register { ..old self, shots: @shots })
+  claim every code, _ in delivered.rows { @shots.has(code) }
+  claim every code, earlier in old @shots { @shots.get(code) == earlier }
+  claim every code, _ in @shots { (old @shots).has(code) or delivered.rows.has(code) }
+
   for code, rows in delivered.rows {
+    invariant every kept, earlier in old @shots { @shots.get(kept) == earlier }
+
     if not @shots.has(code) { @shots[code] = Shot(code, deliveries.order_for(rows), day) }
   }
 }

@@ -98,6 +98,16 @@ pub fn Shot.has_versions_in_order(self) -> Bool {
     and @versions.all(it => 0 <= it.number <= max(max_version, @versions.size))
 }
 
+// No shot has two versions with one number, and a later one in the list has a higher number.
+pub proof fn numbers_rise(versions: [Version]) {
+  require every i in 1..versions.size { versions[i - 1].number < versions[i].number }
+  claim every later in 0..versions.size {
+    every earlier in 0..later { versions[earlier].number < versions[later].number }
+  }
+
+  if versions.size > 0 { numbers_rise(versions[..versions.size - 1]) }
+}
+
 pub fn Shot.version(self, number: Int) -> read Version? {
   @versions.first_where(it => it.number == number)
 }
