@@ -4,7 +4,7 @@ import unicode
 import ./cut_list { Problem }
 import ./frames { Span }
 import ./sheet { Row, Sheet }
-import ./shots { Brief, Shot, Version, usual_handles, version_name }
+import ./shots { Brief, Shot, Version, usual_handles, version_name, versions_of }
 
 pub table Effect | label: Str {
   new_version    | "New versions"
@@ -20,7 +20,7 @@ pub data Roster { by_key: Map<Text, Artist> = Map() }
 fn Roster.named_in(self, row: Row) -> read Artist? { @by_key.get(unicode.name_key(try row.artist)) }
 
 // An unknown shot has no versions.
-pub fn versions_of(all_shots: Map<Text, Shot>, code: Str) -> [Version] {
+pub fn logged_versions(all_shots: Map<Text, Shot>, code: Str) -> [Version] {
   if all_shots.get(code) is some(shot) { shot.versions } else { [] }
 }
 
@@ -68,7 +68,9 @@ pub fn changes_nothing(known: Map<Text, Shot>, delivered: Sheet) -> Bool {
     shots.numbers_rise(shot.versions)
   }
 
-  delivered.rows.all((code, rows) => rows.all(it => effect(versions_of(known, code), it) == :known))
+  delivered.rows.all(
+    (code, rows) => rows.all(it => effect(logged_versions(known, code), it) == :known)
+  )
 }
 
 // No row gives a logged version other frames.
@@ -89,7 +91,7 @@ pub fn conflicts(known: Map<Text, Shot>, delivered: Sheet) -> List<Problem> {
   var problems = List<Problem>()
   for code, rows in delivered.rows {
     for row in rows {
-      logged = versions_of(known, code)
+      logged = logged_versions(known, code)
           .first_where(it => it.number == row.number and it.frames != row.frames)
         else continue
       problems.push(Problem {
@@ -107,7 +109,7 @@ pub fn artists_named(known: Map<Text, Shot>, delivered: Sheet) -> List<Text> {
   delivered.rows
     .map((code, rows) => {
       rows
-        .filter(it => effect(versions_of(known, code), it) == :new_version)
+        .filter(it => effect(logged_versions(known, code), it) == :new_version)
         .filter_map(it => it.artist)
     })
     .flatten()

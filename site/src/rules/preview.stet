@@ -2,11 +2,11 @@
 import time { Date }
 import ./approval
 import ./cuts { Cut }
-import ./deliveries { Effect, versions_of }
+import ./deliveries { Effect, logged_versions }
 import ./frames { Span }
 import ./register { Register }
 import ./sheet { Sheet }
-import ./shots { Review, Shot, Status }
+import ./shots { Review, Shot, Status, versions_of }
 
 // `was` is none for a new version. `missing` has the frames in use that it's short of.
 pub data VersionChange { key number: Int, was: Review?, now: Review, missing: List<Span> }
@@ -28,7 +28,7 @@ pub fn Preview.new(film: Register, delivered: Sheet, day: Date) -> Preview {
   after.apply_sheet(delivered, day)
   Preview {
     effects: delivered.rows
-      .map((code, rows) => rows.map(it => deliveries.effect(versions_of(film.shots, code), it)))
+      .map((code, rows) => rows.map(it => deliveries.effect(logged_versions(film.shots, code), it)))
       .flatten(),
     new_artists: after.artists.filter((id, _) => not film.artists.has(id)).values(),
     changes: compare(film.shots, after.shots, film.cuts),
@@ -52,7 +52,7 @@ fn compare(before: Map<Text, Shot>, after: Map<Text, Shot>, all_cuts: [Cut]) -> 
 
   after
     .filter_map((code, shot) => {
-      if versions_of(before, code) == shot.versions { return none }
+      if logged_versions(before, code) == shot.versions { return none }
       ShotChange(before.get(code), shot, all_cuts)
     })
     .sorted_by(it => (not it.loses_approval(), it.short_count() == 0, it.code[..]))

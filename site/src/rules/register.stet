@@ -4,11 +4,11 @@ import time { Date }
 import unicode
 import ./approval
 import ./cuts { Clip, Cut, Edit }
-import ./deliveries { Artist, Roster, versions_of }
+import ./deliveries { Artist, Roster }
 import ./frames { Frame, Span }
 import ./recut
 import ./sheet { Sheet }
-import ./shots { Brief, Review, Shot, Status, Version, VersionNumber }
+import ./shots { Brief, Review, Shot, Status, Version, VersionNumber, versions_of }
 import ./standing { Standing }
 
 pub table Refusal | message: Str {

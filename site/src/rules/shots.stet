@@ -109,6 +109,11 @@ pub proof fn numbers_rise(versions: [Version]) {
 }
 
 pub fn Shot.version(self, number: Int) -> read Version? {
+  claim match result {
+    some(found) => found.number == number and @versions.has(found)
+    none => every other in @versions { other.number != number }
+  }
+
   @versions.first_where(it => it.number == number)
 }
 
@@ -143,6 +148,10 @@ pub spec fn Shot.remembers(self, earlier: Shot) -> Bool {
 
 pub fn Shot.log(edit self, day: time.Date, take event: Event) {
   @history.push(Entry { day, event })
+}
+
+pub spec fn versions_of(all_shots: Map<Text, Shot>, code: Str) -> [Version] {
+  if all_shots.get(code) is some(shot) { shot.versions } else { [] }
 }
 
 pub fn version_name(number: Int) -> Text { "v{number.zero_pad(3)}" }
