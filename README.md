@@ -24,7 +24,7 @@ The first visit shows a sample film. Press **Compare Week 14** to see a recut, o
 The register is kept in IndexedDB, and may grow as large as the browser lets a site's data grow. A change shows once it's on disk, or together with the warning that it isn't.
 
 - While the register is being opened, the page shows no film and takes no change. If the browser won't open its storage, the page says so, shows the sample, and saves nothing until it's reloaded.
-- A register that an earlier page kept in localStorage opens as it was, and moves at the first change. That old copy is then removed, and is never read again even if it comes back. So reload any tab that still has the earlier page.
+- A register that an earlier page kept in localStorage opens as it was, and moves at the first change. That old copy is then removed, and is never read again even if it comes back. So reload any tab that still has the earlier page. An earlier page can't read a register whose version numbers skip, either.
 - A register that an earlier page saved from a bad backup, with `hbr_010` or a missing artist, opens as it was. It keeps its wrong answers, and its own backups are refused until they're mended by hand.
 - If what was saved can't be read, the page offers it as a download until the first change, and it doesn't block saves.
 - Tabs take turns to save. Over plain http, other than on localhost, a browser has no lock for that, so of two changes that are saved at the same moment, one can be lost.
@@ -33,7 +33,7 @@ A cut list has a line for each use of a shot, such as `HBR_020 1009 1056` or `HB
 
 Below a header with tabs, commas or semicolons, a cell in quotation marks is read through to its closing mark, with `""` for a mark inside it. So a note can have line breaks, blank lines and lines that begin with `# `. If the cell never closes, or a later line of it has a shot code and one frame in their columns, each of its lines is judged alone. The same goes if the cell would swallow a shot code and a frame on its first line. A note can still come before its own row's shot and frames, which are then on the line that it ends on. A problem gives the line of the box on which its row begins.
 
-So a note with a line such as `smoke, 2, please` can be refused. And a row that lies between two stray quotation marks is still read as part of a note if its code is mistyped, as in `HBR 020`, or if both of its frames are. In a cut list, its shot then shows as dropped.
+So a note with a line such as `smoke, 2, please` can be refused. And a row that lies between two stray quotation marks is still read as part of a note if its code is mistyped, as in `HBR 020`, or if both of its frames are. The same goes for a row that has the second mark before its code, and stops short of a frame's column. In a cut list, its shot then shows as dropped, and in a sheet its version isn't logged.
 
 The page doesn't read timecode or EDLs. An unquoted `1,009` between commas is two cells, so write frames without a thousands mark: under a header with columns to spare, it can be read as frames 1 and 9.
 
@@ -44,7 +44,7 @@ A sheet is read as a cut list is, but needs a header with the shot, both frames 
 - A version is a number from 0 to 9999, such as `12`, `v12` or `v012`. A status is `approved` or `final`, `rejected` or `retake`, or `pending` or blank.
 - Anything else there is a problem at its line. So is a second row for the same shot and version, and a logged version with other frames. Any problem stops the whole sheet.
 - An artist or a note can hold anything, so a line that begins with `#` and a space is refused where one of those is the first column.
-- Where spaces separate the cells, a name or a note can only be one word, and a row is refused if it isn't clear which of its cells is blank.
+- Where spaces separate the cells, a name or a note has to be one word, since a second is read as the next cell. A row is refused if it isn't clear which of its cells is blank.
 
 The order of the rows makes no difference.
 
@@ -53,7 +53,7 @@ The order of the rows makes no difference.
 - Of a version that's already logged, only the review can change, so its row adds no artist. Pending or blank never undoes a decision.
 - An unknown code adds a shot that's in no cut. Its order just spans its rows, including handles of 8, or of 0 if that would leave no frame between them.
 
-Before you apply a sheet, the page counts its new versions, changed reviews and rows already known, and names the shots and artists that it would add. It gives each changed shot's status before and after, with lost approvals first. It marks a new version as short, unless it's rejected, if it lacks frames that the active cuts use, and gives those frames.
+Before you apply a sheet, the page counts its new versions, changed reviews and rows already known, and names the shots and artists that it would add. It gives each changed shot's status before and after, with lost approvals first, and then the shots that have a short version. It marks a new version as short, unless it's rejected, if it lacks frames that the active cuts use, and gives those frames.
 
 Apply is offered only if something would change, and is refused if another tab has changed the register since it was shown. It's one step for Undo. A shot's history gets its deliveries, reviews and any change of artist, and then one change of status for the whole sheet. If the film is replaced, a waiting sheet is kept, but is compared with nothing until you ask or change it.
 
@@ -112,28 +112,37 @@ The rules are in site/src/rules. `stet prove` shows these for every input, whene
 - A work list has a line for each job, with that job's range and count. Adding up figures across shots, as in an edit's headline, a list's total or an artist's workload, is only tested.
 - A clip that's read under a header has the code and frames in its cells, and any count there is right. Splitting lines into cells, finding where a quoted note ends, recognizing headings, noticing a blank between spaces, lines with no header, and that a good line is accepted and none is skipped are only tested.
 
+**A delivery sheet**
+
+- A sheet that has been read is refused exactly when a row gives a logged version other frames. It never changes a logged version's frames, artist or note, or removes one.
+- Once it's applied, every row's version is logged with that row's frames, and with its decision if it has one. Applying it again changes nothing.
+- A new version has just its row's frames, review and note. A logged version's review changes only to its row's decision, and never to pending. A shot that has no row is left as it was, and so are the cuts.
+- A sheet changes no shot's order or description, and takes no shot from its artist. Which artist gets a new version or an unassigned shot, the order of an unknown shot, and that the order of the rows makes no difference are only tested.
+- The preview compares the register with a copy that has the sheet applied. It lists every shot whose versions differ, with its true status before and after, and the lost approvals first. Each new version that isn't rejected is there with exactly the frames in use that it lacks. Making that copy, the counts, the added shots and artists, and that no other version is called short are only tested.
+- A sheet never holds two rows for one version. Reading a row's version, status, artist and note, reporting a second row, and that a problem stops the whole sheet are only tested.
+
 **Changes to the register**
 
 The first five cover every method of the register, including one that's added later. Undo, a restored backup and another film replace the whole register, and are outside the first four.
 
 - No change loses or alters a history entry or a version, apart from the version's review, unless it removes a shot that was never delivered or cut in.
-- Only a review changes a version's review, and just that of the version that it names. Only a delivery adds a version, which has the range that was given and awaits review.
-- A shot's order, description and artist change only by editing that shot or removing an artist. Editing is refused unless they're still the ones that it started from. That removing an artist only unassigns their shots is only tested.
+- Apart from a sheet, only a review changes a version's review, and just that of the version that it names, and only a delivery adds a version. That has the number and the range that were given, and awaits review.
+- A shot's order, description and artist change only by editing that shot or removing an artist, or when a sheet gives it an artist. Editing is refused unless they're still the ones that it started from. That removing an artist only unassigns their shots is only tested.
 - No cut is removed. Only an edit changes a list, and it gives its cut exactly that list and leaves the others alone, even retired ones. Only retiring or reactivating a cut changes whether it's active.
-- A register's parts always agree. It has a cut, no two cuts have the same name, every clip's shot is there under its own code, versions are numbered in order, and the next artist's id is unused. So the text that's saved reads back as the same register. Text from storage or a backup is checked for this when it's read.
+- A register's parts always agree. It has a cut, no two cuts have the same name, every clip's shot is there under its own code, each shot's version numbers rise, so that none is there twice, and the next artist's id is unused. So the text that's saved reads back as the same register. Text from storage or a backup is checked for this when it's read.
 - A backup is accepted exactly when, besides that, every shot has a code that a list can name, and no artist or one who's there. A new film is like that, and every change keeps it so, given codes as a list's are read, so its backups read back as the same register. That Restore goes by this check is only tested.
-- A valid edit, change of order, delivery, review, retirement or removal of a shot is accepted, and one that's refused changes nothing. The test behind the Remove button passes exactly when a removal would.
+- A valid edit, change of order, delivery, sheet, review, retirement or removal of a shot is accepted, and one that's refused changes nothing. The test behind the Remove button passes exactly when a removal would.
 - A shot that an edit puts into a cut or takes out has a recut in its history. The rest of what's written in a history is only tested.
 
-The rest is only tested, by `stet test`. That includes refusing an empty or unreadable list, adding a shot, artists, the browser's storage, Undo, two tabs at once, what becomes of a list when the film is replaced, the questions before work is lost, and all that the page draws or exports. The piles are also compared with a model that looks at each frame. Random runs of every kind of change check that an applied edit is the one that was shown, and that each history adds up to its shot.
+The rest is only tested, by `stet test`. That includes refusing an empty or unreadable list, adding a shot, artists, the browser's storage, Undo, two tabs at once, what becomes of a list or a sheet when the film is replaced, the questions before work is lost, and all that the page draws or exports. The piles are also compared with a model that looks at each frame, and sheets with a plain model of their rules. Random runs of every kind of change check that an applied edit is the one that was shown, and that each history adds up to its shot.
 
-Page tests save films of 7 MB and 14 MB. site/test/slow_disk.py holds up Chromium's storage, to try a register that's still being opened and two tabs that save at once. It needs Python, and runs with `stet test --scripts`.
+Page tests save films of 7 MB and 14 MB. site/test/slow_disk.py holds up Chromium's storage, to try a register that's still being opened and two tabs that save at once. site/test/big_sheets.py puts sheets of 12,000 rows through the built page, and prints the times. Both need Python, and run with `stet test --scripts`.
 
-It was timed by hand with 1,500 shots, each with eight versions and a long history, which is 7 MB. Opening it took under two seconds, and a review, a comparison or applying a list up to one. Twice that film takes about twice as long.
+It was timed by hand with 1,500 shots, each with eight versions and a long history, which is 7 MB. Opening it took under two seconds, and a review, a comparison or applying a list up to one. Twice that film takes about twice as long. A sheet with eight versions of 1,500 shots is shown in about a second, and applied in less. The slowest that was tried, with 6,000 versions of each of two shots, is shown in three.
 
 ## The page's parts
 
-In site/src, state/ has what's saved, parts/ has the shared views, and the screens are in edit/, jobs/, screens/ and shot/. They use Stet's look, data table, code field, dialogs, tabs, menus, toasts, tooltips, shortcuts, uploads, avatars, icons and undo. These parts were left out:
+In site/src, state/ has what's saved, parts/ has the shared views, and the screens are in delivery/, edit/, jobs/, screens/ and shot/. They use Stet's look, data table, code field, dialogs, tabs, menus, toasts, tooltips, shortcuts, uploads, avatars, icons and undo. These parts were left out:
 
 - storage.records lets the later of two tabs' saves win, and doesn't give back a record that can't be read, so state/ keeps one file itself.
 - extra/diff_view compares text, and what matters here is frames.
