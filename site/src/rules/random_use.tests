@@ -72,10 +72,10 @@ fn take_step(edit film: Register, step: Step) {
   }
 }
 
-// Lists the frames that a shot's job has to make. No drawn range reaches 30, even with handles.
+// Lists the frames that a shot's job has to make. No drawn range reaches 33, even with handles.
 fn owed(standing: Standing?) -> List<Int> {
   ranges = standing?.job?.new_frames else []
-  List.filled_by(30, it => Int(it)).filter(frame => ranges.any(it => it.first <= frame <= it.last))
+  List.filled_by(33, it => Int(it)).filter(frame => ranges.any(it => it.first <= frame <= it.last))
 }
 
 fn expect_edit_as_shown(before: Register, after: Register, cut: Size, clips: [Clip], handles: Few) {
