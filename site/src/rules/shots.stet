@@ -121,6 +121,10 @@ pub fn Shot.next_number(self) -> Int { (@versions.last()?.number else 0) + 1 }
 
 pub fn Shot.add_version(edit self, take version: Version) {
   require @version(version.number) is none
+  claim @remembers(old self) and @versions.size == old @versions.size + 1
+  claim every it: Version {
+    @versions.has(it) == (it == version or (old @versions).has(it))
+  }
 
   @log(version.day, :delivered(version.number, version.frames))
   position = @versions.find_where(it => it.number > version.number) else @versions.size
