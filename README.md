@@ -5,15 +5,11 @@ A page for a visual effects coordinator. Paste the editor's new cut list, and it
     stet run        # serves it at http://127.0.0.1:8080, and needs Node 22.15 or later
     stet release    # writes site/dist, for a host that serves index.html at every path
 
-## Open questions for the owner
-
-1. **Should a sheet's old `final` or `retake` overrule a later review of yours?** It does now, since only pending and blank are said to lag. If you reject a version that the house's sheet goes on calling `final`, the next sheet approves it again. The page shows that as a changed review before you apply it.
-
 ## Using it
 
 The first visit shows a sample film. Press **Compare Week 14** to see a recut, or **Start your own**.
 
-- **Shots** has every shot and what's left of its handles. Open one to log a delivery, review it, assign an artist or read its history.
+- **Shots** has every shot and what's left of its handles. Open one to log a delivery, review or correct it, assign an artist or read its history.
 - **New edit** takes the whole list for one cut, and sorts its shots into unchanged, absorbed by handles, needing extension, dropped and new. Nothing changes until you apply it.
 - **Deliveries** takes the effects house's sheet, and logs and reviews all of its versions at once. Nothing changes until you apply it.
 - **Work** has every open job, to copy as a message or download as CSV.
@@ -24,7 +20,7 @@ The first visit shows a sample film. Press **Compare Week 14** to see a recut, o
 The register is kept in IndexedDB, and may grow as large as the browser lets a site's data grow. A change shows once it's on disk, or together with the warning that it isn't.
 
 - While the register is being opened, the page shows no film and takes no change. If the browser won't open its storage, the page says so, shows the sample, and saves nothing until it's reloaded.
-- A register that an earlier page kept in localStorage opens as it was, and moves at the first change. That old copy is then removed, and is never read again even if it comes back. So reload any tab that still has the earlier page. An earlier page can't read a register whose version numbers skip, either.
+- A register that an earlier page kept in localStorage opens as it was, and moves at the first change. That old copy is then removed, and is never read again even if it comes back. So reload any tab that still has the earlier page. An earlier page can't read a register whose version numbers skip, or that has a correction, either.
 - A register that an earlier page saved from a bad backup, with `hbr_010` or a missing artist, opens as it was. It keeps its wrong answers, and its own backups are refused until they're mended by hand.
 - If what was saved can't be read, the page offers it as a download until the first change, and it doesn't block saves.
 - Tabs take turns to save. Over plain http, other than on localhost, a browser has no lock for that, so of two changes that are saved at the same moment, one can be lost.
@@ -51,11 +47,27 @@ The order of the rows makes no difference.
 - A new version is logged under the house's number, with its status and note. Its artist is the one named, or else whoever had the shot before this sheet. An unknown name adds an artist, as it's spelled for the first shot and version that has it.
 - A shot with no artist goes to the one named for its highest new version that names one. Other shots keep theirs.
 - Of a version that's already logged, only the review can change, so its row adds no artist. Pending or blank never undoes a decision.
+- A sheet never approves a version that stands rejected, whoever rejected it. Such a row is no problem, unless it has other frames, and counts as already known. The page names its shot and version, even if there's nothing to apply, so that you can approve it by hand if the house is right.
 - An unknown code adds a shot that's in no cut. Its order just spans its rows, including handles of 8, or of 0 if that would leave no frame between them.
 
 Before you apply a sheet, the page counts its new versions, changed reviews and rows already known, and names the shots and artists that it would add. It gives each changed shot's status before and after, with lost approvals first, and then the shots that have a short version. It marks a new version as short, unless it's rejected, if it lacks frames that the active cuts use, and gives those frames.
 
 Apply is offered only if something would change, and is refused if another tab has changed the register since it was shown. It's one step for Undo. A shot's history gets its deliveries, reviews and any change of artist, and then one change of status for the whole sheet. If the film is replaced, a waiting sheet is kept, but is compared with nothing until you ask or change it.
+
+An old row can still overrule a later review of yours in two ways, and the page shows each as a changed review before you apply it.
+
+- A `retake` rejects a version that you've approved.
+- A `final` approves a version that you've reopened.
+
+### Correcting a version
+
+**Correct**, beside a version in its shot's panel, changes its number, its first frame or its last. It mends a slip in the paperwork, so the version keeps its review, date, artist and note.
+
+- The number is from 0 to 9999, and can't be that of another of the shot's versions. The first frame can't come after the last. Otherwise the form says what's wrong, and stays open.
+- Jobs, comparisons and sheets, including one that's waiting, then go by the corrected version. A number that's given up is free for another delivery, so a sheet that still has it logs a new version.
+- The history gets the correction, with what the version was and what it became, and then any change of status. Its earlier entries keep the number and frames that they had.
+- It's one step for Undo. Saving with nothing changed records nothing.
+- It's refused if another tab has corrected the version since the form was opened. A review there doesn't stop it, and is kept.
 
 ## The rules
 
@@ -71,6 +83,8 @@ These must always hold as well.
 5. No row of a cut list is passed over in silence. It's a clip, or the list is refused.
 6. No sheet changes the frames of a logged version, or removes one, and no shot has two versions with one number.
 7. Applying the same sheet again changes nothing.
+8. No sheet approves a version that stands rejected.
+9. A correction changes only that version's number and frames, and adds to its shot's history. One that's refused changes nothing.
 
 The brief leaves these open, and the owner has settled them.
 
