@@ -214,9 +214,10 @@ test "a sheet isn't applied to a register other than the one that it was shown f
   (Disk.text, Disk.film_id) = (json.encode(other), "sample")
   tab.click("Apply the sheet")
   expect Disk.text == json.encode(other) and tab.is_visible(Refusal.outdated.message)
-  expect tab.texts(css("td li")).has("v002 rejected → approved")
+  expect tab.texts(css("td li")) == ["v007 new, approved", "v012 new, pending"]
+  expect tally(tab) == "2 0 2 1 0 0"
   tab.click("Apply the sheet")
-  expect counts(tab) == "12 0 1 0 1"
+  expect counts(tab) == "11 0 1 1 1"
 }
 
 test "a sheet that was waiting when the film was replaced isn't compared until it's asked for" {

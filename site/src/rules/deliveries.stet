@@ -27,16 +27,21 @@ pub fn logged_versions(all_shots: Map<Text, Shot>, code: Str) -> [Version] {
 pub fn effect(versions: [Version], row: Row) -> Effect {
   logged = versions.first_where(it => it.number == row.number) else return :new_version
 
-  // The house's sheet lags behind the reviews, so pending never undoes a decision.
-  if row.review == :pending or row.review == logged.review { :known } else { :changed_review }
+  // The house's sheet lags behind the reviews, so pending never undoes a decision, and only a
+  // review by hand approves a version that stands rejected.
+  match (logged.review, row.review) {
+    (_, :pending) | (:rejected, :approved) => :known
+    (was, now) => if was == now { :known } else { :changed_review }
+  }
 }
 
-// The row's version is logged with its frames, and with its decision if it has one.
+// The row's version is logged with its frames. If the row has a decision, the version has that or
+// stands rejected.
 pub spec fn is_logged(row: Row, versions: [Version]) -> Bool {
   any version in versions {
     version.number == row.number
       and version.frames == row.frames
-      and (row.review == :pending or version.review == row.review)
+      and (row.review == :pending or version.review == row.review or version.review == :rejected)
   }
 }
 
@@ -56,6 +61,15 @@ pub spec fn come_from(versions: [Version], earlier: [Version], rows: [Row]) -> B
         } else {
           row.note == version.note
         }
+    }
+  }
+}
+
+// Each version that stood rejected still does.
+pub spec fn keep_rejections(versions: [Version], earlier: [Version]) -> Bool {
+  every was in earlier {
+    every now in versions {
+      if was.review == :rejected and now.number == was.number { now.review == :rejected }
     }
   }
 }
@@ -136,6 +150,7 @@ pub spec fn has_received(shot: Shot, earlier: Shot, rows: [Row]) -> Bool {
     and shot.remembers(earlier)
     and (every row in rows { is_logged(row, shot.versions) })
     and come_from(shot.versions, earlier.versions, rows)
+    and keep_rejections(shot.versions, earlier.versions)
 }
 
 // `holder` is the name of whoever had the shot before this sheet.
@@ -159,7 +174,9 @@ pub fn receive(edit shot: Shot, rows: [Row], holder: Text?, roster: Roster, day:
   for at, row in rows {
     invariant has_received(shot, old shot, rows[..at])
 
-    if shot.version(row.number) is none {
+    change = effect(shot.versions, row)
+    if change == :known { continue }
+    if change == :new_version {
       artist: Text? = if roster.named_in(row) is some(named) { named.name } else { holder }
       shot.add_version(Version {
         number: row.number,

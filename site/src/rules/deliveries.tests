@@ -34,6 +34,34 @@ test "a repeated row changes nothing but a review, and adds no artist" {
   expect sample_after("HBR_020,1,1001,1064,{status},Zoe,A note") == sample.film()
 }
 
+test "a sheet never approves a rejected version, whoever rejected it" {
+  var film = sample.film()
+  if each(true, false) {
+    film.review("STM_050", 2, :rejected, day)
+  } else {
+    film.apply_sheet(sheet_of("{header}\nSTM_050,2,1001,1100,retake"), day)
+  }
+
+  before = copy film
+  film.apply_sheet(sheet_of("{header}\nSTM_050,2,1001,1100,{each("final", "approved")},Zoe"), day)
+  expect film == before
+
+  // The same holds when the sheet has something else to do to that shot.
+  film.apply_sheet(sheet_of("{header}\nSTM_050,2,1001,1100,final\nSTM_050,3,1,9,final"), day)
+  expect film.shots["STM_050"].versions.map(it => it.review) == [:rejected, :rejected, :approved]
+  expect film.apply_sheet(
+    sheet_of("{header}\nSTM_050,2,1001,1101,final"),
+    day,
+  ) fails Refusal.other_frames
+}
+
+test "a retake still rejects an approved version, and a final approves a reopened one" {
+  var film = sample.film()
+  film.review("HBR_010", 1, :pending, day)
+  film.apply_sheet(sheet_of("{header}\nHBR_010,1,1001,1112,final\nHBR_010,2,1001,1112,retake"), day)
+  expect film.shots["HBR_010"].versions.map(it => it.review) == [:approved, :rejected]
+}
+
 test "a sheet that has other frames for a logged version is refused whole" {
   var film = sample.film()
   delivered = sheet_of("{header}\nA,1,5,9,,Zoe\nHBR_020,1,1001,1070")
@@ -87,6 +115,8 @@ fn Model.apply(edit self, rows: [Drawn]) {
     holder = before.holders.get(code) else ""
     _ = @holders.get_or_insert(code, "")
     if before.versions.has((code, row.number)) {
+      stands_rejected = before.versions[(code, row.number)].1 == :rejected
+      if row.review == :approved and stands_rejected { continue }
       if row.review != :pending { @versions[(code, row.number)].1 = row.review }
       continue
     }

@@ -298,6 +298,11 @@ pub fn Register.apply_sheet(edit self, delivered: Sheet, day: Date) {
     }
   }
 
+  // No sheet approves a version that stands rejected.
+  claim every code, earlier in old @shots {
+    deliveries.keep_rejections(versions_of(@shots, code), earlier.versions)
+  }
+
   // A sheet changes no order or description, and takes no shot from its artist.
   claim every code, earlier in old @shots {
     @shots.get(code) is some(shot)
