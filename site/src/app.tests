@@ -13,7 +13,7 @@ test "every screen fits a phone, and a tablet" {
   tab.click("Deliveries")
   tab.type(
     "Delivery sheet",
-    "Shot,Version,In,Out,Status\nTWR_010,1,1001,1106,retake\nTWR_010,4,1020,1100",
+    "Shot,Version,In,Out,Status\nTWR_010,1,1001,1106,retake\nTWR_010,4,1020,1100\nHBR_010,1,1001,1112,final",
   )
   for screen in ["Shots", "New edit", "Deliveries", "Work", "Cuts", "Artists"] {
     tab.click(screen)

@@ -14,6 +14,7 @@ USUAL = [
 SHEETS = [
     ("eight versions of each shot", USUAL, "changes 1,500 shots", True),
     ("the same again", USUAL, "already has all of this sheet", False),
+    ("final in every row", [it.replace("retake", "final") for it in USUAL], "10,500 versions stay", False),
     ("other frames in every row", [it.replace("1064", "1065") for it in USUAL], "12,000 lines", False),
     ("short versions of two shots",
         [f"S_000{n % 2},{9999 - n // 2},1020,1064" for n in range(12000)], "changes 2 shots", True),

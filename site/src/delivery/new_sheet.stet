@@ -118,7 +118,7 @@ view Instructions() {
     </p>
     <pre>"Shot,Version,In,Out,Status\nHBR_020,v012,1001,1064,final"</pre>
     <p>
-      "A status is approved or final, rejected or retake, or pending or blank. Rows that are already logged can stay in, and pending never undoes a review."
+      "A status is approved or final, rejected or retake, or pending or blank. Rows that are already logged can stay in. Pending never undoes a review, and a rejected version is never approved."
     </p>
   </div>
 }

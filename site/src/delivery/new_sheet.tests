@@ -106,6 +106,30 @@ test "any problem stops the whole sheet" {
   expect tab.is_visible("One row for each version") and not tab.is_visible("Apply the sheet")
 }
 
+test "a rejected version stays so, and is named even when there's nothing to apply" {
+  set_time_limit(2m)
+  rows = "Shot,Version,In,Out,Status\nSTM_050,2,1001,1100,final\nSTM_040,2,1001,1058,final"
+  tab = open_tab("/?shot=STM_050")
+  tab.click("Reject v002")
+  tab.click("Close")
+  paste(tab, rows)
+  expect tally(tab) == "1 0 1 1 0 0" and tab.texts(css(".still-rejected li")) == ["STM_050 v002"]
+  expect tab.texts(css(".still-rejected strong")) == ["1 version stays rejected."]
+  tab.click("Apply the sheet")
+  expect counts(tab) == "11 0 0 2 1"
+
+  paste(tab, rows)
+  expect tally(tab) == "0 0 2 0 0 0" and tab.texts(css(".still-rejected li")) == ["STM_050 v002"]
+  expect tab.is_visible("This sheet changes nothing.") and not tab.is_visible("Apply the sheet")
+  tab.click("STM_050")
+  tab.click("Approve v002")
+  expect tab.texts(css("dialog .badge"))[0] == "Approved"
+  tab.click("Close")
+  expect tab.count(css(".still-rejected")) == 0
+  expect tab.is_visible("The register already has all of this sheet.")
+  expect counts(tab) == "12 0 0 1 1"
+}
+
 test "the newest version is the highest number, in whatever order they arrive" {
   set_time_limit(2m)
   tab = open_tab("/")

@@ -4,7 +4,7 @@ import extra/data_table
 import ../parts/labels { ShotLink }
 import ../rules/deliveries { Effect }
 import ../rules/frames
-import ../rules/preview { Preview, ShotChange, VersionChange }
+import ../rules/preview { NamedVersion, Preview, ShotChange, VersionChange }
 import ../rules/shots { version_name }
 
 // `position` is the shot's place in the preview.
@@ -24,8 +24,10 @@ pub view Summary(shown: Preview, on.apply) {
   live new_shots = shown.changes.filter(it => it.before is none).map(it => it.code)
 
   <div class="row">
-    if shown.changes.is_empty() {
+    if shown.changes.is_empty() and shown.still_rejected.is_empty() {
       <h2>"The register already has all of this sheet."</h2>
+    } else if shown.changes.is_empty() {
+      <h2>"This sheet changes nothing."</h2>
     } else {
       <h2>"This sheet changes {shown.changes.size.with_noun("shot", "shots")}."</h2>
       <button class="primary end" on.click={await on.apply()}>"Apply the sheet"</button>
@@ -47,6 +49,7 @@ pub view Summary(shown: Preview, on.apply) {
       class="tone-needs_extension"
     />
   </dl>
+  <StillRejected versions={shown.still_rejected}/>
   <Added noun="shot" names={@new_shots}/>
   <Added noun="artist" names={shown.new_artists}/>
   if not shown.changes.is_empty() { <Changes changes={shown.changes}/> }
@@ -54,6 +57,21 @@ pub view Summary(shown: Preview, on.apply) {
 
 view Count(label: Str, count: Int, ...div) {
   <div ...><dt>{label}</dt><dd>{count.with_commas()}</dd></div>
+}
+
+view StillRejected(versions: [NamedVersion]) {
+  if versions.is_empty() { return }
+  <div class="card stack still-rejected">
+    <p>
+      <strong>"{versions.size.with_noun("version stays", "versions stay")} rejected. "</strong>
+      "A sheet never approves a rejected version. If the house is right, open the shot and approve it by hand."
+    </p>
+    <ul>
+      for version in versions key (version.code, version.number) row_height 21 {
+        <li><ShotLink code={version.code}/> " {version_name(version.number)}"</li>
+      }
+    </ul>
+  </div>
 }
 
 view Added(noun: Str, names: [Text]) {

@@ -20,8 +20,15 @@ pub fn ShotChange.loses_approval(self) -> Bool { @before == :approved and @after
 
 pub fn ShotChange.short_count(self) -> Int { @versions.count(it => not it.missing.is_empty()) }
 
+pub data NamedVersion { code: Text, number: Int }
+
 // `effects` has one for each row.
-pub data Preview { effects: List<Effect>, new_artists: List<Text>, changes: List<ShotChange> }
+pub data Preview {
+  effects: List<Effect>,
+  new_artists: List<Text>,
+  changes: List<ShotChange>,
+  still_rejected: List<NamedVersion>,
+}
 
 pub fn Preview.new(film: Register, delivered: Sheet, day: Date) -> Preview {
   var after = copy film
@@ -32,7 +39,32 @@ pub fn Preview.new(film: Register, delivered: Sheet, day: Date) -> Preview {
       .flatten(),
     new_artists: after.artists.filter((id, _) => not film.artists.has(id)).values(),
     changes: compare(film.shots, after.shots, film.cuts),
+    still_rejected: still_rejected(film.shots, delivered),
   }
+}
+
+// Returns the versions that the sheet calls approved, but that stand rejected.
+fn still_rejected(known: Map<Text, Shot>, delivered: Sheet) -> List<NamedVersion> {
+  claim every named: NamedVersion {
+    result.has(named)
+      == (delivered.rows.get(named.code) is some(rows)
+        and rows.any(it => it.number == named.number and it.review == :approved)
+        and versions_of(known, named.code)
+          .any(it => it.number == named.number and it.review == :rejected))
+  }
+
+  var found = List<NamedVersion>()
+  for code, rows in delivered.rows {
+    versions = logged_versions(known, code)
+    for row in rows {
+      if row.review != :approved { continue }
+      if versions.any(it => it.number == row.number and it.review == :rejected) {
+        found.push(NamedVersion { code, number: row.number })
+      }
+    }
+  }
+
+  found
 }
 
 // Returns the shots whose versions differ. Lost approvals come first, and then short versions.

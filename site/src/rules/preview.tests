@@ -30,6 +30,21 @@ test "a version isn't short if it's rejected or old, or lacks only what a retire
   expect Preview(film, delivered, day).changes[0].short_count() == 0
 }
 
+test "a rejected version is named only if its row would approve it" {
+  shown = on_sample("""
+    STM_020,2,1001,1088,approved
+    STM_020,3,1001,1088,final
+    STM_020,1,1001,1088,final
+    HBR_010,1,1001,1112,final
+    STM_030,1,1001,1058,retake
+    STM_050,1,1001,1100,pending
+    TWR_020,1,1001,1070,final
+    """)
+  expect shown.still_rejected.map(it => (it.code, it.number))
+    == [("HBR_010", 1), ("STM_020", 1), ("STM_020", 2)]
+  expect shown.effects.count(it => it == :known) == 6
+}
+
 type Code = a | b | c
 type Number = Int where 0 <= it <= 3
 
@@ -51,6 +66,16 @@ test "a preview says what applying the sheet then does" (
     (before, shown) = (copy film, Preview(film, delivered, day))
     film.apply_sheet(delivered, day)
     expect shown.changes.is_empty() == (film == before) and shown.effects.size == lines.size
+
+    // No row that asks for an approval goes without one in silence.
+    unapproved = delivered.rows.map((code, rows) => {
+      rows
+        .filter(it => it.review == :approved)
+        .filter(it => film.shots[code].version(it.number)?.review != :approved)
+        .map(it => NamedVersion { code, number: it.number })
+    })
+
+    expect shown.still_rejected == unapproved.flatten()
 
     listed = shown.changes.flat_map(it => it.versions)
     expect listed.count(it => it.was is none) == shown.effects.count(it => it == :new_version)
