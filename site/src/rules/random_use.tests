@@ -21,6 +21,7 @@ type Step =
   | deliver(made: Use, number: Small, review: Review)
   | sheet(rows: List<(Use, Few, Review, Name?)>)
   | review(shot: Name, number: Few, review: Review)
+  | correct(made: Use, position: Few, number: Few, keeps_frames: Bool)
   | order(wanted: Use, handles: Few, artist: Few?)
   | remove(shot: Name)
   | name_cut(cut: Few?, name: Name)
@@ -52,6 +53,11 @@ fn take_step(edit film: Register, step: Step) {
       )
     }
     :review(shot, number, review) => film.review(shot.text(), number, review, day)
+    :correct(made, position, number, keeps_frames) => {
+      seen = copy film.shots.get(made.shot.text())?.versions.get(position) else return
+      range = if keeps_frames { seen.frames } else { made.clip().frames }
+      film.correct(made.shot.text(), seen, number, range, day)
+    }
     :order(wanted, handles, artist) => {
       code = wanted.shot.text()
       brief = Brief { frames: wanted.clip().frames, handles, artist: artist.map(it => Int(it)) }
@@ -117,6 +123,11 @@ fn expect_history_adds_up(shot: Shot, film: Register) {
       :unassigned => is_assigned = false
       :delivered(number, range) => expect versions.put(number, (range, :pending)) is none
       :reviewed(number, review) => versions[number].1 = review
+      :corrected(old_number, old_range, number, range) => {
+        (logged, review) = versions.swap_remove(old_number) else panic("it was delivered")
+        expect logged == old_range and (old_number, old_range) != (number, range)
+        expect versions.put(number, (range, review)) is none
+      }
       :recut(_, _, before, after) => expect before != after
       :cut_switched(..) => {}
       :status_changed(before, after) => {

@@ -42,9 +42,12 @@ pub type Register {
   claim @shots.all((code, shot) => shot.code == code and shot.has_versions_in_order())
   claim @artists.all((id, _) => id < @next_artist)
 
-  claim every method { keeps_history(old @shots, @shots) }
+  // A correction has its own claims, since it alone changes a version's number and frames.
+  claim every method except [correct] { keeps_history(old @shots, @shots) }
   // An approval comes only from a review or a sheet, and a version only from a delivery or a sheet.
-  claim every method except [deliver, review, apply_sheet] { keeps_versions(old @shots, @shots) }
+  claim every method except [deliver, review, correct, apply_sheet] {
+    keeps_versions(old @shots, @shots)
+  }
   // An order, a description and an artist change only on purpose.
   claim every method except [set_brief, remove_artist, apply_sheet] {
     keeps_briefs(old @shots, @shots)
@@ -276,6 +279,28 @@ pub fn Register.review(edit self, code: Str, number: Int, review: Review, day: D
 
   before = approval.status(shot, @cuts)
   shot.set_review(number, review, day)
+  log_status(edit shot, before, @cuts, day)
+}
+
+// `seen` is the version that the person started from. It may have been reviewed since.
+pub fn Register.correct(
+  edit self,
+  code: Str,
+  seen: Version,
+  number: VersionNumber,
+  range: Span,
+  day: Date,
+) {
+  edit shot = @shots.get(code) else fail Refusal.missing
+  if not shot.versions.any(it => it == Version { ..seen, review: it.review }) {
+    fail Refusal.outdated
+  }
+
+  if number != seen.number and shot.version(number) is not none { fail Refusal.number_taken }
+  if number == seen.number and range == seen.frames { return }
+
+  before = approval.status(shot, @cuts)
+  shot.correct(seen.number, number, range, day)
   log_status(edit shot, before, @cuts, day)
 }
 

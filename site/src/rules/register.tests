@@ -225,3 +225,73 @@ test "versions are kept in order of number, and a number is never used twice" (n
   expect film.shot("A").versions.map(it => it.number) == taken.sorted()
   expect film.shot("A").next_number() - 1 == taken.max()
 }
+
+test "a correction moves a version to its new number, and keeps the rest of it" {
+  var film = finished()
+  film.deliver("A", 2, between(1001, 1064), "Grade", day)
+  film.remove_artist(1, day)
+  (before, later) = (film.shot("A"), day.plus_days(3) else panic("that's a date"))
+  film.correct("A", before.versions[0], 7, between(1010, 1064), later)
+  expect film.shot("A").versions == [
+    before.versions[1],
+    Version { ..before.versions[0], number: 7, frames: between(1010, 1064) },
+  ]
+  expect film.shot("A").history[before.history.size..].map(it => (it.day, it.event)) == [
+    (later, :corrected(1, between(1001, 1064), 7, between(1010, 1064))),
+    (later, :status_changed(:approved, :in_review)),
+  ]
+
+  // The number that was given up is free.
+  film.deliver("A", 1, between(1, 2), "", later)
+  expect film.shot("A").versions.map(it => it.number) == [1, 2, 7]
+  expect from_backup(json.encode(film)) == film
+}
+
+test "a correction can't take another version's number, and one that changes nothing isn't logged" {
+  var film = finished()
+  film.deliver("A", 2, between(1001, 1064), "", day)
+  (before, seen) = (copy film, film.shot("A").versions[0])
+  expect film.correct("A", seen, 2, between(1, 2), day) fails Refusal.number_taken
+  expect film.correct("B", seen, 3, between(1, 2), day) fails Refusal.missing
+  film.correct("A", seen, 1, seen.frames, day)
+  expect film == before
+}
+
+test "a correction is refused if its version was corrected meanwhile, but not if it was reviewed" {
+  var film = finished()
+  seen = film.shot("A").versions[0]
+  film.review("A", 1, :rejected, day)
+  film.correct("A", seen, each(1, 5), between(1001, 1058), day)
+  expect film.shot("A").versions.map(it => it.review) == [:rejected]
+  expect film.correct("A", seen, 3, seen.frames, day) fails Refusal.outdated
+}
+
+test "a correction isn't made to another delivery that has taken its version's number" {
+  var film = finished()
+  seen = film.shot("A").versions[0]
+  film.correct("A", seen, 5, seen.frames, day)
+  film.deliver("A", 1, seen.frames, "Another", day)
+  expect film.correct("A", seen, 3, seen.frames, day) fails Refusal.outdated
+}
+
+// The page wrote this before it had corrections.
+const earlier_backup = `{"title":"Film","shots":{"A":{"code":"A",`
+  + `"brief":{"frames":{"first":1009,"last":1056},"handles":8,"description":"","artist":1},`
+  + `"versions":[{"number":1,"frames":{"first":1001,"last":1064},"day":"2027-01-08",`
+  + `"review":"approved","artist":"Ines","note":""}],"history":[`
+  + `{"day":"2027-01-08","event":{"ordered":{"first":1001,"last":1064}}},`
+  + `{"day":"2027-01-08","event":{"assigned":"Ines"}},`
+  + `{"day":"2027-01-08","event":{"recut":["Feature","Week 1",[],[{"first":1009,"last":1056}]]}},`
+  + `{"day":"2027-01-08","event":{"status_changed":["not_cut_in","in_progress"]}},`
+  + `{"day":"2027-01-08","event":{"delivered":[1,{"first":1001,"last":1064}]}},`
+  + `{"day":"2027-01-08","event":{"status_changed":["in_progress","in_review"]}},`
+  + `{"day":"2027-01-08","event":{"reviewed":[1,"approved"]}},`
+  + `{"day":"2027-01-08","event":{"status_changed":["in_review","approved"]}}]}},`
+  + `"cuts":[{"name":"Feature","is_active":true,`
+  + `"clips":[{"code":"A","frames":{"first":1009,"last":1056}}],`
+  + `"edits":[{"label":"Week 1","day":"2027-01-08","length":48,"extensions":0,"drops":0}]}],`
+  + `"artists":[[1,"Ines"]],"next_artist":2}`
+
+test "a register from before corrections opens as it was" {
+  expect from_backup(earlier_backup) == finished()
+}

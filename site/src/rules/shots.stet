@@ -63,6 +63,7 @@ pub type Event =
   | unassigned
   | delivered(number: Int, frames: Span)
   | reviewed(number: Int, review: Review)
+  | corrected(old_number: Int, old_frames: Span, number: Int, frames: Span)
   | recut(cut: Text, label: Text, before: List<Span>, after: List<Span>)
   | cut_switched(cut: Text, is_active: Bool)
   | status_changed(before: Status, after: Status)
@@ -127,6 +128,10 @@ pub fn Shot.add_version(edit self, take version: Version) {
   }
 
   @log(version.day, :delivered(version.number, version.frames))
+  @insert_in_order(version)
+}
+
+fn Shot.insert_in_order(edit self, take version: Version) {
   position = @versions.find_where(it => it.number > version.number) else @versions.size
   @versions.insert(position, version)
 }
@@ -136,6 +141,15 @@ pub fn Shot.set_review(edit self, number: Int, review: Review, day: time.Date) {
   if @versions[position].review == review { return }
   @versions[position].review = review
   @log(day, :reviewed(number, review))
+}
+
+pub fn Shot.correct(edit self, old_number: Int, number: Int, range: Span, day: time.Date) {
+  require number == old_number or @version(number) is none
+
+  position = @versions.find_where(it => it.number == old_number) else panic("the version is logged")
+  logged = @versions.remove(position)
+  @log(day, :corrected(old_number, logged.frames, number, range))
+  @insert_in_order(Version { ..logged, number, frames: range })
 }
 
 // Such a shot may have been entered by mistake, and has no work to remember.
