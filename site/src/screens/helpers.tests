@@ -9,6 +9,15 @@ pub fn verdict(tab: BrowserTab) -> Text { tab.texts(css("dialog .verdict")).join
 
 pub fn history(tab: BrowserTab) -> List<Text> { tab.texts(css(".history span")) }
 
+// Fills in and saves the form for one of the open shot's versions.
+pub fn correct(tab: BrowserTab, version: Str, number: Str, first: Str, last: Str) {
+  tab.click("Correct {version}")
+  tab.type("Version number", number)
+  tab.type("First frame", first)
+  tab.type("Last frame", last)
+  tab.click("Save")
+}
+
 pub fn choose(tab: BrowserTab, item: Str) {
   tab.click("Film and backups")
   tab.click(item)

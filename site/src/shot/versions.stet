@@ -1,4 +1,4 @@
-// A shot's versions, with the controls for logging and reviewing them.
+// A shot's versions, with the controls for logging, reviewing and correcting them.
 import icons { Icon }
 import locale
 import ../parts/forms { FormDialog, RangeFields, TypedRange }
@@ -6,9 +6,15 @@ import ../rules/frames { Span }
 import ../rules/shots { Review, Shot, Version, version_name }
 import ../state/store
 
+const bad_number = "Give a version number from 0 to {shots.max_version}."
+
 // `expected` is the range that the next delivery is likely to have.
 pub view Versions(shot: Shot, expected: Span) {
   var is_logging = false
+
+  // This is the version as it was when its form opened. The form isn't in the version's row, which
+  // goes when the number changes.
+  var correcting: Version? = none
 
   <section class="stack">
     <div class="row">
@@ -21,7 +27,9 @@ pub view Versions(shot: Shot, expected: Span) {
       <p class="muted">"Nothing has been delivered yet."</p>
     } else {
       <ul class="list versions" tabindex="-1">
-        for version in shot.versions.reversed() { <VersionRow code={shot.code} version={version}/> }
+        for version in shot.versions.reversed() {
+          <VersionRow code={shot.code} version={version} on.correct={@correcting = version}/>
+        }
       </ul>
     }
     if @is_logging {
@@ -32,10 +40,13 @@ pub view Versions(shot: Shot, expected: Span) {
         on.close={@is_logging = false}
       />
     }
+    if @correcting is some(seen) {
+      <CorrectionForm key={seen.number} code={shot.code} seen={seen} on.close={@correcting = none}/>
+    }
   </section>
 }
 
-view VersionRow(code: Str, version: Version) {
+view VersionRow(code: Str, version: Version, on.correct) {
   live name = version_name(version.number)
   live details = [
     version.frames.text(),
@@ -82,6 +93,9 @@ view VersionRow(code: Str, version: Version) {
           "Approve"
         </button>
       </div>
+      <button class="small ghost" aria-label="Correct {@name}" on.click={on.correct()}>
+        "Correct"
+      </button>
     </div>
   </li>
 }
@@ -94,7 +108,7 @@ view DeliveryForm(code: Str, next_number: Int, expected: Span, on.close) {
 
   fn save() {
     number = shots.read_version(@typed_number) else {
-      @problem = "Give a version number from 0 to {shots.max_version}."
+      @problem = bad_number
       return
     }
 
@@ -124,5 +138,44 @@ view DeliveryForm(code: Str, next_number: Int, expected: Span, on.close) {
     <p class="muted">"Give the whole range that was delivered, including its handles."</p>
     <RangeFields range={edit @range}/>
     <label>"Note" <input value={edit @note}/></label>
+  </FormDialog>
+}
+
+view CorrectionForm(code: Str, seen: Version, on.close) {
+  var typed_number = "{seen.number}"
+  var range = TypedRange(seen.frames)
+  var problem = ""
+
+  fn save() {
+    number = shots.read_version(@typed_number) else {
+      @problem = bad_number
+      return
+    }
+
+    corrected = @range.span() else {
+      @problem = forms.bad_range
+      return
+    }
+
+    await store.change(
+      (film, day) => film.correct(code, seen, number, corrected, day)
+    ) catch refusal {
+      @problem = refusal.message
+      return
+    }
+
+    on.close()
+  }
+
+  <FormDialog
+    title="Correct {code} {version_name(seen.number)}"
+    accept="Save"
+    problem={@problem}
+    on.submit={await save()}
+    on.close={on.close()}
+  >
+    <label>"Version number" <input inputmode="numeric" value={edit @typed_number}/></label>
+    <RangeFields range={edit @range}/>
+    <p class="muted">"The version keeps its review, date, artist and note."</p>
   </FormDialog>
 }

@@ -1,5 +1,8 @@
-import test_tabs { css, open_tab }
-import ../screens/helpers { history, tally, verdict }
+import json
+import test_tabs { BrowserTab, css, open_tab }
+import ../rules/register { Refusal }
+import ../rules/sample
+import ../screens/helpers { correct, history, saved, tally, verdict }
 
 with test_tabs
 
@@ -75,4 +78,105 @@ test "a delivery's number starts one above the highest, and can be any that isn'
   tab.click("Log it")
   expect tab.texts(css(".versions strong")) == ["v009", "v000"]
   expect verdict(tab) == "v009 has every frame in use, and is awaiting review."
+}
+
+fn typed(tab: BrowserTab) -> List<Text> {
+  [tab.value("Version number"), tab.value("First frame"), tab.value("Last frame")]
+}
+
+test "a version's frames are corrected with no new review, and that's undone in one step" {
+  set_time_limit(2m)
+  tab = open_tab("/?shot=STM_040")
+  (details, earlier) = (tab.texts(css(".versions small"))[0], history(tab))
+  tab.click("Correct v001")
+  expect typed(tab) == ["1", "1001", "1044"]
+  tab.type("Last frame", "1058")
+  tab.click("Save")
+  expect tab.texts(css("dialog .badge")) == ["Approved", "Approved"]
+  expect tab.texts(css(".versions small")) == [details.replace("1044", "1058")]
+  expect details.ends_with("2026 · Kofi Mensah")
+  expect history(tab)[..2]
+    == ["Needs extension → Approved", "v001 (1001–1044) corrected to v001 (1001–1058)."]
+  expect history(tab)[2..] == earlier
+  tab.click("Close")
+  expect tally(tab) == "11 0 1 1 1"
+  tab.click("Work")
+  expect tab.texts(css("td .shot-code")).sorted() == ["STM_050", "TWR_020"]
+  tab.click("Undo")
+  expect saved(tab) == json.encode(sample.film()) and tab.is_disabled("Undo")
+
+  tab.click("STM_040")
+  correct(tab, "v001", "1", "1001", "1047")
+  tab.click("Close")
+  expect tab.is_visible("Extend v001: tail 1048–1058")
+}
+
+test "a rejected version stays so under its new number, and the shot's status is left alone" {
+  tab = open_tab("/?shot=HBR_010")
+  earlier = history(tab)
+  correct(tab, "v001", "7", "997", "1112")
+  expect tab.texts(css(".versions strong")) == ["v007", "v002"]
+  expect tab.texts(css("dialog .badge")) == ["Approved", "Rejected", "Approved"]
+  expect history(tab)[0] == "v001 (1001–1112) corrected to v007 (997–1112)."
+  expect history(tab)[1..] == earlier
+}
+
+test "a bad correction is refused in its form, and one that changes nothing records nothing" {
+  set_time_limit(2m)
+  tab = open_tab("/?shot=HBR_020")
+  earlier = history(tab)
+  tab.click("Correct v001")
+  for (number, first, last, problem) in [
+    ("10000", "1001", "1064", bad_number),
+    ("1", "1064", "1001", forms.bad_range),
+    ("v2b", "1001", "1064", bad_number),
+    ("1", "1001", "", forms.bad_range),
+    ("", "1001", "1064", bad_number),
+  ] {
+    tab.type("Version number", number)
+    tab.type("First frame", first)
+    tab.type("Last frame", last)
+    tab.click("Save")
+    expect tab.texts(css("form .alert")) == [problem] and typed(tab) == [number, first, last]
+  }
+
+  tab.type("Version number", "1")
+  tab.click("Save")
+  expect tab.count(css("dialog form")) == 0 and history(tab) == earlier
+  tab.click("Close")
+  expect tab.is_disabled("Undo") and saved(tab) is none
+}
+
+test "a frame that isn't one is never saved as the frame that was there before" {
+  tab = open_tab("/?shot=HBR_020")
+  correct(tab, "v001", "2", "1001", each("106x", "-5", "100000000"))
+  expect tab.count(css("dialog form")) == 1 and saved(tab) is none
+}
+
+test "a correction can't take another version's number, and a canceled one is forgotten" {
+  tab = open_tab("/?shot=HBR_010")
+  correct(tab, "v001", "v002", "997", "1112")
+  expect tab.texts(css("form .alert")) == [Refusal.number_taken.message]
+  tab.click("Cancel")
+  tab.click("Correct v002")
+  expect typed(tab) == ["2", "1001", "1112"] and saved(tab) is none
+}
+
+test "an open correction keeps another tab's review, and doesn't overwrite its correction" {
+  set_time_limit(2m)
+  (first, second) = (open_tab("/?shot=STM_050"), open_tab("/?shot=STM_050"))
+  first.click("Correct v002")
+  second.click("Approve v002")
+  first.type("First frame", "999")
+  first.click("Save")
+  expect verdict(second)
+    == "v002 has every frame in use, with 10 spare at the head and 8 at the tail."
+
+  first.click("Correct v002")
+  correct(second, "v002", each("2", "14"), "999", "1110")
+  latest = saved(second)
+  first.type("First frame", "990")
+  first.click("Save")
+  expect first.texts(css("form .alert")) == [Refusal.outdated.message]
+  expect typed(first) == ["2", "990", "1100"] and saved(first) == latest
 }
