@@ -1,5 +1,6 @@
 #!/usr/bin/env python3
-"""Puts sheets of 12,000 rows, in several shapes, through the built page, and prints the times."""
+"""Puts sheets of 12,000 rows, in several shapes, through the built page, corrects one of the
+versions that they log, and prints the times."""
 import http.server, json, sys, tempfile, threading, time
 
 sys.dont_write_bytecode = True
@@ -32,6 +33,17 @@ def paste(tab, text):
     }}""")
 
 
+def correct(tab, version, number):
+    tab.click(f"Correct {version}")
+    tab.wait_for(button("Save"))
+    tab.run(f"""{{
+        const field = document.querySelector("dialog form input")
+        field.value = "{number}"
+        field.dispatchEvent(new InputEvent("input", {{bubbles: true}}))
+    }}""")
+    tab.click("Save")
+
+
 def seconds_until(tab, words, step):
     start = time.monotonic()
     step()
@@ -53,6 +65,13 @@ def try_page(browser):
 
     reopened = Tab(browser, "/")
     reopened.wait_for("""document.querySelector(".tally dd")?.textContent == "1505" """)
+
+    # The second of these has 6,008 versions.
+    for code in "S_0007", "S_0000":
+        panel = Tab(browser, f"/?shot={code}")
+        panel.wait_for(button("Correct v001"))
+        words = "v001 (1001–1064) corrected to v3000 (1001–1064)."
+        print(f"{code}: corrected in", seconds_until(panel, words, lambda: correct(panel, "v001", 3000)))
 
 
 def main():

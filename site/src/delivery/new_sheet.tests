@@ -2,7 +2,7 @@ import json
 import test_tabs { BrowserTab, css, open_tab }
 import ../rules/helpers as rule_helpers { day }
 import ../rules/sample
-import ../screens/helpers { FakeDisk, choose, history, restore, start_film, tally }
+import ../screens/helpers { FakeDisk, choose, correct, history, restore, start_film, tally }
 import ../state/disk { Disk }
 
 with test_tabs
@@ -255,4 +255,51 @@ test "a sheet that was waiting when the film was replaced isn't compared until i
   }
 
   expect tally(tab) == "4 0 0 0 0 0" and tab.is_visible("Apply the sheet")
+}
+
+test "a waiting sheet goes by a version that's corrected meanwhile" {
+  set_time_limit(2m)
+  tab = with_sheet(
+    "Shot,Version,In,Out,Status\nHBR_020,1,1001,1070,final\nTWR_020,1,1001,1070,final"
+  )
+  expect tab.texts(css(".problems li")).map(it => it.first_bytes(6)) == ["Line 2"]
+  tab.click("Shots")
+  tab.click("HBR_020")
+  correct(tab, "v001", "1", "1001", "1070")
+  tab.click("Close")
+  tab.click("Deliveries")
+  expect tally(tab) == "1 0 1 1 0 0"
+  tab.click("Apply the sheet")
+  expect counts(tab) == "11 1 1 0 1"
+}
+
+test "a corrected number is the version's from then on, and its old one is free" {
+  set_time_limit(2m)
+  tab = open_tab("/?shot=STM_050")
+  correct(tab, "v002", "14", "1001", "1100")
+  tab.click("Log a delivery")
+  expect tab.value("Version number") == "15"
+  tab.click("Cancel")
+  tab.click("Close")
+  expect jobs(tab).has("STM_050: Review v014")
+
+  paste(tab, "Shot,Version,In,Out,Status\nSTM_050,2,1001,1090,retake\nSTM_050,14,1001,1100,final")
+  expect tally(tab) == "1 1 0 1 0 0"
+  tab.click("Apply the sheet")
+  match each("at once", "reloaded", "restored") {
+    "reloaded" => tab.reload()
+    "restored" => {
+      choose(tab, "Download a backup")
+      start_film(tab, "Night Train")
+      restore(tab, tab.downloads()[0].text())
+      tab.click("Replace")
+    }
+    else => {}
+  }
+
+  tab.click("Shots")
+  tab.click("STM_050")
+  expect tab.texts(css(".versions strong")) == ["v014", "v002", "v001"]
+  expect tab.texts(css(".versions .badge")) == ["Approved", "Rejected", "Rejected"]
+  expect history(tab).has("v002 (1001–1100) corrected to v014 (1001–1100).")
 }

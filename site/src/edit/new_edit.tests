@@ -2,7 +2,7 @@ import json
 import test_tabs { BrowserTab, css, open_tab }
 import ../rules/register { Register }
 import ../rules/sample { week_14 }
-import ../screens/helpers { FakeDisk, choose, history, restore, start_film, tally }
+import ../screens/helpers { FakeDisk, choose, correct, history, restore, start_film, tally }
 import ../state/disk { Disk }
 
 with test_tabs
@@ -44,6 +44,15 @@ test "each row says what moved, and whether the approval stands" {
     "Out of this cut, but kept by Trailer",
     "Back in at 1020–1090",
   ]
+}
+
+test "a waiting list is compared with a version as it's been corrected" {
+  set_time_limit(2m)
+  tab = with_list(week_14)
+  tab.click("STM_020")
+  correct(tab, "v003", "12", "1001", "1099")
+  tab.click("Close")
+  expect pile(tab, :extension, ".verdict")[0] == "v012 lacks 2 frames in use: 1100–1101."
 }
 
 test "nothing changes until the list is applied, and it waits while another screen is open" {
