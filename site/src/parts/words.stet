@@ -43,8 +43,7 @@ pub fn event(happened: Event) -> Text {
     :delivered(number, range) => "{version_name(number)} delivered, with frames {range.text()}."
     :reviewed(number, :pending) => "{version_name(number)} reopened for review."
     :reviewed(number, review) => "{version_name(number)} {review.name}."
-    :corrected(old_number, old_range, number, range) =>
-      "{version_name(old_number)} ({old_range.text()}) corrected to {version_name(number)} ({range.text()})."
+    :corrected(old_number, old_range, number, range) => "{version_name(old_number)} ({old_range.text()}) corrected to {version_name(number)} ({range.text()})."
     :recut(cut, label, before, after) => "{cut}, {label}: {new_use(before, after)}."
     :cut_switched(cut, true) => "{cut} was made active again."
     :cut_switched(cut, false) => "{cut} was retired."

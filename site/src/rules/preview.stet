@@ -53,18 +53,17 @@ fn still_rejected(known: Map<Text, Shot>, delivered: Sheet) -> List<NamedVersion
           .any(it => it.number == named.number and it.review == :rejected))
   }
 
-  var found = List<NamedVersion>()
-  for code, rows in delivered.rows {
-    versions = logged_versions(known, code)
-    for row in rows {
-      if row.review != :approved { continue }
-      if versions.any(it => it.number == row.number and it.review == :rejected) {
-        found.push(NamedVersion { code, number: row.number })
-      }
-    }
-  }
-
-  found
+  delivered.rows
+    .map((code, rows) => {
+      versions = logged_versions(known, code)
+      rows
+        .filter(row => {
+          row.review == :approved
+            and versions.any(it => it.number == row.number and it.review == :rejected)
+        })
+        .map(row => NamedVersion { code, number: row.number })
+    })
+    .flatten()
 }
 
 // Returns the shots whose versions differ. Lost approvals come first, and then short versions.

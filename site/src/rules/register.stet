@@ -291,6 +291,27 @@ pub fn Register.correct(
   range: Span,
   day: Date,
 ) {
+  spec earlier = versions_of(old @shots, code)
+  spec is_same = number == seen.number and range == seen.frames
+  claim succeeds
+    == (earlier.any(it => it == Version { ..seen, review: it.review })
+      and earlier.all(it => it.number != number or it.number == seen.number))
+  claim if fails or is_same { identical(self, old self) }
+  claim identical(self, Register { ..old self, shots: @shots })
+  claim changes_only(code, old @shots, @shots)
+  claim if succeeds and not is_same {
+    @shots.get(code) is some(now)
+      and (old @shots).get(code) is some(was)
+      and now.is_correction_of(was, seen.number, number, range)
+  }
+
+  // The harm to avoid is an approval, or a credit, that nobody gave.
+  claim every now in versions_of(@shots, code) {
+    any was in earlier {
+      now == Version { ..was, number: now.number, frames: now.frames }
+    }
+  }
+
   edit shot = @shots.get(code) else fail Refusal.missing
   if not shot.versions.any(it => it == Version { ..seen, review: it.review }) {
     fail Refusal.outdated

@@ -143,8 +143,16 @@ pub fn Shot.set_review(edit self, number: Int, review: Review, day: time.Date) {
   @log(day, :reviewed(number, review))
 }
 
-pub fn Shot.correct(edit self, old_number: Int, number: Int, range: Span, day: time.Date) {
+pub fn Shot.correct(
+  edit self,
+  old_number: Int,
+  number: VersionNumber,
+  range: Span,
+  day: time.Date,
+) {
   require number == old_number or @version(number) is none
+  proved require @has_versions_in_order()
+  claim @is_correction_of(old self, old_number, number, range) and @has_versions_in_order()
 
   position = @versions.find_where(it => it.number == old_number) else panic("the version is logged")
   logged = @versions.remove(position)
@@ -161,6 +169,30 @@ pub spec fn Shot.remembers(self, earlier: Shot) -> Bool {
     and (every i in 0..earlier.history.size { @history[i] == earlier.history[i] })
     and every was in earlier.versions {
       any now in @versions { now == Version { ..was, review: now.review } }
+    }
+}
+
+// One version has a new number and new frames, and the history goes on with what it was and what it
+// became. Nothing else differs.
+pub spec fn Shot.is_correction_of(
+  self,
+  earlier: Shot,
+  old_number: Int,
+  number: Int,
+  range: Span,
+) -> Bool {
+  (@code, @brief) == (earlier.code, earlier.brief)
+    and @versions.size == earlier.versions.size
+    and @history.size > earlier.history.size
+    and (every i in 0..earlier.history.size { @history[i] == earlier.history[i] })
+    and every was in earlier.versions {
+      if was.number == old_number {
+        @versions.has(Version { ..was, number, frames: range })
+          and @history[earlier.history.size].event
+            == :corrected(old_number, was.frames, number, range)
+      } else {
+        @versions.has(was)
+      }
     }
 }
 
