@@ -174,7 +174,9 @@ pub fn receive(edit shot: Shot, rows: [Row], holder: Text?, roster: Roster, day:
   for at, row in rows {
     invariant has_received(shot, old shot, rows[..at])
 
+    proof shots.numbers_rise(shot.versions)
     change = effect(shot.versions, row)
+    prove if change == :known { is_logged(row, shot.versions) }
     if change == :known { continue }
     if change == :new_version {
       artist: Text? = if roster.named_in(row) is some(named) { named.name } else { holder }
@@ -188,5 +190,10 @@ pub fn receive(edit shot: Shot, rows: [Row], holder: Text?, roster: Roster, day:
     }
 
     if row.review != :pending { shot.set_review(row.number, row.review, day) }
+    prove keep_rejections(shot.versions, old shot.versions)
+    prove is_logged(row, shot.versions)
+    prove every done in rows[..at] { is_logged(done, shot.versions) }
+    prove come_from(shot.versions, old shot.versions, rows[..at + 1])
+    prove shot.remembers(old shot)
   }
 }
