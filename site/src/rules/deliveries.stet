@@ -78,10 +78,6 @@ pub fn changes_nothing(known: Map<Text, Shot>, delivered: Sheet) -> Bool {
   proved require known.all((_, shot) => shot.has_versions_in_order()) and agrees(known, delivered)
   claim result == has_all_of(known, delivered)
 
-  prove every _, shot in known { shot.versions.all_distinct(it => it.number) } by {
-    shots.numbers_rise(shot.versions)
-  }
-
   delivered.rows.all(
     (code, rows) => rows.all(it => effect(logged_versions(known, code), it) == :known)
   )
