@@ -64,6 +64,7 @@ An old row can still overrule a later review of yours in two ways, and the page 
 **Correct**, beside a version in its shot's panel, changes its number, its first frame or its last. It mends a slip in the paperwork, so the version keeps its review, date, artist and note.
 
 - The number is from 0 to 9999, and can't be that of another of the shot's versions. The first frame can't come after the last. Otherwise the form says what's wrong, and stays open.
+- To swap two versions' numbers, give one of them a spare number first.
 - Jobs, comparisons and sheets, including one that's waiting, then go by the corrected version. A number that's given up is free for another delivery, so a sheet that still has it logs a new version.
 - The history gets the correction, with what the version was and what it became, and then any change of status. Its earlier entries keep the number and frames that they had.
 - It's one step for Undo. Saving with nothing changed records nothing.
@@ -129,17 +130,24 @@ The rules are in site/src/rules. `stet prove` shows these for every input, whene
 **A delivery sheet**
 
 - A sheet that has been read is refused exactly when a row gives a logged version other frames. It never changes a logged version's frames, artist or note, or removes one.
-- Once it's applied, every row's version is logged with that row's frames, and with its decision if it has one. Applying it again changes nothing.
+- Once it's applied, every row's version is logged with that row's frames, and with its decision if it has one, unless the version stands rejected. Applying it again changes nothing.
+- A version that stands rejected is still rejected after any sheet. The versions that are found to name as staying so are exactly the rejected ones whose rows say approved. That such a row counts as already known is only tested.
 - A new version has just its row's frames, review and note. A logged version's review changes only to its row's decision, and never to pending. A shot that has no row is left as it was, and so are the cuts.
 - A sheet changes no shot's order or description, and takes no shot from its artist. Which artist gets a new version or an unassigned shot, the order of an unknown shot, and that the order of the rows makes no difference are only tested.
 - The preview compares the register with a copy that has the sheet applied. It lists every shot whose versions differ, with its true status before and after, and the lost approvals first. Each new version that isn't rejected is there with exactly the frames in use that it lacks. Making that copy, the counts, the added shots and artists, and that no other version is called short are only tested.
 - A sheet never holds two rows for one version. Reading a row's version, status, artist and note, reporting a second row, and that a problem stops the whole sheet are only tested.
 
+**A correction**
+
+- It's accepted exactly when the version is still the one that the form started from, apart from its review, and no other version of the shot has the new number. One that's refused, or that gives the same number and frames, changes nothing.
+- Otherwise that version has the number and frames that were given, and keeps its review, date, artist and note. The shot's other versions, its order, the other shots, the cuts and the artists are as they were.
+- The history keeps every entry, and its next one gives the old and new number and frames. The change of status that follows, and reading the form's number and frames, are only tested.
+
 **Changes to the register**
 
 The first five cover every method of the register, including one that's added later. Undo, a restored backup and another film replace the whole register, and are outside the first four.
 
-- No change loses or alters a history entry or a version, apart from the version's review, unless it removes a shot that was never delivered or cut in.
+- No change loses or alters a history entry or a version, apart from the version's review and what a correction changes, unless it removes a shot that was never delivered or cut in.
 - Apart from a sheet, only a review changes a version's review, and just that of the version that it names, and only a delivery adds a version. That has the number and the range that were given, and awaits review.
 - A shot's order, description and artist change only by editing that shot or removing an artist, or when a sheet gives it an artist. Editing is refused unless they're still the ones that it started from. That removing an artist only unassigns their shots is only tested.
 - No cut is removed. Only an edit changes a list, and it gives its cut exactly that list and leaves the others alone, even retired ones. Only retiring or reactivating a cut changes whether it's active.
@@ -150,9 +158,9 @@ The first five cover every method of the register, including one that's added la
 
 The rest is only tested, by `stet test`. That includes refusing an empty or unreadable list, adding a shot, artists, the browser's storage, Undo, two tabs at once, what becomes of a list or a sheet when the film is replaced, the questions before work is lost, and all that the page draws or exports. The piles are also compared with a model that looks at each frame, and sheets with a plain model of their rules. Random runs of every kind of change check that an applied edit is the one that was shown, and that each history adds up to its shot.
 
-Page tests save films of 7 MB and 14 MB. site/test/slow_disk.py holds up Chromium's storage, to try a register that's still being opened and two tabs that save at once. site/test/big_sheets.py puts sheets of 12,000 rows through the built page, and prints the times. Both need Python, and run with `stet test --scripts`.
+Page tests save films of 7 MB and 14 MB. site/test/slow_disk.py holds up Chromium's storage, to try a register that's still being opened and two tabs that save at once. site/test/big_sheets.py puts sheets of 12,000 rows through the built page, corrects two of their versions, and prints the times. Both need Python, and run with `stet test --scripts`.
 
-It was timed by hand with 1,500 shots, each with eight versions and a long history, which is 7 MB. Opening it took under two seconds, and a review, a comparison or applying a list up to one. Twice that film takes about twice as long. A sheet with eight versions of 1,500 shots is shown in about a second, and applied in less. The slowest that was tried, with 6,000 versions of each of two shots, is shown in three.
+It was timed by hand with 1,500 shots, each with eight versions and a long history, which is 7 MB. Opening it took under two seconds, and a review, a comparison or applying a list up to one. Twice that film takes about twice as long. A sheet with eight versions of 1,500 shots is shown in about a second, and applied in less. The slowest that was tried, with 6,000 versions of each of two shots, is shown in three. A correction takes a second in a film of 13,500 shots. The panel of a shot with 6,000 versions is slow: opening it, logging a delivery or correcting one takes up to ten.
 
 ## The page's parts
 
