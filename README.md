@@ -106,57 +106,60 @@ The brief leaves these open, and the owner has settled them.
 
 ## What's proved, and what's tested
 
-The rules are in site/src/rules. `stet prove` shows these for every input, whenever the code returns an answer. No proof covers what a view draws, or what a button passes to the rules.
+The rules are in site/src/rules. `stet prove` shows these for every input, whenever the code returns an answer. No proof covers what the page draws, or what a button passes to the rules.
+
+The proofs take a list or a sheet as the page has read it. Reading pasted text is only tested, apart from the one check under Frame counts. So nothing proves that a good row is accepted, that none is skipped or made up, or that a problem stops the whole list or sheet. Nor is a sheet's version, status, artist or note proved to be the one that was typed.
 
 **Where a shot stands**
 
 - A shot is approved exactly when an active cut uses it and one approved version has every frame that's used. Its other statuses follow the rules above too. One that no active cut uses is called dropped if its history has a recut, and otherwise not in a cut.
-- That holds for the standing that the screens are given for each shot, along with its used frames and its job. It has missing frames exactly when it needs extension.
+- The screens are given that status for every shot, with its true frames in use and its job. A shot has missing frames exactly when it needs extension.
 - A shot has a job exactly when it's in use and isn't approved, and the range to deliver has every used frame. If a version awaiting review has those, the job is to review it.
 - An extension asks for just the frames that its version lacks, with a fresh handle at each end that's short. It builds on a version that wasn't rejected and takes the fewest new frames. Ties between versions, keeping the end that isn't short, and the handles of a shot that's made whole are only tested.
 
 **A new edit**
 
 - The piles have each shot of the cut's old and new lists once, and no others, so every shot whose frames change is there. Each is in the pile that the rules give it, with its true status before and after.
-- Every approval that an edit costs is marked as lost, is in the extension pile, and has a job in the draft. Any other shot that gains a job or frames to make is in the draft too. That the draft leaves out work already under way, and the range that's ordered for a new shot, are only tested.
+- An approved shot that stays in use, but that no approved version covers after the edit, is marked as a lost approval. It's in the extension pile, and has a job in the draft. Any other shot that gains a job or frames to make is in the draft too. That the draft leaves out work already under way, and the range that's ordered for a new shot, are only tested.
 - The question before a cut is retired counts just its shots that no other active cut uses, once each.
 
 **Frame counts**
 
 - A count includes both ends, over one range or several. A shot's used, missing, new and added frames count each frame once, and a cut's length counts each time that it's shown.
-- A work list has a line for each job, with that job's range and count. Adding up figures across shots, as in an edit's headline, a list's total or an artist's workload, is only tested.
-- A clip that's read under a header has the code and frames in its cells, and any count there is right. Splitting lines into cells, finding where a quoted note ends, recognizing headings, noticing a blank between spaces, lines with no header, and that a good line is accepted and none is skipped are only tested.
+- A work list has a line for each job, with that job's range and count. The line's wording, such as "tail 1048–1058", is only tested. So is adding up figures across shots, as in an edit's headline, a list's total or an artist's workload.
+- Once a row under a header has been split into cells, it gets the shot and frames that those cells give, and is refused if its frame count is wrong.
 
 **A delivery sheet**
 
-- A sheet that has been read is refused exactly when a row gives a logged version other frames. It never changes a logged version's frames, artist or note, or removes one.
+- A sheet that has been read has no two rows for one version, and is refused exactly when a row gives a logged version other frames. It never changes a logged version's frames, artist or note, or removes one.
 - Once it's applied, every row's version is logged with that row's frames, and with its decision if it has one, unless the version stands rejected. Applying it again changes nothing.
-- A version that stands rejected is still rejected after any sheet. The versions that are found to name as staying so are exactly the rejected ones whose rows say approved. That such a row counts as already known is only tested.
+- A version that stands rejected is still rejected after any sheet. The preview's list of those that stay rejected has exactly the ones whose rows say approved. That such a row counts as already known is only tested. A sheet knows a version by its number, so once you renumber a rejected one, a row with its old number can log the same frames as a new, approved version.
 - A new version has just its row's frames, review and note. A logged version's review changes only to its row's decision, and never to pending. A shot that has no row is left as it was, and so are the cuts.
 - A sheet changes no shot's order or description, and takes no shot from its artist. Which artist gets a new version or an unassigned shot, the order of an unknown shot, and that the order of the rows makes no difference are only tested.
-- The preview compares the register with a copy that has the sheet applied. It lists every shot whose versions differ, with its true status before and after, and the lost approvals first. Each new version that isn't rejected is there with exactly the frames in use that it lacks. Making that copy, the counts, the added shots and artists, and that no other version is called short are only tested.
-- A sheet never holds two rows for one version. Reading a row's version, status, artist and note, reporting a second row, and that a problem stops the whole sheet are only tested.
+- The preview compares the register with a copy that has the sheet applied. It lists every shot whose versions differ, with its true status before and after. Each new version that isn't rejected is there with exactly the frames in use that it lacks. Shots marked as losing an approval come first.
+- The rest of the preview is only tested: making that copy, marking an approval as gained or lost, the counts, the added shots and artists, and that no other version is called short.
 
 **A correction**
 
-- It's accepted exactly when the version is still the one that the form started from, apart from its review, and no other version of the shot has the new number. One that's refused, or that gives the same number and frames, changes nothing.
-- Otherwise that version has the number and frames that were given, and keeps its review, date, artist and note. The shot's other versions, its order, the other shots, the cuts and the artists are as they were.
+- It's accepted exactly when the shot has a version with the number, frames, date, artist and note that the form started from, and no other version has the new number. That this is the very same version isn't proved, since another tab may have given its number to one that matches it.
+- A correction that's refused, or that gives the same number and frames, changes nothing.
+- After any other, that version has the number and frames that were given, and keeps its review, date, artist and note. The shot's other versions, its order, the other shots, the cuts and the artists are as they were.
 - The history keeps every entry, and its next one gives the old and new number and frames. The change of status that follows, and reading the form's number and frames, are only tested.
 
 **Changes to the register**
 
-The first five cover every method of the register, including one that's added later. Undo, a restored backup and another film replace the whole register, and are outside the first four.
+The first five below hold for every kind of change, including one that's added later. But Undo, Redo, a restored backup and a new film replace the whole register, so the first four don't apply to them.
 
 - No change loses or alters a history entry or a version, apart from the version's review and what a correction changes, unless it removes a shot that was never delivered or cut in.
-- Apart from a sheet, only a review changes a version's review, and just that of the version that it names, and only a delivery adds a version. That has the number and the range that were given, and awaits review.
-- A shot's order, description and artist change only by editing that shot or removing an artist, or when a sheet gives it an artist. Editing is refused unless they're still the ones that it started from. That removing an artist only unassigns their shots is only tested.
+- Only a sheet or a review by hand changes a version's review, and a review by hand changes just the version that it names. Only a sheet or Log a delivery adds a version. One that's logged by hand has the number and range that were given, and awaits review.
+- A shot's order, description and artist change only by editing that shot or removing an artist, or when a sheet gives it an artist. Editing a shot is refused if any of those has changed since its form was opened. That removing an artist only unassigns their shots is only tested.
 - No cut is removed. Only an edit changes a list, and it gives its cut exactly that list and leaves the others alone, even retired ones. Only retiring or reactivating a cut changes whether it's active.
 - A register's parts always agree. It has a cut, no two cuts have the same name, every clip's shot is there under its own code, each shot's version numbers rise, so that none is there twice, and the next artist's id is unused. So the text that's saved reads back as the same register. Text from storage or a backup is checked for this when it's read.
-- A backup is accepted exactly when, besides that, every shot has a code that a list can name, and no artist or one who's there. A new film is like that, and every change keeps it so, given codes as a list's are read, so its backups read back as the same register. That Restore goes by this check is only tested.
+- A backup is accepted exactly when its parts agree in that way, every shot has a code that a list can name, and every shot's artist, if it has one, is in the register. A new film passes that check, and every change keeps it so, provided that an edit's codes are valid. So its backups read back as the same register. That Restore goes by this check is only tested.
 - A valid edit, change of order, delivery, sheet, review, retirement or removal of a shot is accepted, and one that's refused changes nothing. The test behind the Remove button passes exactly when a removal would.
-- A shot that an edit puts into a cut or takes out has a recut in its history. The rest of what's written in a history is only tested.
+- A shot that an edit puts into a cut or takes out has at least one recut in its history, so it can't be removed. That each edit adds its own entry is only tested, as is the rest of what a history says, apart from a correction.
 
-The rest is only tested, by `stet test`. That includes refusing an empty or unreadable list, adding a shot, artists, the browser's storage, Undo, two tabs at once, what becomes of a list or a sheet when the film is replaced, the questions before work is lost, and all that the page draws or exports. The piles are also compared with a model that looks at each frame, and sheets with a plain model of their rules. Random runs of every kind of change check that an applied edit is the one that was shown, and that each history adds up to its shot.
+The rest is only tested, by `stet test`. That includes refusing an empty list, adding a shot, artists, the browser's storage, Undo, two tabs at once, what becomes of a list or a sheet when the film is replaced, the questions before work is lost, and all that the page draws or exports. The piles are also compared with a model that looks at each frame, and sheets with a plain model of their rules. Random runs of every kind of change check that an applied edit is the one that was shown, and that each history adds up to its shot.
 
 Page tests save films of 7 MB and 14 MB. site/test/slow_disk.py holds up Chromium's storage, to try a register that's still being opened and two tabs that save at once. site/test/big_sheets.py puts sheets of 12,000 rows through the built page, corrects two of their versions, and prints the times. Both need Python, and run with `stet test --scripts`.
 
