@@ -55,3 +55,39 @@ I saw each of these, and each could hurt a user. README.md gives the first five 
 - **Should a tab keep its film when the browser's storage is cleared?** It goes to the sample at once, with no message, Undo or download, though it held the last copy. The browser also reported the storage as not persistent, so it may clear it by itself.
 - **Should dropping two sheets at once be refused?** Only the first is read, and nothing says so.
 - **Should a CSV in Windows' own encoding open?** One with `Inès` in it is refused with "That file isn't plain text. Save it as CSV", though it is one.
+
+## 2027-01-08, of 1310918
+
+This is a second look at the same code, in the places that the review above left. I read all of the code, and drove the built page in Chromium. I didn't try that review's three bugs again, and nothing has mended them. Each case starts from the sample film.
+
+These showed nothing wrong:
+
+- Closing a panel or leaving a screen while a save is held up, and 25 Undos and 3 Redos queued behind a held disk.
+- A tab that's frozen, or left and reached again by Back, while another saves. A private window, and a new film and its backup over plain http.
+- Searches, Find, filters and the work list's CSV, with names such as `Duarte, Ines` and `=1+1`, and codes such as `010` and `1E5`.
+- Mistyped handles, four other locales and time zones, long notes on a phone, and where a double click on a review button lands at five widths.
+- A film of 2,500 shots and 12,500 versions through 30 edits of 3,000 clips, which came to 16 MB. The edits that I timed were each compared and applied in under four seconds, and the film opened in two.
+
+### Bugs
+
+**1. A review that couldn't be saved shows as done, with no warning in sight.** Fill the browser's storage, as with DevTools' `Storage.overrideQuotaForOrigin` and a size of 1. On Shots, scroll down to STM_050 in the table, open it, press Approve on v002, and close the panel.
+
+- Right answer: the warning is on the screen with the approval. README.md says that a change shows "once it's on disk, or together with the warning that it isn't", and its rule 4 is that the page says so whenever a change couldn't be saved.
+- What it did: the panel, its history and the table all said Approved, and nothing on the screen said that the save had failed, with the panel open or closed. The warning was at the top of the page, 638 pixels above a window of 1366 by 700, and 450 above one of 1920 by 1000. At a phone's width, the panel hides it too. A new tab had STM_050 in review.
+
+So someone can work down the table, and save none of it. The browser does ask before the tab is closed, but its question gives no reason.
+
+### For the owner to decide
+
+I saw each of these, and each could hurt a user. README.md gives the first six as limits or rules.
+
+- **Should two ditto marks in one row be a problem?** Under `Shot⇥Version⇥In⇥Out⇥Artist⇥Status⇥Note`, the row `HBR_020⇥1⇥1001⇥1064⇥"⇥retake⇥"` gets "The register already has all of this sheet", and the retake is lost. The same marks around `final`, in a new version's row, leave it pending and add an artist named `final`.
+- **Should an unreadable register stay on offer?** With the saved file cut short, one approval in the sample takes away "Download what was saved", with no question. Neither Undo nor a new tab brings the offer back.
+- **Should a change that's lost over plain http be reported?** With the disk held up, one tab approved STM_050's v002 and another rejected HBR_020's v001. The rejection was lost, and neither tab said so.
+- **Should a tab whose save failed say that another has saved since?** Its "Download them now" gives a whole register that lacks the other tab's change, so restoring that would undo the change.
+- **Should a `final` approve a version that's been reopened?** Reopen HBR_020's v001, and `HBR_020,1,1001,1064,final` approves it again, however old the row is. The preview does show it.
+- **Should a title above a list's header be refused?** In `Jan 8 2027⏎Shot,In,Out⏎HBR_020,1009,1056`, the date is a new shot JAN, at frames 8–2027. `Reels 1-3` is read as a shot too. The preview shows it as new, but once it's applied only Undo can remove it.
+- **Should "Open a file" ask before it replaces a list or a sheet that hasn't been applied?** It doesn't, and neither Ctrl+Z nor Undo brings the text back. "Edit the list" and a reload both ask.
+- **Should Apply be refused for a list, as it is for a sheet, if another tab has just changed the cut?** With the disk held up, two tabs each applied a list as Week 14. The second replaced the first's, which it had never been compared with, and the cut had two edits of that name.
+- **Should Reactivate say which approvals it costs?** Give Trailer the list `STM_010 1040 1200`, retire it, and reactivate it. STM_010 goes from approved to needing extension, with no question or message.
+- **Should a date be suggested as the next edit's name?** After an edit named `8 Jan 2027`, the next is called `8 Jan 2028` unless a name is typed, and an edit can't be renamed.
