@@ -303,3 +303,23 @@ test "a corrected number is the version's from then on, and its old one is free"
   expect tab.texts(css(".versions .badge")) == ["Approved", "Rejected", "Rejected"]
   expect history(tab).has("v002 (1001–1100) corrected to v014 (1001–1100).")
 }
+
+test "a retake after a two-line note costs its shot the approval, and adds no shot" {
+  set_time_limit(2m)
+  pasted = """
+    Date,Shot,Version,In,Out,Notes,Status,Frames,Head,Tail
+    8 Jan,HBR_020,1,1001,1064,"Matte edge.
+    Redo the sky",retake,64,8,8
+    """
+  tab = with_sheet(pasted.replace(",", each("\t", ",", ";")))
+  expect tally(tab) == "0 1 0 0 1 0" and tab.count(css(".added")) == 0
+  tab.click("Apply the sheet")
+  expect counts(tab) == "9 1 1 2 1"
+}
+
+test "two ditto marks between tabs don't swallow the retake between them" {
+  tab = with_sheet(
+    "Shot\tVersion\tIn\tOut\tArtist\tStatus\tNote\nHBR_020\t1\t1001\t1064\t\"\tretake\t\""
+  )
+  expect tally(tab) == "0 1 0 0 1 0" and tab.count(css(".added")) == 0
+}

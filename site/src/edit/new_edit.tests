@@ -324,3 +324,17 @@ test "a yes to a cut's list doesn't bring it into a film that has replaced that 
   tab.click("New edit")
   expect tab.value("Cut list") == "HBR_010 1009 1100"
 }
+
+test "a row with a two-line note is one clip, whatever the columns after the note hold" {
+  set_time_limit(2m)
+  (headings, cells) =
+    each(("Plate,Plate In,Plate Out", "HBR_020,985,1080"), ("Scene,Frames,Handles", "12,48,8"))
+  text = """
+    Reel,Shot,Cut In,Cut Out,Notes,{headings}
+    1,HBR_020,1009,1056,"Add smoke.
+    More gulls",{cells}
+    """
+  tab = with_list(text.replace(",", "\t"))
+  expect tab.is_visible("This edit costs no approvals and no extra frames.")
+  expect pile(tab, :unchanged, ".shot-code") == ["HBR_020"]
+}

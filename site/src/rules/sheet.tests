@@ -136,3 +136,8 @@ test "a sheet in any layout gives each row, or a problem if it's the second for 
   expect reading.sheet.rows == expected
   expect reading.problems.map(it => it.line) == repeats
 }
+
+test "two ditto marks between tabs don't hide a row whose code is mistyped" {
+  text = "Shot\tVersion\tIn\tOut\tNote\nTWR_020\t1\t1001\t1070\t\"\nHBR 030\t2\t1001\t1052\t\""
+  expect problems_in(text) == ["3: “HBR 030” isn't a shot code."]
+}
