@@ -1,4 +1,4 @@
-import ./helpers { Small, between }
+import ./helpers { Small, between, clip }
 
 fn problems_in(text: Str) -> List<Text> {
   read_sheet(text).problems.map(it => "{it.line}: {it.message}")
@@ -140,4 +140,97 @@ test "a sheet in any layout gives each row, or a problem if it's the second for 
 test "two ditto marks between tabs don't hide a row whose code is mistyped" {
   text = "Shot\tVersion\tIn\tOut\tNote\nTWR_020\t1\t1001\t1070\t\"\nHBR 030\t2\t1001\t1052\t\""
   expect problems_in(text) == ["3: “HBR 030” isn't a shot code."]
+}
+
+// What a column that the page ignores may hold, with "," for the separator. Most of these could be
+// a shot, a version or a frame.
+table Spare | typed: Str {
+  word      | "retake"
+  low       | "8"
+  high      | "64"
+  blank     | ""
+  two_lines | "\"B\n7\""
+  divided   | "\"B,7\""
+}
+
+table NotePart | typed: Str {
+  word         | "sky"
+  number       | "7"
+  line_break   | "\n"
+  comment      | "\n# 2 gulls"
+  mark         | "\""
+  separator    | ","
+}
+
+test "a row means the same wherever its note's lines break, whatever its other columns hold" (
+  drawn: [(List<NotePart>, [Spare; 4])],
+  places: [u8; 10],
+) {
+  separator = each("\t", ",", ";")
+  order = List.filled_by(10, it => it).sorted_by(it => places[it])
+  headings: List<Text> = ["Shot", "Version", "In", "Out", "Status", "Note", "W", "X", "Y", "Z"]
+  var text = order.map(it => headings[it]).join(separator)
+  var expected = List<Row>(), doubtful = List<Size>()
+  for at, (parts, spares) in drawn {
+    // A cell can't hold a tab.
+    inner: Str = if separator == "\t" { " " } else { separator }
+    note = parts.map(it => it.typed.replace(",", inner)).join("")
+    line = text.lines().size + 1
+    number = VersionNumber.of(at) else return
+    expected.push(Row { line, number, frames: between(5, 9), review: :rejected, note: note.trim() })
+    if note.contains(separator) and note.has('\n') { doubtful.push(line) }
+
+    var cells: List<Text> = ["A", "{at}", "5", "9", "retake", "\"{note.replace(`"`, `""`)}\""]
+    cells += spares.map(it => it.typed.replace(",", inner))
+    text.add("\n{order.map(it => cells[it]).join(separator)}")
+  }
+
+  // Only a note that has both a separator and a line break may have its row refused.
+  (reading, list) = (read_sheet(text), cut_list.read_list(text))
+  if reading.problems.first() is some(problem) {
+    expect doubtful.has(problem.line) and list.problems.first() == problem
+  } else {
+    expect (reading.sheet.rows.get("A") else []) == expected
+    expect list == cut_list.Reading { clips: expected.map(_ => clip("A", 5, 9)) }
+  }
+}
+
+const strays: List<Text> = ["ok", `"`, `"wide gap`, `rope 12"`, `a "" b`, `"hero" gull`, `"""`]
+
+type Stray = Int where 0 <= it < 7
+
+test "between tabs, a stray quotation mark is a character of its own cell, and hides nothing" (
+  drawn: [(Stray, Stray, Bool)],
+  places: [u8; 7],
+) {
+  order = List.filled_by(7, it => it).sorted_by(it => places[it])
+  headings: List<Text> = ["Shot", "Version", "In", "Out", "Status", "Artist", "Note"]
+
+  // The reel keeps one row's last mark from making a quoted cell with the next row's first.
+  var text = "Reel\t{order.map(it => headings[it]).join("\t")}"
+  var expected = List<Row>(), mistyped = List<Size>()
+  for at, (first, second, is_mistyped) in drawn {
+    (line, artist, note) = (at + 2, strays[first], strays[second])
+    number = VersionNumber.of(at) else return
+    if is_mistyped {
+      mistyped.push(line)
+    } else {
+      expected.push(Row { line, number, frames: between(5, 9), review: :rejected, artist, note })
+    }
+
+    cells: List<Text> = [
+      if is_mistyped { "A 1" } else { "A" },
+      "{at}",
+      "5",
+      "9",
+      "retake",
+      artist,
+      note,
+    ]
+    text.add("\n1\t{order.map(it => cells[it]).join("\t")}")
+  }
+
+  reading = read_sheet(text)
+  expect (reading.sheet.rows.get("A") else []) == expected
+  expect reading.problems.map(it => it.line) == mistyped
 }
