@@ -27,9 +27,19 @@ The register is kept in IndexedDB, and may grow as large as the browser lets a s
 
 A cut list has a line for each use of a shot, such as `HBR_020 1009 1056` or `HBR_020 1009-1056`. Spaces, tabs, commas or semicolons separate the cells. A line may end with a frame count, which is checked. Under a header such as `Shot, Cut In, Cut Out`, the columns can be in any order. A count is checked under `Frames`, `Frame Count`, `Count`, `Duration`, `Cut Duration` or `Length`, and other columns are ignored. Where spaces separate the cells, two words such as `Cut In` are one heading, and only the last columns can be left blank. A line that begins with `#` and a space is a comment. Under a header whose first column is ignored it could be a row, so there it's refused.
 
-Below a header with tabs, commas or semicolons, a cell in quotation marks is read through to its closing mark, with `""` for a mark inside it. So a note can have line breaks, blank lines and lines that begin with `# `. If the cell never closes, or a later line of it has a shot code and one frame in their columns, each of its lines is judged alone. The same goes if the cell would swallow a shot code and a frame on its first line. A note can still come before its own row's shot and frames, which are then on the line that it ends on. A problem gives the line of the box on which its row begins.
+Below a header with tabs, commas or semicolons, a cell can be in quotation marks, with `""` for a mark inside it. So a note can have line breaks, blank lines and lines that begin with `# `. A problem gives the line of the box on which its row begins.
 
-So a note with a line such as `smoke, 2, please` can be refused. And a row that lies between two stray quotation marks is still read as part of a note if its code is mistyped, as in `HBR 020`, or if both of its frames are. The same goes for a row that has the second mark before its code, and stops short of a frame's column. In a cut list, its shot then shows as dropped, and in a sheet its version isn't logged.
+- A cell in quotation marks that has no separator inside is always one cell, whatever the other columns hold.
+- Between tabs, that's the only kind of quoted cell. Any other quotation mark is just a character, so a note can't hold a tab.
+- Between commas or semicolons, a quoted cell with a separator inside is read as one cell, or its row is refused. It's refused if the cell never closes, or if it has a line break and may hide a row, as when one of its lines has a shot code and a frame in their columns.
+
+That rule has these limits.
+
+- The marks have to be the cell's first and last characters, and any between them have to be doubled, as a spreadsheet writes them. Between tabs, each line of a note that has a tab, or isn't written that way, is read as a row.
+- A stray mark that opens one row's last cell, and another that ends the next row's first, make one cell, and so one row. That's refused unless the header has columns to spare.
+- Between commas or semicolons, a note with a line such as `smoke, 2, please` can be refused. And a row that lies between two stray marks is read as part of a note if its code is mistyped, as in `HBR 020`, or if both of its frames are. The same goes for a row that has the second mark before its code, and stops short of a frame's column. In a cut list, its shot then shows as dropped, and in a sheet its version isn't logged.
+- Between commas or semicolons, two ditto marks in one row make one cell of what lies between them.
+- Where spaces separate the cells, or there's no header, a row ends with its line.
 
 The page doesn't read timecode or EDLs. An unquoted `1,009` between commas is two cells, so write frames without a thousands mark: under a header with columns to spare, it can be read as frames 1 and 9.
 
@@ -86,6 +96,7 @@ These must always hold as well.
 7. Applying the same sheet again changes nothing.
 8. No sheet approves a version that stands rejected.
 9. A correction changes only that version's number and frames, and adds to its shot's history. One that's refused changes nothing.
+10. A line break in a quoted note never changes what its row means. The row is read as if the note were on one line, or it's refused.
 
 The brief leaves these open, and the owner has settled them.
 

@@ -5,13 +5,15 @@ import csv
 import unicode
 import ./cuts { Clip }
 import ./frames { Frame }
-import ./quoting { QuotedRow }
+import ./quoting
 import ./shots
 
 pub data Problem { key line: Size, message: Text }
 pub data Reading { clips: List<Clip> = [], problems: List<Problem> = [] }
 
 pub data Unreadable { message: Text }
+
+const misplaced_mark = Unreadable { message: "A quotation mark is out of place." }
 
 table Separator | mark: Ascii? {
   tab           | '\t'
@@ -72,10 +74,7 @@ fn tidied(cells: [Text]) -> List<Text> {
 }
 
 fn csv_cells(line: Str, separator: csv.Separator) -> List<Text> {
-  rows = csv.rows(line, separator) catch _ {
-    fail Unreadable { message: "A quotation mark is out of place." }
-  }
-
+  rows = csv.rows(line, separator) catch _ { fail misplaced_mark }
   rows.first() else []
 }
 
@@ -176,33 +175,35 @@ pub fn Header.cell(self, cells: [Text], column: Column) -> Text {
   cells.get(position) else ""
 }
 
-const lone_line = QuotedRow { line_count: 1, cells: none }
+// Returns how many of these lines the first row takes, and its cells, which are none if a quotation
+// mark is out of place.
+fn Header.first_row(self, lines: [Text]) -> (Size, List<Text>?) {
+  mark = @separator.mark else return (1, cells_of(lines[0], :spaces))
+  loose = quoting.loose_row(lines, mark)
+  if @separator == :tab { return (loose.line_count, tidied(loose.cells)) }
 
-// Returns the row that begins on the first of these lines. If it has no cells, each of its lines
-// has to be judged alone.
-fn Header.first_row(self, lines: [Text]) -> QuotedRow {
-  if is_comment(lines[0]) { return lone_line }
-  mark = @separator.mark else return lone_line
-  row = quoting.first_row(lines, mark)
-  cells = row.cells else return row
-  is_doubtful = row.line_count > 1 and @hides_a_row(lines[..row.line_count], cells, mark)
-  QuotedRow { ..row, cells: if is_doubtful { none } else { tidied(cells) } }
+  // Only a line break in a cell that also has a separator is in doubt.
+  row = quoting.csv_row(lines, mark) else return (loose.line_count, none)
+  if row.line_count > loose.line_count and @hides_a_row(lines[..row.line_count], row.cells, mark) {
+    return (loose.line_count, none)
+  }
+
+  (row.line_count, tidied(row.cells))
 }
 
 // Two stray quotation marks would make a note of the rows between them.
 fn Header.hides_a_row(self, lines: [Text], cells: [Text], mark: Ascii) -> Bool {
   inner_lines = cells.flat_map(it => it.split('\n').list()[1..].map(line => Text(line)))
-  if inner_lines.any(it => @is_like_a_row(loose_cells(it, mark))) { return true }
+  if inner_lines.any(line => loose_rows([line], mark).any(it => @is_like_a_row(it))) { return true }
 
   // A note can come before some of its row's cells, which are then on the line that it ends on.
   // That line is no second row if its shot is kept, and the two lines have too little for two rows.
-  opening = loose_cells(lines[0], mark)
+  rows = loose_rows(lines, mark)
   kept = tidied(cells)
-  for index, line in lines {
-    own = loose_cells(line, mark)
+  for index, own in rows {
     if not @is_like_a_row(own) { continue }
     if not kept.has(@cell(own, :code)) { return true }
-    if index > 0 and @could_be_two_rows(opening, own) { return true }
+    if index > 0 and @could_be_two_rows(rows[0], own) { return true }
   }
 
   false
@@ -215,9 +216,16 @@ fn Header.could_be_two_rows(self, opening: [Text], later: [Text]) -> Bool {
   reaches_both and (@is_like_a_row(opening) or @frames_in(opening) + @frames_in(later) > 2)
 }
 
-// Splits at every separator, since the line's quotation marks are in doubt.
-fn loose_cells(line: Str, mark: Ascii) -> List<Text> {
-  tidied(line.split(mark).list().map(it => Text(it.strip_prefix(`"`)?.strip_suffix(`"`) else it)))
+// Returns the rows that these lines make if no cell holds a separator.
+fn loose_rows(lines: [Text], mark: Ascii) -> List<List<Text>> {
+  var rows = List<List<Text>>(), start = 0
+  while start < lines.size {
+    row = quoting.loose_row(lines[start..], mark)
+    rows.push(tidied(row.cells))
+    start += row.line_count
+  }
+
+  rows
 }
 
 // One frame is enough, since the other may be mistyped.
@@ -311,29 +319,25 @@ pub fn read_rows<T: Owned>(
   lines = lines_of(text)
   var found = List<T>(), problems = List<Problem>(), header: Header? = none, start = 0
   while start < lines.size {
-    row = header?.first_row(lines[start..]) else lone_line
-
-    // A row that has its cells is judged once, at its first line.
-    judged = if row.cells is none { row.line_count } else { 1 }
-    for index in start..start + judged {
-      line = lines[index]
-      if line.bytes.all(it => it is ' ' | '\t' | ',' | ';') { continue }
-      {
-        if is_comment(line) {
-          if header is some(known) { known.check_comment() }
-        } else if header is some(known) {
-          found.push(read_row(known, row.cells else cells_of(line, known.separator), index + 1))
-        } else if read_header(line, kind) is some(first) {
-          header = first
-        } else {
-          found.push(read_plain(line))
-        }
-      } catch e {
-        problems.push(Problem { line: index + 1, message: e.message })
+    index = start
+    line = lines[index]
+    start += 1
+    if line.bytes.all(it => it is ' ' | '\t' | ',' | ';') { continue }
+    {
+      if is_comment(line) {
+        if header is some(known) { known.check_comment() }
+      } else if header is some(known) {
+        (line_count, cells) = known.first_row(lines[index..])
+        start = index + line_count
+        found.push(read_row(known, cells else fail misplaced_mark, index + 1))
+      } else if read_header(line, kind) is some(first) {
+        header = first
+      } else {
+        found.push(read_plain(line))
       }
+    } catch e {
+      problems.push(Problem { line: index + 1, message: e.message })
     }
-
-    start += row.line_count
   }
 
   (found, problems)

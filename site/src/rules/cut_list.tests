@@ -293,14 +293,14 @@ test "two stray quotation marks don't make a note of the row between them" {
 
 type NotePart = words | line_break | comment | quotation_mark | separator | space
 
-// Writes a cell as a spreadsheet does.
+// Writes a cell as a spreadsheet does. Between tabs, a note can't hold the separator.
 fn quoted(parts: [NotePart], between: Str) -> Text {
   pieces: List<Text> = parts.map(it => match it {
     :words => "add smoke"
     :line_break => "\n"
     :comment => "\n# 2 gulls"
     :quotation_mark => "\"\""
-    :separator => between
+    :separator => if between == "\t" { "," } else { between }
     :space => " "
   })
 
@@ -368,12 +368,18 @@ test "stray quotation marks never hide a row, and between tabs they don't stop t
 
 test "a note is read in any column, even where its last line has cells that could be a row's" {
   text = each(
-    "Note,Shot,In,Out\n\"add smoke, fire\ngull\",A,5,9",
+    "Note,Shot,In,Out\n\"add smoke fire\ngull\",A,5,9",
     "Shot,Note,In,Out,Frames\nA,\"add smoke\ngull\",5,9,5",
     "Reel,Note,Shot,In,Out,Frames\n1,\"add smoke\ngull\",A,5,9,5",
     "Note,Shot,In,Out,Reply\n\"add\nsmoke\",A,5,9,\"will\n# 2 do\"",
   )
   expect read_list(text.replace(",", each(",", "\t", ";"))) == Reading { clips: [clip("A", 5, 9)] }
+}
+
+test "a note can hold a comma or a semicolon that separates the cells, but not a tab" {
+  text = "Note,Shot,In,Out\n\"add smoke, fire\ngull\",A,5,9"
+  expect read_list(text.replace(",", each(",", ";"))) == Reading { clips: [clip("A", 5, 9)] }
+  expect problems_in(text.replace(",", "\t")) == ["2: A frame number is missing."]
 }
 
 test "a quoted cell that would swallow a row has each of its lines judged alone" {
@@ -434,8 +440,16 @@ test "a line of a note is taken for a row if it has a shot code and a frame, and
     == Reading { clips: [clip("A", 5, 9)] }
 }
 
-test "a row with a mistyped frame isn't hidden in the spare columns after a note" {
-  expect problems_in("Take,Shot,In,Out,Note,X,Y,Z\n1,A,5,9,\"wide\n2\",B,5,9x").size == 2
+test "the spare columns after a note are taken for a row only if the note has a separator" {
+  text = "Take,Shot,In,Out,Note,X,Y,Z\n1,A,5,9,\"wide\n2\",B,5,9x"
+  expect problems_in(text.replace("wide", "wide,gap")).size == 2
+  expect read_list(text) == Reading { clips: [clip("A", 5, 9)] }
+}
+
+test "a note with no separator is one cell, even in or after a row that's refused" {
+  expect problems_in(
+    "Shot,In,Out,Note,X\nA,5,9,12\" rope,\"add\nsmoke\"\nB,5,9,\"wide\nC,5,9,\"a\nb\""
+  ) == ["2: A quotation mark is out of place.", "4: A quotation mark is out of place."]
 }
 
 test "a cut list still ignores the columns of a delivery sheet" {

@@ -15,10 +15,10 @@ test "a row between commas has the cells that the CSV library finds, or none if 
   text = "a,{pieces.join("")}"
   var reader = csv.reader(text, ',')
   expected: List<Text>? = if reader.next() catch _ { false } { reader.row } else { none }
-  expect first_row(text.split('\n').list().map(it => Text(it)), ',').cells == expected
+  expect csv_row(pieces_of(text, '\n'), ',')?.cells == expected
 }
 
-test "between tabs, only a cell that's wholly in quotation marks loses them" {
-  expect first_row(["12\" rope\t\"hero\" gull\t\"a\t\"\"b\"\"", "c\"\t", "next"], '\t')
-    == QuotedRow { line_count: 2, cells: [`12" rope`, `"hero" gull`, "a\t\"b\"\nc", ""] }
+test "between tabs, only a cell that's wholly in quotation marks, and has no tab, loses them" {
+  expect loose_row(["12\" rope\t\"hero\" gull\t\"a\tb\"\t\"\"\"b\"\"", "c\"\t", "next"], '\t')
+    == QuotedRow { line_count: 2, cells: [`12" rope`, `"hero" gull`, `"a`, `b"`, "\"b\"\nc", ""] }
 }
