@@ -1,5 +1,5 @@
 import test_tabs { BrowserTab, css, open_tab }
-import ./screens/helpers { choose, restore, save_elsewhere, saved, start_film, tally }
+import ./screens/helpers { choose, is_in_sight, restore, save_elsewhere, saved, start_film, tally }
 
 with test_tabs
 
@@ -138,4 +138,28 @@ test "what was saved can be downloaded even if it can't be read, and a new film 
   start_film(tab, "Night Train")
   expect register.from_json(saved(tab) else "")?.title == "Night Train"
   expect tab.stored_file("register.unread")?.text() == damaged
+}
+
+test "a review far down the table that can't be saved has its warning and its download in sight" {
+  set_time_limit(2m)
+  width = each(1366, 390)
+  tab = open_tab("/")
+  tab.resize(width, 700)
+  tab.set_storage_full(true)
+  tab.click("STM_050")
+  tab.click("Approve v002")
+  for is_closed in [false, true] {
+    if is_closed { tab.click("Close") }
+    expect is_in_sight(tab, "couldn't save", width, 700)
+    tab.click("Download them now")
+    downloaded = register.from_backup(tab.downloads()[Int(is_closed)].text())
+    expect downloaded?.shots.get("STM_050")?.version(2)?.review == :approved
+  }
+
+  tab.set_storage_full(false)
+  tab.click("HBR_020")
+  tab.click("Reject v001")
+  expect not tab.is_visible("Download them now")
+  tab.reload()
+  expect tally(tab) == "10 1 0 2 1"
 }
