@@ -17,12 +17,12 @@ The first visit shows a sample film. Press **Compare Week 14** to see a recut, o
 - The top bar has Find (Ctrl+K), Undo (Ctrl+Z), Redo and backups. Undo goes back 30 steps, and starts over after a reload or another tab's change. The page says so if a save fails. The browser asks before a reload or a closed tab loses such changes, one that's still being saved, or a list or a sheet that hasn't been applied.
 - Tabs share the register. A form or a question is refused if another tab has changed what it would overwrite. If one tab's save fails and another then saves, the first can only download its changes.
 
-The register is kept in IndexedDB, and may grow as large as the browser lets a site's data grow. A change shows once it's on disk, or together with the warning that it isn't.
+The register is kept in IndexedDB, and may grow as large as the browser lets a site's data grow. A change shows once it's on disk, or together with the warning that it isn't. That warning and its download stay at the foot of the window, over any panel or form, until a save succeeds. So do the warnings that storage can't be opened or read.
 
 - While the register is being opened, the page shows no film and takes no change. If the browser won't open its storage, the page says so, shows the sample, and saves nothing until it's reloaded.
 - A register that an earlier page kept in localStorage opens as it was, and moves at the first change. That old copy is then removed, and is never read again even if it comes back. So reload any tab that still has the earlier page. An earlier page can't read a register whose version numbers skip, or that has a correction, either.
 - A register that an earlier page saved from a bad backup, with `hbr_010` or a missing artist, opens as it was. It keeps its wrong answers, and its own backups are refused until they're mended by hand.
-- If what was saved can't be read, the page offers it as a download until the first change, and it doesn't block saves.
+- If what was saved can't be read, the page offers it as a download until the first change is saved, and it doesn't block saves.
 - Tabs take turns to save. Over plain http, other than on localhost, a browser has no lock for that, so of two changes that are saved at the same moment, one can be lost.
 
 A cut list has a line for each use of a shot, such as `HBR_020 1009 1056` or `HBR_020 1009-1056`. Spaces, tabs, commas or semicolons separate the cells. A line may end with a frame count, which is checked. Under a header such as `Shot, Cut In, Cut Out`, the columns can be in any order. A count is checked under `Frames`, `Frame Count`, `Count`, `Duration`, `Cut Duration` or `Length`, and other columns are ignored. Where spaces separate the cells, two words such as `Cut In` are one heading, and only the last columns can be left blank. A line that begins with `#` and a space is a comment. Under a header whose first column is ignored it could be a row, so there it's refused.
@@ -97,6 +97,7 @@ These must always hold as well.
 8. No sheet approves a version that stands rejected.
 9. A correction changes only that version's number and frames, and adds to its shot's history. One that's refused changes nothing.
 10. A line break in a quoted note never changes what its row means. The row is read as if the note were on one line, or it's refused.
+11. Whenever the screen shows a change that isn't saved, the warning is in sight.
 
 The brief leaves these open, and the owner has settled them.
 

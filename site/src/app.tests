@@ -1,7 +1,7 @@
 import json
 import test_tabs { BrowserTab, css, open_tab, wait }
 import ./rules/sample
-import ./screens/helpers { FakeDisk, is_in_sight, save_elsewhere, saved }
+import ./screens/helpers { FakeDisk, is_in_sight, save_elsewhere, saved, warnings }
 import ./state/disk { Disk }
 
 with test_tabs
@@ -114,7 +114,7 @@ test "random use never breaks the page, or saves what it can't read back" {
   tab = open_tab(each("/", "/?shot=STM_040", "/cuts", "/edit", "/deliveries"))
   tab.run_random_steps(50)
   tab.visit("/")
-  expect not tab.has_text(css("main"), "The saved register can't be read")
+  expect warnings(tab) == []
 }
 
 table Trouble | words: Str                  | download: Str? {
@@ -144,6 +144,9 @@ fn expect_usable(tab: BrowserTab, trouble: Trouble, width: Int, height: Int) {
   expect is_in_sight(tab, trouble.words, width, height)
   download = trouble.download else return
   earlier = tab.downloads().size
+
+  // Chromium allows only ten downloads a second.
+  wait(1s)
   tab.click(download)
   expect tab.downloads().size == earlier + 1 and is_in_sight(tab, trouble.words, width, height)
 }

@@ -5,6 +5,7 @@ import json
 import uploads
 import widgets/dialog
 import widgets/menus
+import widgets/toasts
 import ./parts/forms { NameDialog }
 import ./rules/register { Register }
 import ./rules/sample
@@ -114,25 +115,40 @@ view BackupChooser() {
   </dialog.Dialog>
 }
 
-pub view SavingProblems() {
-  if store.is_unsaved {
-    <div class="alert danger" role="alert">
-      <span>
-        "This browser couldn't save your latest changes. "
-        <button class="link" on.click={download_backup()}>"Download them now"</button>
-      </span>
-    </div>
-  } else if store.access == :unreadable {
-    <div class="alert danger" role="alert">
-      <span>
-        "The saved register can't be read, so this is the sample. "
-        <button class="link" on.click={download_unreadable()}>"Download what was saved"</button>
-        " before you change anything, and then restore a backup."
-      </span>
-    </div>
-  } else if store.access == :refused {
-    <p class="alert danger" role="alert">
-      "This browser wouldn't open its storage, so this is the sample, and changes won't be saved. Reload to try again."
-    </p>
+// Keeps a warning in sight until the caller is stopped. It's a toast, since nothing else can be
+// pressed while a dialog is open, and it comes straight back if it's pressed or dismissed.
+fn keep_warning(text: Str, button: Str, press: fn()) {
+  loop {
+    if await toasts.show_with_button(text, button, kind: :warning, duration: 0s) { press() }
   }
+}
+
+task warn_of_unsaved_changes {
+  run while store.is_unsaved
+
+  await keep_warning(
+    "This browser couldn't save your latest changes.",
+    "Download them now",
+    () => download_backup(),
+  )
+}
+
+task warn_of_unreadable_register {
+  run while store.access == :unreadable
+
+  await keep_warning(
+    "The saved register can't be read, so this is the sample. Download the register before you change anything, and then restore a backup.",
+    "Download what was saved",
+    () => download_unreadable(),
+  )
+}
+
+task warn_of_refused_storage {
+  run while store.access == :refused
+
+  await keep_warning(
+    "This browser wouldn't open its storage, so this is the sample, and changes won't be saved.",
+    "Reload to try again",
+    () => window.location.reload(),
+  )
 }

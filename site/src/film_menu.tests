@@ -118,7 +118,7 @@ fn save_anywhere(tab: BrowserTab, text: Str) {
 test "the page says so when what was saved can't be read" {
   tab = open_tab("/")
   save_anywhere(tab, "damaged")
-  expect tab.has_text(css("main"), "The saved register can't be read")
+  expect tab.has_text(css(".toasts"), "The saved register can't be read")
 }
 
 test "what was saved can be downloaded even if it can't be read, and a new film can follow it" {

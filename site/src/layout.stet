@@ -6,7 +6,7 @@ import widgets/shortcuts
 import widgets/toasts
 import widgets/tooltips
 import ./commands { ShotFinder, Tools }
-import ./film_menu { FilmDialogs, SavingProblems }
+import ./film_menu { FilmDialogs }
 import ./shot/panel { ShotPanel }
 import ./state/opened
 import ./state/store
@@ -37,7 +37,6 @@ pub view Layout(children: view()) {
       if store.access != :opening { <Tools/> }
     </header>
     <main class="flow">
-      <SavingProblems/>
       if store.access == :opening {
         <p class="empty" role="status">"Opening the register…"</p>
       } else {

@@ -58,9 +58,11 @@ pub FakeDisk is Disk {
   fn set_aside(self, _saved: Saved) -> Disk.set_aside { :saved }
 }
 
+pub fn warnings(tab: BrowserTab) -> List<Text> { tab.texts(css(".toast[data-kind=warning] span")) }
+
 // Whether just one warning has these words, and all of it is inside a window of this size.
 pub fn is_in_sight(tab: BrowserTab, words: Str, width: Int, height: Int) -> Bool {
-  warning = css(".alert, .toast", showing: words)
+  warning = css(".toast", showing: words)
   if tab.count(warning) != 1 { return false }
   box = tab.bounding_box(warning)
   0.0 <= box.x <= F64(width) - box.width and 0.0 <= box.y <= F64(height) - box.height

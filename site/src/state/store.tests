@@ -4,7 +4,7 @@ import test_tabs { BrowserTab, css, open_tab }
 import ../rules/cut_list
 import ../rules/frames { Span }
 import ../rules/cuts { Clip }
-import ../screens/helpers { FakeDisk, choose, restore, save_elsewhere, start_film, tally }
+import ../screens/helpers { FakeDisk, choose, restore, save_elsewhere, start_film, tally, warnings }
 
 with test_tabs
 
@@ -30,8 +30,6 @@ fn big_backup(shot_count: Size) -> Text {
     .replace(shot, codes.map(it => shot.replace("CODE", it)).join(","))
 }
 
-fn alerts(tab: BrowserTab) -> List<Text> { tab.texts(css("main .alert")) }
-
 // Opens the page in a browser that holds this text where the first page saved its register.
 fn with_old_copy(text: Str, address: Str = "/") -> BrowserTab {
   tab = open_tab(address)
@@ -49,7 +47,7 @@ test "a big film is saved, and so is one of twice its size" {
   tab = open_tab("/")
   restore(tab, backup)
   tab.click("Replace")
-  expect alerts(tab) == [] and tally(tab) == "{shot_count} 0 0 0 0"
+  expect warnings(tab) == [] and tally(tab) == "{shot_count} 0 0 0 0"
   tab.click("S_0007")
   tab.click("Log a delivery")
   tab.click("Log it")
@@ -61,7 +59,7 @@ test "a big film is saved, and so is one of twice its size" {
   expect is_same and tab.browser_messages() == []
 
   for shown in [tab, open_tab("/")] {
-    expect alerts(shown) == [] and tally(shown) == "{shot_count} 0 0 0 0"
+    expect warnings(shown) == [] and tally(shown) == "{shot_count} 0 0 0 0"
     shown.click("S_0007")
     expect shown.is_visible("Approve v009")
   }
@@ -71,14 +69,14 @@ test "3 MB of text that can't be read is offered as a download, and doesn't bloc
   set_time_limit(2m)
   text = "x".repeat(3_000_000)
   tab = with_old_copy(text)
-  expect tab.has_text(css("main"), "The saved register can't be read")
+  expect tab.has_text(css(".toasts"), "The saved register can't be read")
   tab.click("Download what was saved")
   is_same = tab.downloads()[0].text() == text
   expect is_same
   start_film(tab, "Night Train")
-  expect alerts(tab) == []
+  expect warnings(tab) == []
   tab.reload()
-  expect tab.texts(css("h1")) == ["Night Train"] and alerts(tab) == []
+  expect tab.texts(css("h1")) == ["Night Train"] and warnings(tab) == []
 }
 
 // Returns the sample with Week 14 applied.
@@ -104,7 +102,7 @@ test "a register that an earlier page saved opens, and never comes back over lat
   }
 
   tab.click("Close")
-  expect tally(tab) == "9 3 0 2 1" and alerts(tab) == []
+  expect tally(tab) == "9 3 0 2 1" and warnings(tab) == []
 
   // Nor does it stand in for a later register that can't be read.
   tab.store_file("register", [0xff, 0xfe])
@@ -122,12 +120,12 @@ test "the old copy stays until the register has been saved in its new place" {
   tab.click("Rename Teaser")
   tab.type("Name", "Promo")
   tab.click("Save")
-  expect tab.stored(:unsent, "register") is none and alerts(tab) == []
+  expect tab.stored(:unsent, "register") is none and warnings(tab) == []
 }
 
 test "a register that an earlier page saved opens, even if it would be refused as a backup" {
   tab = with_old_copy(week_14_applied().replace("HBR_010", "hbr_010"))
-  expect tab.is_visible("hbr_010") and alerts(tab) == []
+  expect tab.is_visible("hbr_010") and warnings(tab) == []
 }
 
 test "the sample never shows in place of a register that's being opened" {
@@ -141,7 +139,7 @@ test "the sample never shows in place of a register that's being opened" {
 test "a register that the browser wouldn't open is never saved over"
     with Disk = FakeDisk { text: week_14_applied(), is_refusing: true } {
   tab = open_tab("/cuts")
-  expect tab.has_text(css("main"), "This browser wouldn't open its storage")
+  expect tab.has_text(css(".toasts"), "This browser wouldn't open its storage")
   Disk.is_refusing = each(true, false)
   start_film(tab, "Night Train")
   expect tab.is_visible("Download them now") and Disk.text == week_14_applied()
