@@ -242,3 +242,23 @@ test "what's saved outlasts a reload and shows in every tab, and a tab that coul
     }
   }
 }
+
+test "a tab keeps its film when the browser's storage is cleared, and its next change saves it" {
+  set_time_limit(2m)
+  tab = open_tab("/?shot=STM_050")
+  tab.click("Approve v002")
+  tab.click("Close")
+  tab.store_file("register", none)
+  expect tally(tab) == "11 1 0 1 1"
+  tab.click("Download them now")
+  downloaded = register.from_backup(tab.downloads()[0].text())
+  expect downloaded?.shots.get("STM_050")?.version(2)?.review == :approved
+
+  other = open_tab("/")
+  expect tally(other) == "10 1 1 1 1" and warnings(other) == []
+  tab.click("HBR_020")
+  tab.click("Reject v001")
+  expect warnings(tab) == []
+  tab.reload()
+  expect tally(tab) == "10 1 0 2 1" and tally(other) == "10 1 0 2 1"
+}
