@@ -154,20 +154,24 @@ test "a change isn't saved while the browser won't say what it would replace"
 }
 
 type Side = left | right
-type Step = add_cut(Side) | undo(Side) | redo(Side) | reload(Side) | set_full(Bool)
+type Step = add_cut(Side) | undo(Side) | redo(Side) | reload(Side) | set_full(Bool) | clear
 
-// The names of the cuts that a tab shows, and those that were saved when it last looked.
+const sample_cuts: List<Text> = ["Feature", "Trailer", "Teaser"]
+
+// The names of the cuts that a tab shows, and those that were saved when it last looked, if any.
 data TabModel {
   shown: List<Text>,
-  last_seen: List<Text>,
+  last_seen: List<Text>?,
   earlier: List<List<Text>> = [],
   later: List<List<Text>> = [],
   has_warning: Bool = false,
 }
 
-fn TabModel.new(on_disk: [Text]) -> TabModel { TabModel { shown: on_disk, last_seen: on_disk } }
+fn TabModel.new(on_disk: List<Text>?) -> TabModel {
+  TabModel { shown: on_disk else sample_cuts, last_seen: on_disk }
+}
 
-data BrowserModel { on_disk: List<Text>, tabs: List<TabModel>, is_full: Bool = false }
+data BrowserModel { on_disk: List<Text>? = none, tabs: List<TabModel>, is_full: Bool = false }
 
 fn BrowserModel.save(edit self, side: Side) {
   edit own = @tabs[Int(side)]
@@ -211,29 +215,24 @@ fn take_step(edit model: BrowserModel, tabs: [BrowserTab], step: Step, new_name:
       for tab in tabs { tab.set_storage_full(is_full) }
       model.is_full = is_full
     }
+    :clear => {
+      for tab in tabs { tab.store_file("register", none) }
+      model.on_disk = none
+      for edit own in model.tabs {
+        if own.last_seen.take() is not none { own.has_warning = own.shown != sample_cuts }
+      }
+    }
   }
 }
 
-test "what's saved outlasts a reload and shows in every tab, and a tab that couldn't save says so" {
-  set_time_limit(4m)
-  var rng = random.new(each(0..4))
+fn expect_as_modeled(steps: [Step]) {
   tabs = [open_tab("/cuts"), open_tab("/cuts")]
 
   // Nothing may depend on the 5 MB that a site has for text.
   tabs[0].store(:local, "filler", "x".repeat(5_235_000))
 
-  on_disk: List<Text> = ["Feature", "Trailer", "Teaser"]
-  var model = BrowserModel { on_disk, tabs: List.filled(2, TabModel(on_disk)) }
-  for number in 0..30 {
-    side = Side.all[rng.below(2)]
-    step: Step = match rng.below(8) {
-      0..=2 => :add_cut(side)
-      3 | 4 => :undo(side)
-      5 => :redo(side)
-      6 => :reload(side)
-      else => :set_full(not model.is_full)
-    }
-
+  var model = BrowserModel { tabs: List.filled(2, TabModel(none)) }
+  for number, step in steps {
     take_step(edit model, tabs, step, "{number}")
     for at, tab in tabs {
       expect tab.texts(css("article h2")) == model.tabs[at].shown
@@ -241,6 +240,38 @@ test "what's saved outlasts a reload and shows in every tab, and a tab that coul
       expect tab.is_disabled("Undo") == model.tabs[at].earlier.is_empty()
     }
   }
+}
+
+test "what's saved outlasts a reload and shows in every tab, and a tab that couldn't save says so" {
+  set_time_limit(4m)
+  var rng = random.new(each(0..6)), steps = List<Step>(), is_full = false
+  for _ in 0..30 {
+    side = Side.all[rng.below(2)]
+    step: Step = match rng.below(9) {
+      0..=2 => :add_cut(side)
+      3 | 4 => :undo(side)
+      5 => :redo(side)
+      6 => :reload(side)
+      7 => :clear
+      else => :set_full(not is_full)
+    }
+
+    if step is :set_full(now) { is_full = now }
+    steps.push(step)
+  }
+
+  expect_as_modeled(steps)
+}
+
+test "after storage is cleared, the first tab to save wins, and only the sample needs no warning" {
+  set_time_limit(4m)
+  steps: List<Step> = each(
+    [:add_cut(:left), :clear, :add_cut(:right), :add_cut(:left)],
+    [:add_cut(:left), :clear, :reload(:right), :add_cut(:right), :undo(:left)],
+    [:add_cut(:left), :undo(:left), :clear, :redo(:left)],
+    [:add_cut(:left), :set_full(true), :add_cut(:left), :clear, :set_full(false), :undo(:left)],
+  )
+  expect_as_modeled(steps)
 }
 
 test "a tab keeps its film when the browser's storage is cleared, and its next change saves it" {
