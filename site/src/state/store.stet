@@ -90,12 +90,23 @@ fn take_in(take found: Contents) {
   @history.clear()
 }
 
+// Once the browser's storage has been cleared, this tab may have the last copy of its film.
+fn outlast_clearing() {
+  (@last_seen, @access) = (:nothing, :open)
+  @is_unsaved = @shown.register != sample.film()
+}
+
 // Takes in what another tab has saved, unless that would lose this tab's changes. Returns false if
 // a save could erase something that this tab hasn't seen.
 fn catch_up() -> Bool {
   if @access == :refused { return false }
   found = await read_disk() else return false
   if found == @last_seen { return true }
+  if found == :nothing {
+    outlast_clearing()
+    return true
+  }
+
   if @is_unsaved { return false }
   take_in(found)
   true
