@@ -1,6 +1,6 @@
 import json
 import random
-import test_tabs { BrowserTab, css, open_tab }
+import test_tabs { BrowserTab, css, open_tab, wait }
 import ../rules/cut_list
 import ../rules/frames { Span }
 import ../rules/cuts { Clip }
@@ -292,4 +292,14 @@ test "a tab keeps its film when the browser's storage is cleared, and its next c
   expect warnings(tab) == []
   tab.reload()
   expect tally(tab) == "10 1 0 2 1" and tally(other) == "10 1 0 2 1"
+}
+
+test "a tab notices within a second that storage has been cleared, even if it isn't told"
+    with Disk = FakeDisk { text: week_14_applied() } {
+  tab = open_tab("/cuts")
+  wait(each(0s, 1m))
+  expect warnings(tab) == []
+  Disk.text = none
+  wait(1s)
+  expect tab.is_visible("Download them now") and tab.texts(css(".edits strong"))[0] == "Week 14"
 }
