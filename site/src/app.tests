@@ -166,7 +166,7 @@ test "a warning about storage stays in sight and usable, on every screen and ove
     tab.click("Reactivate Teaser")
   }
 
-  wait(10m)
+  wait(1m)
   for presses in tour {
     for label in presses { tab.click(label) }
     if tab.count(css("dialog")) == 0 { tab.scroll_by(css("main h1"), 0.0, 9000.0) }

@@ -8,6 +8,9 @@ pub port Disk {
   // After `:refused`, there may be a register all the same.
   read() within forever -> found(Saved) | missing | refused
 
+  // Gives `:missing` just when `read` would. It's quick, however large the register is.
+  peek() within forever -> missing | not_missing
+
   // Gives `:saved` once it's on disk.
   write(saved: Saved) keeps within forever -> saved | refused
 
@@ -34,6 +37,11 @@ pub BrowserDisk is Disk {
         :found(Saved { film_id: "old copy", bytes: (old_copy else return :missing).bytes })
       :failed(_) => :refused
     }
+  }
+
+  fn peek(self) -> Disk.peek {
+    if Storage.get(:unsent, key) is not none { return :not_missing }
+    if (await Storage.get_file(key)) is :missing { :missing } else { :not_missing }
   }
 
   fn write(self, saved: Saved) -> Disk.write {

@@ -75,6 +75,16 @@ action hear_other_tab() {
   _ = await catch_up()
 }
 
+// A browser may tell of a clearing before the register has gone, or not at all.
+task look_for_clearing {
+  run while @last_seen is :found(_)
+
+  loop {
+    await sleep(500ms)
+    if (await Disk.peek()) is :missing { hear_other_tab() }
+  }
+}
+
 fn film_in(contents: Contents) -> Film? {
   :found(saved) = contents else return stand_in()
   Film { id: saved.film_id, register: try register.from_json(try saved.bytes.utf8()) }
