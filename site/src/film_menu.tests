@@ -163,3 +163,23 @@ test "a review far down the table that can't be saved has its warning and its do
   tab.reload()
   expect tally(tab) == "10 1 0 2 1"
 }
+
+test "a new film is refused if another tab has changed the old one since the form was opened" {
+  set_time_limit(2m)
+  (first, second) = (open_tab("/"), open_tab("/?shot=STM_050"))
+  choose(first, "Start a new film")
+  first.type("Name", "Night Train")
+  second.click("Approve v002")
+  for _ in 0..2 {
+    first.click("Save")
+    expect first.texts(css("form .alert.danger")) == [register.Refusal.outdated.message]
+  }
+
+  for tab in [first, second] {
+    expect tab.texts(css("h1")) == ["The Lantern Keeper"] and tally(tab) == "11 1 0 1 1"
+  }
+
+  first.click("Cancel")
+  start_film(first, "Night Train")
+  for tab in [first, second] { expect tab.texts(css("h1")) == ["Night Train"] }
+}
