@@ -1,5 +1,6 @@
 import json
 import test_tabs { BrowserTab, css, open_tab, wait }
+import ./rules/register { Register }
 import ./rules/sample
 import ./screens/helpers { FakeDisk, is_in_sight, save_elsewhere, saved, warnings }
 import ./state/disk { Disk }
@@ -56,6 +57,61 @@ test "no dialog changes something that another tab has changed since it opened" 
   tab.click(answer)
   expect saved(tab) == other
   expect tab.screen().contains("changed in another tab")
+}
+
+// `typed` has a label and a text for each field that's filled in.
+data Form {
+  address: Text,
+  openers: List<Text>,
+  typed: List<(Text, Text)> = [],
+  answer: Text = "Save",
+}
+
+const name: List<(Text, Text)> = [("Name", "Zoe")]
+const menu = "Film and backups"
+
+// These are all of the page's forms and questions that change the register.
+const forms: List<Form> = [
+  Form {
+    address: "/",
+    openers: ["Add a shot"],
+    typed: [("Shot code", "Z"), ("First frame", "1"), ("Last frame", "2")],
+  },
+  Form { address: "/?shot=STM_050", openers: ["Edit"], typed: [("Description", "Double")] },
+  Form { address: "/?shot=STM_050", openers: ["Log a delivery"], answer: "Log it" },
+  Form { address: "/?shot=STM_050", openers: ["Correct v002"], typed: [("First frame", "999")] },
+  Form { address: "/artists", openers: ["Add an artist"], typed: name },
+  Form { address: "/artists", openers: ["Rename Tomas Berg"], typed: name },
+  Form { address: "/artists", openers: ["Remove Tomas Berg"], answer: "Remove" },
+  Form { address: "/cuts", openers: ["Add a cut"], typed: name },
+  Form { address: "/cuts", openers: ["Rename Feature"], typed: name },
+  Form { address: "/cuts", openers: ["Retire Feature"], answer: "Retire it" },
+  Form { address: "/cuts", openers: [menu, "Rename this film"], typed: name },
+  Form { address: "/cuts", openers: [menu, "Start a new film"], typed: name },
+  Form { address: "/", openers: ["Start your own"], typed: name },
+  Form { address: "/cuts", openers: [menu, "Load the sample film"], answer: "Replace" },
+  Form { address: "/cuts", openers: [menu, "Restore a backup"], answer: "Replace" },
+]
+
+test "every form keeps a review that another tab makes while it's open, or is refused" {
+  set_time_limit(4m)
+  form = each(forms)
+  tab = open_tab(form.address)
+  for opener in form.openers { tab.click(opener) }
+  for (label, text) in form.typed { tab.type(label, text) }
+
+  other = open_tab("/?shot=STM_050")
+  other.click("Approve v002")
+  theirs = saved(other)
+  if form.openers.has("Restore a backup") {
+    tab.add_file("backup.json", "application/json", json.encode(Register("Night Train")).bytes)
+    tab.drop_files(css(".drop-zone"), ["backup.json"])
+  }
+
+  tab.click(form.answer)
+  expect (saved(tab) == theirs) == tab.screen().contains("changed in another tab")
+  expect register.from_json(saved(tab) else "")?.shots.get("STM_050")?.version(2)?.review
+    == :approved
 }
 
 type Work =
