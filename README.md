@@ -15,7 +15,7 @@ The first visit shows a sample film. Press **Compare Week 14** to see a recut, o
 - **Work** has every open job, to copy as a message or download as CSV.
 - **Cuts** has the feature and its trailers, with their lists, and **Artists** has each person's workload.
 - The top bar has Find (Ctrl+K), Undo (Ctrl+Z), Redo and backups. Undo goes back 30 steps, and starts over after a reload or another tab's change. The page says so if a save fails. The browser asks before a reload or a closed tab loses such changes, one that's still being saved, or a list or a sheet that hasn't been applied.
-- Tabs share the register. A form or a question is refused if another tab has changed what it would overwrite. If one tab's save fails and another then saves, the first can only download its changes.
+- Tabs share the register. A form or a question is refused if another tab has changed what it would overwrite, which for a new film, a backup or the sample is anything at all. If one tab's save fails and another then saves, the first can only download its changes.
 
 The register is kept in IndexedDB, and may grow as large as the browser lets a site's data grow. A change shows once it's on disk, or together with the warning that it isn't. That warning and its download stay at the foot of the window, over any panel or form, until a save succeeds. So do the warnings that storage can't be opened or read.
 
@@ -99,6 +99,7 @@ These must always hold as well.
 9. A correction changes only that version's number and frames, and adds to its shot's history. One that's refused changes nothing.
 10. A line break in a quoted note never changes what its row means. The row is read as if the note were on one line, or it's refused.
 11. Whenever the screen shows a change that isn't saved, the warning is in sight.
+12. A form that's refused changes nothing, and one that's accepted overwrites nothing that another tab has changed since it was opened.
 
 The brief leaves these open, and the owner has settled them.
 

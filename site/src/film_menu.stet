@@ -29,10 +29,9 @@ fn download_unreadable() {
   Files.download(Files.from_bytes("Unreadable register {store.today()}.json", "", saved.bytes))
 }
 
-action replace_film(other: Register) {
+action replace_film(seen: Register, other: Register) {
   skip if running
 
-  seen = copy store.film
   title = "Replace {seen.title} with {other.title}?"
   if await dialog.confirm(
     title,
@@ -40,7 +39,7 @@ action replace_film(other: Register) {
     accept: "Replace",
     is_destructive: true,
   ) {
-    await store.change_as_asked(seen, (film, _) => film = other, replaces_film: true)
+    await store.change_or_warn((film, _) => film = other, replacing: seen)
   }
 }
 
@@ -52,7 +51,7 @@ pub view FilmMenu() {
     <menus.MenuItem on.click={@question = :backup}>"Restore a backup"</menus.MenuItem>
     <hr/>
     <menus.MenuItem on.click={start_new_film()}>"Start a new film"</menus.MenuItem>
-    <menus.MenuItem on.click={replace_film(sample.film())}>"Load the sample film"</menus.MenuItem>
+    <menus.MenuItem on.click={replace_film(store.film, sample.film())}>"Load the sample film"</menus.MenuItem>
   </menus.Menu>
 }
 
@@ -77,6 +76,7 @@ pub view FilmDialogs() {
 }
 
 view BackupChooser() {
+  var seen = store.film
   var is_refused = false
 
   action restore(files: List<File>) {
@@ -90,7 +90,7 @@ view BackupChooser() {
     }
 
     @question = none
-    replace_film(other)
+    replace_film(@seen, other)
   }
 
   <dialog.Dialog aria-label="Choose a backup" on.close={@question = none}>

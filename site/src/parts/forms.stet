@@ -54,6 +54,7 @@ fn Named.present_name(self, film: Register) -> Text? {
 // Asks for one name. It stays open, with the reason, for as long as the register refuses it.
 pub view NameDialog(title: Str, named: Named, warning: Str = "", on.close) {
   var seen = named.present_name(store.film)
+  var replacing: Register? = if named == :new_film { store.film } else { none }
   var name: Text = @seen else ""
   var problem = ""
 
@@ -73,10 +74,7 @@ pub view NameDialog(title: Str, named: Named, warning: Str = "", on.close) {
   }
 
   fn save() {
-    await store.change(
-      (film, _) => give_name(edit film),
-      replaces_film: named == :new_film,
-    ) catch refusal {
+    await store.change((film, _) => give_name(edit film), replacing: @replacing) catch refusal {
       @problem = refusal.message
       return
     }

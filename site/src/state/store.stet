@@ -136,22 +136,24 @@ fn save(take newer: Film, is_up_to_date: Bool) {
 }
 
 // Gives `make_change` the newest register and today's date, and saves the result unless it fails.
-// A change that was meant for one film is never made to the next.
-pub fn change(make_change: fn(edit Register, Date) fails Refusal, replaces_film: Bool = false) {
+// A change that was meant for one film is never made to the next. One that replaces the film gives
+// the register that the person saw as `replacing`, and is refused if that has changed since.
+pub fn change(make_change: fn(edit Register, Date) fails Refusal, replacing: read Register? = none) {
   replacements_seen = @replacements
   _turn = await turns.wait(:saving)
   is_up_to_date = await catch_up()
   if @replacements != replacements_seen { fail Refusal.outdated }
+  if replacing is some(seen) and seen != @shown.register { fail Refusal.outdated }
 
   before = copy @shown
   var changed = copy before.register
   make_change(edit changed, today())
   if changed == before.register {
-    if replaces_film { @replacements += 1 }
+    if replacing is not none { @replacements += 1 }
     return
   }
 
-  id = if replaces_film { page.uuid() } else { before.id }
+  id = if replacing is not none { page.uuid() } else { before.id }
   await save(Film { id, register: changed }, is_up_to_date)
   @history.record(before)
 }
@@ -159,23 +161,19 @@ pub fn change(make_change: fn(edit Register, Date) fails Refusal, replaces_film:
 // This is for a control that has nowhere of its own to show a refusal.
 pub fn change_or_warn(
   make_change: fn(edit Register, Date) fails Refusal,
-  replaces_film: Bool = false,
+  replacing: read Register? = none,
 ) {
-  await change(make_change, replaces_film: replaces_film) catch refusal {
+  await change(make_change, replacing: replacing) catch refusal {
     toasts.show(refusal.message, kind: :error)
   }
 }
 
 // This is for the answer to a question, which holds only for the register that was `seen` then.
-pub fn change_as_asked(
-  seen: Register,
-  make_change: fn(edit Register, Date) fails Refusal,
-  replaces_film: Bool = false,
-) {
+pub fn change_as_asked(seen: Register, make_change: fn(edit Register, Date) fails Refusal) {
   await change_or_warn((newest, day) => {
     if newest != seen { fail Refusal.outdated }
     make_change(edit newest, day)
-  }, replaces_film: replaces_film)
+  })
 }
 
 // These two return false if there's no step to take.
