@@ -180,3 +180,42 @@ test "an open correction keeps another tab's review, and doesn't overwrite its c
   expect first.texts(css("form .alert")) == [Refusal.outdated.message]
   expect typed(first) == ["2", "990", "1100"] and saved(first) == latest
 }
+
+// Gives TWR_020 two versions that differ only in their numbers and reviews, and starts to cut the
+// rejected one short.
+fn correcting_a_twin() -> BrowserTab {
+  tab = open_tab("/deliveries")
+  tab.type(
+    "Delivery sheet",
+    "Shot,Version,In,Out,Status\nTWR_020,1,1001,1070,retake\nTWR_020,2,1001,1070,final",
+  )
+  tab.click("Apply the sheet")
+  tab.visit("/?shot=TWR_020")
+  tab.click("Correct v001")
+  tab.type("Last frame", "1050")
+  tab
+}
+
+fn ranges(tab: BrowserTab) -> List<Text> {
+  tab.texts(css(".versions small")).map(it => Text(it.cut(' ').0))
+}
+
+test "an open correction is refused once another tab has swapped its version's number" {
+  set_time_limit(2m)
+  (first, second) = (correcting_a_twin(), open_tab("/?shot=TWR_020"))
+  correct(second, "v001", "9", "1001", "1070")
+  correct(second, "v002", "1", "1001", "1070")
+  correct(second, "v009", "2", "1001", "1070")
+  first.click("Save")
+  expect first.texts(css("form .alert")) == [Refusal.outdated.message]
+  expect ranges(second) == ["1001–1070", "1001–1070"] and tally(second) == "11 1 1 0 1"
+}
+
+test "an open correction is saved after another tab has made its version just like the other" {
+  set_time_limit(2m)
+  (first, second) = (correcting_a_twin(), open_tab("/?shot=TWR_020"))
+  second.click("Approve v001")
+  first.click("Save")
+  expect ranges(second) == ["1001–1070", "1001–1050"]
+  expect second.texts(css(".versions .badge")) == ["Approved", "Approved"]
+}
