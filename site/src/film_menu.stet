@@ -51,7 +51,9 @@ pub view FilmMenu() {
     <menus.MenuItem on.click={@question = :backup}>"Restore a backup"</menus.MenuItem>
     <hr/>
     <menus.MenuItem on.click={start_new_film()}>"Start a new film"</menus.MenuItem>
-    <menus.MenuItem on.click={replace_film(store.film, sample.film())}>"Load the sample film"</menus.MenuItem>
+    <menus.MenuItem on.click={replace_film(store.film, sample.film())}>
+      "Load the sample film"
+    </menus.MenuItem>
   </menus.Menu>
 }
 

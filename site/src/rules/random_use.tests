@@ -54,9 +54,10 @@ fn take_step(edit film: Register, step: Step) {
     }
     :review(shot, number, review) => film.review(shot.text(), number, review, day)
     :correct(made, position, number, keeps_frames) => {
-      seen = copy film.shots.get(made.shot.text())?.versions.get(position) else return
+      shot = copy film.shots.get(made.shot.text()) else return
+      seen = shot.versions.get(position) else return
       range = if keeps_frames { seen.frames } else { made.clip().frames }
-      film.correct(made.shot.text(), seen, number, range, day)
+      film.correct(shot.code, seen, shot.history, number, range, day)
     }
     :order(wanted, handles, artist) => {
       code = wanted.shot.text()

@@ -8,7 +8,7 @@ import ./deliveries { Artist, Roster }
 import ./frames { Frame, Span }
 import ./recut
 import ./sheet { Sheet }
-import ./shots { Brief, Review, Shot, Status, Version, VersionNumber, versions_of }
+import ./shots { Brief, Entry, Review, Shot, Status, Version, VersionNumber, versions_of }
 import ./standing { Standing }
 
 pub table Refusal | message: Str {
@@ -282,19 +282,37 @@ pub fn Register.review(edit self, code: Str, number: Int, review: Review, day: D
   log_status(edit shot, before, @cuts, day)
 }
 
-// `seen` is the version that the person started from. It may have been reviewed since.
+// Each entry of `one` that delivers a version with this number, or corrects one from it or to it,
+// is in `other` too, after the same entries.
+spec fn shares_numbering(number: Int, one: [Entry], other: [Entry]) -> Bool {
+  every i, entry in one {
+    match entry.event {
+      :delivered(given, _) => given != number or one[..i + 1].is_prefix_of(other)
+      :corrected(was, _, now, _) =>
+        (was != number and now != number) or one[..i + 1].is_prefix_of(other)
+      else => true
+    }
+  }
+}
+
+// `seen` is the version that the person started from, and `seen_history` is its shot's history at
+// that time. The version may have been reviewed since.
 pub fn Register.correct(
   edit self,
   code: Str,
   seen: Version,
+  seen_history: [Entry],
   number: VersionNumber,
   range: Span,
   day: Date,
 ) {
   spec earlier = versions_of(old @shots, code)
+  spec history = (old @shots).get(code)?.history else []
   spec is_same = number == seen.number and range == seen.frames
   claim succeeds
     == (earlier.any(it => it == Version { ..seen, review: it.review })
+      and shares_numbering(seen.number, history, seen_history)
+      and shares_numbering(seen.number, seen_history, history)
       and earlier.all(it => it.number != number or it.number == seen.number))
   claim if fails or is_same { identical(self, old self) }
   claim identical(self, Register { ..old self, shots: @shots })
@@ -310,6 +328,11 @@ pub fn Register.correct(
     any was in earlier {
       now == Version { ..was, number: now.number, frames: now.frames }
     }
+  }
+
+  // Another is to overwrite a correction that the person hasn't seen.
+  claim every i in seen_history.size..history.size {
+    if history[i].event is :corrected(was, _, _, _) and was == seen.number { fails }
   }
 
   edit shot = @shots.get(code) else fail Refusal.missing

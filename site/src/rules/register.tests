@@ -231,7 +231,7 @@ test "a correction moves a version to its new number, and keeps the rest of it" 
   film.deliver("A", 2, between(1001, 1064), "Grade", day)
   film.remove_artist(1, day)
   (before, later) = (film.shot("A"), day.plus_days(3) else panic("that's a date"))
-  film.correct("A", before.versions[0], 7, between(1010, 1064), later)
+  film.correct("A", before.versions[0], before.history, 7, between(1010, 1064), later)
   expect film.shot("A").versions == [
     before.versions[1],
     Version { ..before.versions[0], number: 7, frames: between(1010, 1064) },
@@ -250,28 +250,89 @@ test "a correction moves a version to its new number, and keeps the rest of it" 
 test "a correction can't take another version's number, and one that changes nothing isn't logged" {
   var film = finished()
   film.deliver("A", 2, between(1001, 1064), "", day)
-  (before, seen) = (copy film, film.shot("A").versions[0])
-  expect film.correct("A", seen, 2, between(1, 2), day) fails Refusal.number_taken
-  expect film.correct("B", seen, 3, between(1, 2), day) fails Refusal.missing
-  film.correct("A", seen, 1, seen.frames, day)
+  (before, seen, history) = (copy film, film.shot("A").versions[0], film.shot("A").history)
+  expect film.correct("A", seen, history, 2, between(1, 2), day) fails Refusal.number_taken
+  expect film.correct("B", seen, history, 3, between(1, 2), day) fails Refusal.missing
+  film.correct("A", seen, history, 1, seen.frames, day)
   expect film == before
 }
 
 test "a correction is refused if its version was corrected meanwhile, but not if it was reviewed" {
   var film = finished()
-  seen = film.shot("A").versions[0]
+  (seen, history) = (film.shot("A").versions[0], film.shot("A").history)
   film.review("A", 1, :rejected, day)
-  film.correct("A", seen, each(1, 5), between(1001, 1058), day)
+  film.correct("A", seen, history, each(1, 5), between(1001, 1058), day)
   expect film.shot("A").versions.map(it => it.review) == [:rejected]
-  expect film.correct("A", seen, 3, seen.frames, day) fails Refusal.outdated
+  expect film.correct("A", seen, history, 3, seen.frames, day) fails Refusal.outdated
 }
 
 test "a correction isn't made to another delivery that has taken its version's number" {
   var film = finished()
-  seen = film.shot("A").versions[0]
-  film.correct("A", seen, 5, seen.frames, day)
+  (seen, history) = (film.shot("A").versions[0], film.shot("A").history)
+  film.correct("A", seen, history, 5, seen.frames, day)
   film.deliver("A", 1, seen.frames, "Another", day)
-  expect film.correct("A", seen, 3, seen.frames, day) fails Refusal.outdated
+  expect film.correct("A", seen, history, 3, seen.frames, day) fails Refusal.outdated
+}
+
+type Few = Int where 0 <= it <= 3
+type VersionStep = renumber(from: Few, to: Few) | deliver(Few) | review(Few, Review) | undo
+
+// Every version that these steps deliver is just like the others.
+fn Register.take_step(edit self, step: VersionStep) {
+  shot = @shot("A")
+  match step {
+    :renumber(from, to) => if shot.version(from) is some(seen) {
+      @correct("A", seen, shot.history, to, seen.frames, day)
+    }
+    :deliver(number) => @deliver("A", number, between(1001, 1064), "", day)
+    :review(number, review) => @review("A", number, review, day)
+    :undo => {}
+  }
+}
+
+// Returns the film after these steps, and those of them that changed it and weren't undone.
+fn after_steps(steps: [VersionStep]) -> (Register, List<VersionStep>) {
+  var film = finished(), earlier = List<Register>(), taken = List<VersionStep>()
+  for step in steps {
+    if step == :undo and taken.pop() is not none {
+      film = earlier.remove(earlier.size - 1)
+      continue
+    }
+
+    before = copy film
+    film.take_step(step) catch _ { continue }
+    if film == before { continue }
+    earlier.push(before)
+    taken.push(step)
+  }
+
+  (film, taken)
+}
+
+test "a correction is refused just if its number has changed hands meanwhile, even by Undo" (
+  before_opening: [VersionStep],
+  while_open: [VersionStep],
+) {
+  (opened, seen_steps) = after_steps(before_opening)
+  (now, steps) = after_steps(before_opening + while_open)
+  var shared = 0
+  while shared < steps.size and steps.get(shared) == seen_steps.get(shared) { shared += 1 }
+
+  shot = opened.shot("A")
+  for seen in shot.versions {
+    is_stale = (seen_steps[shared..] + steps[shared..]).any(it => match it {
+      :renumber(from, to) => from == seen.number or to == seen.number
+      :deliver(number) => number == seen.number
+      :review(..) | :undo => false
+    })
+
+    var film = copy now
+    if is_stale {
+      expect film.correct("A", seen, shot.history, 7, between(1, 2), day) fails Refusal.outdated
+    } else {
+      film.correct("A", seen, shot.history, 7, between(1, 2), day)
+    }
+  }
 }
 
 // The page wrote this before it had corrections.

@@ -50,7 +50,9 @@ pub FakeDisk is Disk {
     :found(Saved { film_id: @film_id, bytes: (@text else return :missing).bytes })
   }
 
-  fn peek(self) -> Disk.peek { if @read() is :missing { :missing } else { :not_missing } }
+  fn peek(self) -> Disk.peek {
+    if @read() is :missing { :missing } else { :not_missing }
+  }
 
   fn write(edit self, saved: Saved) -> Disk.write {
     (@text, @film_id) = (saved.bytes.utf8_lossy(), saved.film_id)

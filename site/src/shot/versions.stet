@@ -3,7 +3,7 @@ import icons { Icon }
 import locale
 import ../parts/forms { FormDialog, RangeFields, TypedRange }
 import ../rules/frames { Span }
-import ../rules/shots { Review, Shot, Version, version_name }
+import ../rules/shots { Entry, Review, Shot, Version, version_name }
 import ../state/store
 
 const bad_number = "Give a version number from 0 to {shots.max_version}."
@@ -12,9 +12,9 @@ const bad_number = "Give a version number from 0 to {shots.max_version}."
 pub view Versions(shot: Shot, expected: Span) {
   var is_logging = false
 
-  // This is the version as it was when its form opened. The form isn't in the version's row, which
-  // goes when the number changes.
-  var correcting: Version? = none
+  // These are the version and the history as they were when its form opened. The form isn't in the
+  // version's row, which goes when the number changes.
+  var correcting: (Version, List<Entry>)? = none
 
   <section class="stack">
     <div class="row">
@@ -28,7 +28,11 @@ pub view Versions(shot: Shot, expected: Span) {
     } else {
       <ul class="list versions" tabindex="-1">
         for version in shot.versions.reversed() {
-          <VersionRow code={shot.code} version={version} on.correct={@correcting = version}/>
+          <VersionRow
+            code={shot.code}
+            version={version}
+            on.correct={@correcting = (version, shot.history)}
+          />
         }
       </ul>
     }
@@ -40,8 +44,14 @@ pub view Versions(shot: Shot, expected: Span) {
         on.close={@is_logging = false}
       />
     }
-    if @correcting is some(seen) {
-      <CorrectionForm key={seen.number} code={shot.code} seen={seen} on.close={@correcting = none}/>
+    if @correcting is some((seen, history)) {
+      <CorrectionForm
+        key={seen.number}
+        code={shot.code}
+        seen={seen}
+        seen_history={history}
+        on.close={@correcting = none}
+      />
     }
   </section>
 }
@@ -141,7 +151,7 @@ view DeliveryForm(code: Str, next_number: Int, expected: Span, on.close) {
   </FormDialog>
 }
 
-view CorrectionForm(code: Str, seen: Version, on.close) {
+view CorrectionForm(code: Str, seen: Version, seen_history: [Entry], on.close) {
   var typed_number = "{seen.number}"
   var range = TypedRange(seen.frames)
   var problem = ""
@@ -158,7 +168,7 @@ view CorrectionForm(code: Str, seen: Version, on.close) {
     }
 
     await store.change(
-      (film, day) => film.correct(code, seen, number, corrected, day)
+      (film, day) => film.correct(code, seen, seen_history, number, corrected, day)
     ) catch refusal {
       @problem = refusal.message
       return

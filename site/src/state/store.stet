@@ -138,7 +138,10 @@ fn save(take newer: Film, is_up_to_date: Bool) {
 // Gives `make_change` the newest register and today's date, and saves the result unless it fails.
 // A change that was meant for one film is never made to the next. One that replaces the film gives
 // the register that the person saw as `replacing`, and is refused if that has changed since.
-pub fn change(make_change: fn(edit Register, Date) fails Refusal, replacing: read Register? = none) {
+pub fn change(
+  make_change: fn(edit Register, Date) fails Refusal,
+  replacing: read Register? = none,
+) {
   replacements_seen = @replacements
   _turn = await turns.wait(:saving)
   is_up_to_date = await catch_up()
