@@ -79,7 +79,7 @@ An old row can still overrule a later review of yours in two ways, and the page 
 - Jobs, comparisons and sheets, including one that's waiting, then go by the corrected version. A number that's given up is free for another delivery, so a sheet that still has it logs a new version.
 - The history gets the correction, with what the version was and what it became, and then any change of status. Its earlier entries keep the number and frames that they had.
 - It's one step for Undo. Saving with nothing changed records nothing.
-- It's refused if another tab has corrected the version since the form was opened. A review there doesn't stop it, and is kept.
+- It's refused if another tab has corrected the version since the form was opened, even if that number now belongs to one just like it. So it is if another tab has undone the version's delivery or correction. A review there doesn't stop it, and is kept.
 
 ## The rules
 
@@ -155,7 +155,7 @@ The proofs take a list or a sheet as the page has read it. Reading pasted text i
 
 **A correction**
 
-- It's accepted exactly when the shot has a version with the number, frames, date, artist and note that the form started from, and no other version has the new number. That this is the very same version isn't proved, since another tab may have given its number to one that matches it.
+- It's accepted exactly when the shot has a version with the number, frames, date, artist and note that the form started from, no other version has the new number, and the history is as the form saw it up to the last delivery or correction that involves the old one. So it's refused if the history has gained a correction of that version. That the form passes on the history that it opened with, and that every delivery is in the history, are only tested.
 - A correction that's refused, or that gives the same number and frames, changes nothing.
 - After any other, that version has the number and frames that were given, and keeps its review, date, artist and note. The shot's other versions, its order, the other shots, the cuts and the artists are as they were.
 - The history keeps every entry, and its next one gives the old and new number and frames. The change of status that follows, and reading the form's number and frames, are only tested.

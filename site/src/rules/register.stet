@@ -340,6 +340,11 @@ pub fn Register.correct(
     fail Refusal.outdated
   }
 
+  if shots.history_behind(seen.number, shot.history)
+      != shots.history_behind(seen.number, seen_history) {
+    fail Refusal.outdated
+  }
+
   if number != seen.number and shot.version(number) is not none { fail Refusal.number_taken }
   if number == seen.number and range == seen.frames { return }
 

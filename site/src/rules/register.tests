@@ -274,6 +274,14 @@ test "a correction isn't made to another delivery that has taken its version's n
   expect film.correct("A", seen, history, 3, seen.frames, day) fails Refusal.outdated
 }
 
+test "a correction is refused even if its version has been corrected back to what it was" {
+  var film = finished()
+  (seen, history) = (film.shot("A").versions[0], film.shot("A").history)
+  film.take_step(:renumber(1, 0))
+  film.take_step(:renumber(0, 1))
+  expect film.correct("A", seen, history, 3, seen.frames, day) fails Refusal.outdated
+}
+
 type Few = Int where 0 <= it <= 3
 type VersionStep = renumber(from: Few, to: Few) | deliver(Few) | review(Few, Review) | undo
 

@@ -160,6 +160,17 @@ pub fn Shot.correct(
   @insert_in_order(Version { ..logged, number, frames: range })
 }
 
+// Returns the history up to the last entry that gave this number to a version, or took it from one.
+// Two versions can be alike in every other way, but never in this.
+pub fn history_behind(number: Int, history: [Entry]) -> [Entry] {
+  last = history.find_last_where(it => match it.event {
+    :delivered(given, _) => given == number
+    :corrected(was, _, now, _) => was == number or now == number
+    else => false
+  }) else return []
+  history[..last + 1]
+}
+
 // Such a shot may have been entered by mistake, and has no work to remember.
 pub fn Shot.is_untouched(self) -> Bool { @versions.is_empty() and not @was_ever_cut_in() }
 
