@@ -15,7 +15,7 @@ The first visit shows a sample film. Press **Compare Week 14** to see a recut, o
 - **Work** has every open job, to copy as a message or download as CSV.
 - **Cuts** has the feature and its trailers, with their lists, and **Artists** has each person's workload.
 - The top bar has Find (Ctrl+K), Undo (Ctrl+Z), Redo and backups. Undo goes back 30 steps, and starts over after a reload or another tab's change. The page says so if a save fails. The browser asks before a reload or a closed tab loses such changes, one that's still being saved, or a list or a sheet that hasn't been applied.
-- Tabs share the register. A form or a question is refused if another tab has changed what it would overwrite, which for a new film, a backup or the sample is anything at all. If one tab's save fails and another then saves, the first can only download its changes.
+- Tabs share the register. A form or a question is refused if another tab has changed what it would overwrite, which for a new film, a backup or the sample is anything at all. If one tab's save fails and another then saves, the first can only download its changes. It doesn't say so, and its download lacks the other tab's change, so restoring that would undo it.
 
 The register is kept in IndexedDB, and may grow as large as the browser lets a site's data grow. A change shows once it's on disk, or together with the warning that it isn't. That warning and its download stay at the foot of the window, over any panel or form, until a save succeeds. So do the warnings that storage can't be opened or read.
 
@@ -23,8 +23,8 @@ The register is kept in IndexedDB, and may grow as large as the browser lets a s
 - If the browser's storage is cleared, an open tab keeps its film, with the warning and the download unless it's the untouched sample. Its next change saves the whole film again. If another tab saves first, it can only download. A tab looks for a clearing twice a second, so one that the browser has put to sleep can miss it, and then takes in whatever another tab saves.
 - A register that an earlier page kept in localStorage opens as it was, and moves at the first change. That old copy is then removed, and is never read again even if it comes back. So reload any tab that still has the earlier page. An earlier page can't read a register whose version numbers skip, or that has a correction, either.
 - A register that an earlier page saved from a bad backup, with `hbr_010` or a missing artist, opens as it was. It keeps its wrong answers, and its own backups are refused until they're mended by hand.
-- If what was saved can't be read, the page offers it as a download until the first change is saved, and it doesn't block saves.
-- Tabs take turns to save. Over plain http, other than on localhost, a browser has no lock for that, so of two changes that are saved at the same moment, one can be lost.
+- If what was saved can't be read, the page offers it as a download until the first change is saved, even one to the sample, and it doesn't block saves. Neither Undo nor a new tab brings that offer back.
+- Tabs take turns to save. Over plain http, other than on localhost, a browser has no lock for that, so of two changes that are saved at the same moment, one can be lost, and neither tab says so.
 
 A cut list has a line for each use of a shot, such as `HBR_020 1009 1056` or `HBR_020 1009-1056`. Spaces, tabs, commas or semicolons separate the cells. A line may end with a frame count, which is checked. Under a header such as `Shot, Cut In, Cut Out`, the columns can be in any order. A count is checked under `Frames`, `Frame Count`, `Count`, `Duration`, `Cut Duration` or `Length`, and other columns are ignored. Where spaces separate the cells, two words such as `Cut In` are one heading, and only the last columns can be left blank. A line that begins with `#` and a space is a comment. Under a header whose first column is ignored it could be a row, so there it's refused.
 
@@ -51,7 +51,7 @@ A sheet is read as a cut list is, but needs a header with the shot, both frames 
 - A version is a number from 0 to 9999, such as `12`, `v12` or `v012`. A status is `approved` or `final`, `rejected` or `retake`, or `pending` or blank.
 - Anything else there is a problem at its line. So is a second row for the same shot and version, and a logged version with other frames. Any problem stops the whole sheet.
 - An artist or a note can hold anything, so a line that begins with `#` and a space is refused where one of those is the first column.
-- Where spaces separate the cells, a name or a note has to be one word, since a second is read as the next cell. A row is refused if it isn't clear which of its cells is blank.
+- Where spaces separate the cells, a name or a note has to be one word, since a second is read as the next cell. So a blank status and the note `final comp` approve a version. A row is refused if it isn't clear which of its cells is blank.
 
 The order of the rows makes no difference.
 
@@ -80,6 +80,19 @@ An old row can still overrule a later review of yours in two ways, and the page 
 - The history gets the correction, with what the version was and what it became, and then any change of status. Its earlier entries keep the number and frames that they had.
 - It's one step for Undo. Saving with nothing changed records nothing.
 - It's refused if another tab has corrected the version since the form was opened, even if that number now belongs to one just like it. So it is if another tab has undone the version's delivery or correction. A review there doesn't stop it, and is kept.
+
+### Other limits
+
+- The page doesn't name the columns that it ignores, so a `retake` under a heading such as `Review Status` does nothing.
+- A title above a list's header that could be a clip, such as `Jan 8 2027` or `Reels 1-3`, is read as a new shot, which only Undo can remove once it's applied.
+- A file has to be in UTF-8, so a CSV in Windows' own encoding is refused if it has a name such as `Inès`.
+- If several files are dropped at once, only the first is read, and nothing says so.
+- **Open a file** replaces a list or a sheet that hasn't been applied, with no question and no way back.
+- Unlike a sheet, a list isn't refused if another tab has only just changed its cut, so it can replace a list that it was never compared with.
+- An open form outlasts its film, so if another tab restores a film that has the same shot, Log a delivery logs its version there.
+- Reactivating a cut doesn't say which approvals it costs.
+- The next edit's name is suggested by adding 1 to the last one's final number, so `8 Jan 2027` is followed by `8 Jan 2028`, and an edit can't be renamed.
+- Once a rejected version is renumbered, an old row with its former number can log the same frames as a new, approved version, and the preview doesn't mention the rejection.
 
 ## The rules
 
@@ -173,9 +186,9 @@ The first five below hold for every kind of change, including one that's added l
 - A valid edit, change of order, delivery, sheet, review, retirement or removal of a shot is accepted, and one that's refused changes nothing. The test behind the Remove button passes exactly when a removal would.
 - A shot that an edit puts into a cut or takes out has at least one recut in its history, so it can't be removed. That each edit adds its own entry is only tested, as is the rest of what a history says, apart from a correction.
 
-The rest is only tested, by `stet test`. That includes refusing an empty list, adding a shot, artists, the browser's storage, Undo, two tabs at once, what becomes of a list or a sheet when the film is replaced, the questions before work is lost, and all that the page draws or exports. The piles are also compared with a model that looks at each frame, and sheets with a plain model of their rules. Random runs of every kind of change check that an applied edit is the one that was shown, and that each history adds up to its shot.
+The rest is only tested, by `stet test`. That includes refusing an empty list, adding a shot, artists, the browser's storage and its warnings, Undo, two tabs at once, refusing to replace a film that has changed, what becomes of a list or a sheet when the film is replaced, the questions before work is lost, and all that the page draws or exports. The piles are also compared with a model that looks at each frame, and sheets with a plain model of their rules. Random runs of every kind of change check that an applied edit is the one that was shown, and that each history adds up to its shot.
 
-Page tests save films of 7 MB and 14 MB. site/test/slow_disk.py holds up Chromium's storage, to try a register that's still being opened and two tabs that save at once. site/test/big_sheets.py puts sheets of 12,000 rows through the built page, corrects two of their versions, and prints the times. Both need Python, and run with `stet test --scripts`.
+Page tests save films of 7 MB and 14 MB. site/test/slow_disk.py holds up Chromium's storage, to try a register that's still being opened and two tabs that save at once. site/test/cleared_storage.py has Chromium clear the site's data under an open tab. site/test/big_sheets.py puts sheets of 12,000 rows through the built page, corrects two of their versions, and prints the times. They need Python, and run with `stet test --scripts`.
 
 It was timed by hand with 1,500 shots, each with eight versions and a long history, which is 7 MB. Opening it took under two seconds, and a review, a comparison or applying a list up to one. Twice that film takes about twice as long. A sheet with eight versions of 1,500 shots is shown in about a second, and applied in less. The slowest that was tried, with 6,000 versions of each of two shots, is shown in three. A correction takes a second in a film of 13,500 shots. The panel of a shot with 6,000 versions is slow: opening it, logging a delivery or correcting one takes up to ten.
 
