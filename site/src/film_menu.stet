@@ -145,12 +145,13 @@ task warn_of_unreadable_register {
   )
 }
 
+// Only a reload ends this one, and it has nothing to press.
 task warn_of_refused_storage {
   run while store.access == :refused
 
-  await keep_warning(
-    "This browser wouldn't open its storage, so this is the sample, and changes won't be saved.",
-    "Reload to try again",
-    () => window.location.reload(),
+  toasts.show(
+    "This browser wouldn't open its storage, so this is the sample, and changes won't be saved. Reload to try again.",
+    kind: :warning,
+    duration: 0s,
   )
 }

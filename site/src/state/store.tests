@@ -145,14 +145,6 @@ test "a register that the browser wouldn't open is never saved over"
   expect tab.is_visible("Download them now") and Disk.text == week_14_applied()
 }
 
-test "the warning that storage wouldn't open has a button that tries again"
-    with Disk = FakeDisk { text: week_14_applied(), is_refusing: true } {
-  tab = open_tab("/cuts")
-  Disk.is_refusing = false
-  tab.click("Reload to try again")
-  expect tab.texts(css(".edits strong"))[0] == "Week 14" and warnings(tab) == []
-}
-
 test "a change isn't saved while the browser won't say what it would replace"
     with Disk = FakeDisk {} {
   tab = open_tab("/cuts")
