@@ -56,23 +56,28 @@ button.shot-code:hover { text-decoration: underline }
 
 /* A warning about storage stays until its cause has gone. So it can't be dismissed, other toasts
    stack above it, and the page and its dialogs leave room for it. */
-:root:has(.toast[data-kind=warning]) {
-  --warning-room: 6rem;
-  scroll-padding-bottom: calc(var(--warning-room) + 4rem);
+.warned { --warning-room: 6rem }
+.warned-twice { --warning-room: 9.5rem }
 
-  .toasts { display: flex; flex-direction: column; justify-content: end; width: min(42rem, 100vw - 2rem) }
-  main, dialog.sheet { padding-bottom: calc(var(--warning-room) + 2rem) }
-  dialog.sheet { scroll-padding-bottom: var(--warning-room) }
-  dialog:not(.sheet) { bottom: var(--warning-room); max-height: calc(100dvh - var(--warning-room) - 2rem) }
-
-  @media (width < 36rem) { --warning-room: 9rem }
+@media (width < 36rem) {
+  .warned { --warning-room: 9rem }
+  .warned-twice { --warning-room: 15.5rem }
 }
-:root:has(.toast[data-kind=warning] ~ .toast[data-kind=warning]) {
-  --warning-room: 9.5rem;
 
-  @media (width < 36rem) { --warning-room: 15.5rem }
+.warned :is(main, dialog.sheet) { padding-bottom: calc(var(--warning-room) + 2rem) }
+.warned :is(a, button, input, select) { scroll-margin-bottom: calc(var(--warning-room) + 2rem) }
+.warned dialog:not(.sheet) {
+  bottom: var(--warning-room);
+  max-height: calc(100dvh - var(--warning-room) - 2rem);
 }
-:root:has(.toast[data-kind=warning]):has(:modal) .toasts { --toasts-inset: auto 1rem 1rem auto }
+
+.warned .toasts {
+  display: flex;
+  flex-direction: column;
+  justify-content: end;
+  width: min(42rem, 100vw - 2rem);
+}
+.warned dialog .toasts { --toasts-inset: auto 1rem 1rem auto }
 
 .toast[data-kind=warning] { order: 1; flex-wrap: wrap }
 .toast[data-kind=warning] span { flex: 1 1 18rem }

@@ -117,6 +117,8 @@ view BackupChooser() {
   </dialog.Dialog>
 }
 
+pub live warning_count = Int(store.is_unsaved) + Int(store.access is :unreadable | :refused)
+
 // Keeps a warning in sight until the caller is stopped. It's a toast, since nothing else can be
 // pressed while a dialog is open, and it comes straight back if it's pressed or dismissed.
 fn keep_warning(text: Str, button: Str, press: fn()) {

@@ -20,6 +20,8 @@ pub view Layout(children: view()) {
 
   <div
     class="shell"
+    class.warned={film_menu.warning_count > 0}
+    class.warned-twice={film_menu.warning_count > 1}
     on.keydown={if @listener.press(event, commands.all) is some(command) { commands.run(command) }}
   >
     <header class="dark">
