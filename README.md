@@ -20,7 +20,7 @@ The first visit shows a sample film. Press **Compare Week 14** to see a recut, o
 The register is kept in IndexedDB, and may grow as large as the browser lets a site's data grow. A change shows once it's on disk, or together with the warning that it isn't. That warning and its download stay at the foot of the window, over any panel or form, until a save succeeds. So do the warnings that storage can't be opened or read.
 
 - While the register is being opened, the page shows no film and takes no change. If the browser won't open its storage, the page says so, shows the sample, and saves nothing until it's reloaded.
-- If the browser's storage is cleared, an open tab keeps its film, with the warning and the download unless it's the untouched sample. Its next change saves the whole film again. If another tab saves first, it can only download. A tab looks for a clearing twice a second, so one that the browser has put to sleep can miss it, and then takes in whatever another tab saves.
+- If the browser's storage is cleared, an open tab keeps its film, with the warning and the download unless it's the untouched sample. Its next change saves the whole film again. If another tab saves first, it can only download. A tab looks for a clearing twice a second. One that the browser keeps asleep until another tab has saved misses the clearing, and takes in what was saved.
 - A register that an earlier page kept in localStorage opens as it was, and moves at the first change. That old copy is then removed, and is never read again even if it comes back. So reload any tab that still has the earlier page. An earlier page can't read a register whose version numbers skip, or that has a correction, either.
 - A register that an earlier page saved from a bad backup, with `hbr_010` or a missing artist, opens as it was. It keeps its wrong answers, and its own backups are refused until they're mended by hand.
 - If what was saved can't be read, the page offers it as a download until the first change is saved, even one to the sample, and it doesn't block saves. Neither Undo nor a new tab brings that offer back.
@@ -79,7 +79,7 @@ An old row can still overrule a later review of yours in two ways, and the page 
 - Jobs, comparisons and sheets, including one that's waiting, then go by the corrected version. A number that's given up is free for another delivery, so a sheet that still has it logs a new version.
 - The history gets the correction, with what the version was and what it became, and then any change of status. Its earlier entries keep the number and frames that they had.
 - It's one step for Undo. Saving with nothing changed records nothing.
-- It's refused if another tab has corrected the version since the form was opened, even if that number now belongs to one just like it. So it is if another tab has undone the version's delivery or correction. A review there doesn't stop it, and is kept.
+- It's refused if another tab has corrected the version since the form was opened, even if that number now belongs to one just like it. It's also refused if another tab has undone the version's delivery or correction. A review there doesn't stop it, and is kept.
 
 ### Other limits
 
