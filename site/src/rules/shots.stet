@@ -168,6 +168,7 @@ pub fn history_behind(number: Int, history: [Entry]) -> [Entry] {
     :corrected(was, _, now, _) => was == number or now == number
     else => false
   }) else return []
+
   history[..last + 1]
 }
 
