@@ -2,7 +2,7 @@ import json
 import test_tabs { BrowserTab, css, open_tab, wait }
 import ./rules/register { Register }
 import ./rules/sample
-import ./screens/helpers { FakeDisk, is_in_sight, save_elsewhere, saved, warnings }
+import ./helpers { FakeDisk, is_in_sight, save_elsewhere, saved, warnings }
 import ./state/disk { Disk }
 
 with test_tabs

@@ -1,5 +1,5 @@
 import test_tabs { BrowserTab, css, open_tab }
-import ./screens/helpers { FakeDisk, saved, tally }
+import ./helpers { FakeDisk, saved, tally }
 import ./state/disk { Disk }
 
 with test_tabs

@@ -1,5 +1,5 @@
 import test_tabs { BrowserTab, css, open_tab }
-import ./screens/helpers { choose, is_in_sight, restore, save_elsewhere, saved, start_film, tally }
+import ./helpers { choose, is_in_sight, restore, save_elsewhere, saved, start_film, tally }
 
 with test_tabs
 

@@ -2,7 +2,7 @@ import json
 import test_tabs { BrowserTab, css, open_tab }
 import ../rules/helpers as rule_helpers { day }
 import ../rules/sample
-import ../screens/helpers { FakeDisk, choose, correct, history, restore, start_film, tally }
+import ../helpers { FakeDisk, choose, correct, history, restore, start_film, tally }
 import ../state/disk { Disk }
 
 with test_tabs

@@ -2,7 +2,7 @@ import json
 import test_tabs { BrowserTab, css, open_tab }
 import ../rules/register { Register }
 import ../rules/sample { week_14 }
-import ../screens/helpers { FakeDisk, choose, correct, history, restore, start_film, tally }
+import ../helpers { FakeDisk, choose, correct, history, restore, start_film, tally }
 import ../state/disk { Disk }
 
 with test_tabs

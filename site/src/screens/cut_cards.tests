@@ -1,5 +1,5 @@
 import test_tabs { css, open_tab }
-import ./helpers { history, tally }
+import ../helpers { history, tally }
 
 with test_tabs
 

@@ -1,5 +1,5 @@
 import test_tabs { css, open_tab }
-import ./helpers { tally }
+import ../helpers { tally }
 
 with test_tabs
 

@@ -1,5 +1,5 @@
 import test_tabs { BrowserTab, css, open_tab }
-import ../screens/helpers { history, verdict }
+import ../helpers { history, verdict }
 
 with test_tabs
 

@@ -1,7 +1,7 @@
 import json
 import test_tabs { css, open_tab }
 import ../rules/sample
-import ../screens/helpers { history, save_elsewhere, verdict }
+import ../helpers { history, save_elsewhere, verdict }
 
 with test_tabs
 

@@ -2,7 +2,7 @@ import json
 import test_tabs { BrowserTab, css, open_tab }
 import ../rules/register { Refusal }
 import ../rules/sample
-import ../screens/helpers { correct, history, saved, tally, verdict }
+import ../helpers { correct, history, saved, tally, verdict }
 
 with test_tabs
 

@@ -4,7 +4,7 @@ import test_tabs { BrowserTab, css, open_tab, wait }
 import ../rules/cut_list
 import ../rules/frames { Span }
 import ../rules/cuts { Clip }
-import ../screens/helpers { FakeDisk, choose, restore, save_elsewhere, start_film, tally, warnings }
+import ../helpers { FakeDisk, choose, restore, save_elsewhere, start_film, tally, warnings }
 
 with test_tabs
 

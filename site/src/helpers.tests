@@ -1,6 +1,6 @@
 // Steps and questions that the page tests share.
 import test_tabs { BrowserTab, css }
-import ../state/disk { Disk, Saved }
+import ./state/disk { Disk, Saved }
 
 // Returns the counts along the top of a screen, from left to right.
 pub fn tally(tab: BrowserTab) -> Text { tab.texts(css(".tally dd")).join(" ") }
