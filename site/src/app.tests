@@ -59,12 +59,16 @@ test "no dialog changes something that another tab has changed since it opened" 
   expect tab.screen().contains("changed in another tab")
 }
 
-// `typed` has a label and a text for each field that's filled in.
+type Outcome = saved | refused_in_a_toast | refused_in_the_form
+
+// `typed` has a label and a text for each field that's filled in. `outcome` is what becomes of the
+// answer if another tab has reviewed a version meanwhile.
 data Form {
   address: Text,
   openers: List<Text>,
   typed: List<(Text, Text)> = [],
   answer: Text = "Save",
+  outcome: Outcome = :saved,
 }
 
 const name: List<(Text, Text)> = [("Name", "Zoe")]
@@ -82,15 +86,40 @@ const forms: List<Form> = [
   Form { address: "/?shot=STM_050", openers: ["Correct v002"], typed: [("First frame", "999")] },
   Form { address: "/artists", openers: ["Add an artist"], typed: name },
   Form { address: "/artists", openers: ["Rename Tomas Berg"], typed: name },
-  Form { address: "/artists", openers: ["Remove Tomas Berg"], answer: "Remove" },
+  Form {
+    address: "/artists",
+    openers: ["Remove Tomas Berg"],
+    answer: "Remove",
+    outcome: :refused_in_a_toast,
+  },
   Form { address: "/cuts", openers: ["Add a cut"], typed: name },
   Form { address: "/cuts", openers: ["Rename Feature"], typed: name },
-  Form { address: "/cuts", openers: ["Retire Feature"], answer: "Retire it" },
+  Form {
+    address: "/cuts",
+    openers: ["Retire Feature"],
+    answer: "Retire it",
+    outcome: :refused_in_a_toast,
+  },
   Form { address: "/cuts", openers: [menu, "Rename this film"], typed: name },
-  Form { address: "/cuts", openers: [menu, "Start a new film"], typed: name },
-  Form { address: "/", openers: ["Start your own"], typed: name },
-  Form { address: "/cuts", openers: [menu, "Load the sample film"], answer: "Replace" },
-  Form { address: "/cuts", openers: [menu, "Restore a backup"], answer: "Replace" },
+  Form {
+    address: "/cuts",
+    openers: [menu, "Start a new film"],
+    typed: name,
+    outcome: :refused_in_the_form,
+  },
+  Form { address: "/", openers: ["Start your own"], typed: name, outcome: :refused_in_the_form },
+  Form {
+    address: "/cuts",
+    openers: [menu, "Load the sample film"],
+    answer: "Replace",
+    outcome: :refused_in_a_toast,
+  },
+  Form {
+    address: "/cuts",
+    openers: [menu, "Restore a backup"],
+    answer: "Replace",
+    outcome: :refused_in_a_toast,
+  },
 ]
 
 test "every form keeps a review that another tab makes while it's open, or is refused" {
@@ -110,6 +139,10 @@ test "every form keeps a review that another tab makes while it's open, or is re
 
   tab.click(form.answer)
   expect (saved(tab) == theirs) == tab.screen().contains("changed in another tab")
+  expect (saved(tab) != theirs) == (form.outcome == :saved)
+  refusal = register.Refusal.outdated.message
+  expect tab.texts(css(".toast span")).has(refusal) == (form.outcome == :refused_in_a_toast)
+  expect tab.texts(css("form .alert")).has(refusal) == (form.outcome == :refused_in_the_form)
   expect register.from_json(saved(tab) else "")?.shots.get("STM_050")?.version(2)?.review
     == :approved
 }

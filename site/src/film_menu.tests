@@ -20,6 +20,21 @@ test "a new film is empty on every screen, and its first list adds its shots" {
   expect tab.texts(css(".total")) == ["2 jobs, 59 frames to make"]
 }
 
+test "a new film's name is trimmed, and Undo brings the old film back" {
+  set_time_limit(2m)
+  tab = open_tab("/cuts")
+  start_film(tab, "  Night Ferry  ")
+  expect register.from_json(saved(tab) else "")?.title == "Night Ferry"
+  expect tab.texts(css("article h2")) == ["Feature"]
+  tab.click("Shots")
+  tab.click("Undo")
+  expect tally(tab) == "10 1 1 1 1" and not tab.is_disabled("Redo")
+  tab.click("STM_050")
+  tab.click("Approve v002")
+  tab.click("Close")
+  expect tab.is_disabled("Redo")
+}
+
 test "a backup brings a film back" {
   tab = open_tab("/")
   choose(tab, "Download a backup")

@@ -30,6 +30,23 @@ test "a header finds its columns in any order, among others" {
   expect read_list(text) == Reading { clips: [clip("HBR_010", 1009, 1056)] }
 }
 
+test "above a header each line has its own separator, and below it every line has the header's" {
+  text =
+    "HBR_010 1009 1104\nHBR_020,1009,1056\nHBR_030;1009;1044\nOut\tIn\tShot\n1070\t1009\tHBR_040"
+  reading = read_list(text)
+  expect reading.problems == [] and reading.clips.size == 4 and cuts.length(reading.clips) == 242
+  expect problems_in("{text}\nSTM_010,1009,1128") == ["6: A shot code is missing."]
+}
+
+test "a header, or a line with none above it, can have quoted cells unless tabs separate them" {
+  all_quoted = "\"Shot\",\"In\",\"Out\"\n\"HBR_020\",\"1009\",\"1056\""
+  text =
+    each(all_quoted, `"HBR_020";"1009";"1056"`, "Shot\tIn\tOut\n\"HBR_020\"\t\"1009\"\t\"1056\"")
+  expect read_list(text) == Reading { clips: [clip("HBR_020", 1009, 1056)] }
+  expect problems_in(all_quoted.replace(",", "\t"))
+    == [`1: “"Shot"” isn't a shot code.`, `2: “"HBR_020"” isn't a shot code.`]
+}
+
 test "each bad line is reported by its number" {
   expect problems_in("A 1 2\n\nB 20 10\nC 1\nD 1O 20\nE! 1 2\nF -5 10\nG 1 100000000\n#REF! 1 2")
     == [

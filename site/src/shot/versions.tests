@@ -147,6 +147,31 @@ test "a bad correction is refused in its form, and one that changes nothing reco
   expect tab.is_disabled("Undo") and saved(tab) is none
 }
 
+test "both forms give one problem at a time: the number, the frames, then a number that's taken" {
+  set_time_limit(2m)
+  (opener, accept, versions): (Text, Text, List<Text>) = each(
+    ("Log a delivery", "Log it", ["v007", "v002", "v001"]),
+    ("Correct v001", "Save", ["v007", "v002"]),
+  )
+  tab = open_tab("/?shot=HBR_010")
+  tab.click(opener)
+  for (number, first, last, problem) in [
+    ("x", "1112", "1001", "Give a version number from 0 to 9999."),
+    ("2", "1112", "1001", "Give a first frame and a last frame, in that order."),
+    ("2", "1001", "1112", "This shot already has a version with that number."),
+  ] {
+    tab.type("Version number", number)
+    tab.type("First frame", first)
+    tab.type("Last frame", last)
+    tab.click(accept)
+    expect tab.texts(css("form .alert")) == [problem]
+  }
+
+  tab.type("Version number", "v7")
+  tab.click(accept)
+  expect tab.count(css("dialog form")) == 0 and tab.texts(css(".versions strong")) == versions
+}
+
 test "a frame that isn't one is never saved as the frame that was there before" {
   tab = open_tab("/?shot=HBR_020")
   correct(tab, "v001", "2", "1001", each("106x", "-5", "100000000"))

@@ -79,6 +79,25 @@ test "3 MB of text that can't be read is offered as a download, and doesn't bloc
   expect tab.texts(css("h1")) == ["Night Train"] and warnings(tab) == []
 }
 
+test "one save ends the warnings of both an unreadable register and a failed save" {
+  set_time_limit(2m)
+  tab = open_tab("/cuts")
+  save_elsewhere(tab, "damaged")
+  tab.reload()
+  tab.set_storage_full(true)
+  tab.click("Reactivate Teaser")
+  expect warnings(tab).size == 2
+  expect tab.is_visible("Download what was saved") and tab.is_visible("Download them now")
+  tab.set_storage_full(false)
+  tab.click("Rename Teaser")
+  tab.type("Name", "Promo")
+  tab.click("Save")
+  expect warnings(tab) == []
+  tab.reload()
+  expect tab.texts(css("article h2")) == ["Feature", "Trailer", "Promo"]
+  expect tab.texts(css(".status")) == ["Active", "Active", "Active"]
+}
+
 // Returns the sample with Week 14 applied.
 fn week_14_applied() -> Text {
   var recut = sample.film()
