@@ -1,11 +1,9 @@
 // Reads a pasted cut list. A line that was skipped would look like a dropped shot, so every line
 // that isn't blank, a comment, the header or part of a note has to give a clip or a problem. A
 // delivery sheet's lines are read here too, and sheet.stet takes its other columns from them.
-import csv
-import unicode
 import ./cuts { Clip }
 import ./frames { Frame }
-import ./quoting
+import ./quoting { ClipColumns, Separator }
 import ./shots
 
 pub data Problem { key line: Size, message: Text }
@@ -14,13 +12,6 @@ pub data Reading { clips: List<Clip> = [], problems: List<Problem> = [] }
 pub data Unreadable { message: Text }
 
 const misplaced_mark = Unreadable { message: "A quotation mark is out of place." }
-
-table Separator | mark: Ascii? {
-  tab           | '\t'
-  semicolon     | ';'
-  comma         | ','
-  spaces        | none
-}
 
 pub type Kind = cut_list | sheet
 
@@ -50,32 +41,15 @@ table column_named(heading: Str) -> Column? {
 }
 
 // A column that the page has no use for is none.
-pub type Header { kind: Kind, separator: Separator, columns: List<Column?> }
-
-fn separator_in(line: Str) -> Separator {
-  if line.trim().has('\t') { return :tab }
-  if line.has(';') { :semicolon } else if line.has(',') { :comma } else { :spaces }
+pub type Header {
+  kind: Kind,
+  separator: Separator,
+  columns: List<Column?>,
+  clip_columns: ClipColumns,
 }
 
 fn cells_of(line: Str, separator: Separator) -> List<Text> {
-  tidied(match separator {
-    :tab => line.split('\t').list().map(it => Text(it))
-    :spaces => line.words().list().map(it => Text(it))
-    :semicolon => csv_cells(line, ';')
-    :comma => csv_cells(line, ',')
-  })
-}
-
-fn tidied(cells: [Text]) -> List<Text> {
-  var trimmed = cells.map(it => Text(unicode.trim(it)))
-  while trimmed.last() == "" { _ = trimmed.pop() }
-
-  trimmed
-}
-
-fn csv_cells(line: Str, separator: csv.Separator) -> List<Text> {
-  rows = csv.rows(line, separator) catch _ { fail misplaced_mark }
-  rows.first() else []
+  quoting.split_line(line, separator) else fail misplaced_mark
 }
 
 fn column_headed(typed: Str) -> Column? { column_named(typed.lower_ascii().replace("_", " ")) }
@@ -105,7 +79,7 @@ fn spaced_headings(line: Str) -> List<Text> {
 
 // Returns none if the line doesn't name the columns that a row needs.
 fn read_header(line: Str, kind: Kind) -> Header? {
-  separator = separator_in(line)
+  separator = quoting.separator_in(line)
   headings = if separator == :spaces { spaced_headings(line) } else { cells_of(line, separator) }
   columns = headings.map(it => kind.column_for(it))
   if Column.all.any(it => it.is_required and kind.reads(it) and not columns.has(it)) { return none }
@@ -115,7 +89,13 @@ fn read_header(line: Str, kind: Kind) -> Header? {
     }
   }
 
-  Header { kind, separator, columns }
+  clip_columns = ClipColumns {
+    code: try columns.find(:code),
+    first: try columns.find(:first),
+    last: try columns.find(:last),
+  }
+
+  Header { kind, separator, columns, clip_columns }
 }
 
 // The clip has what was typed in this cell. A count can be left blank, and includes both ends.
@@ -175,71 +155,9 @@ pub fn Header.cell(self, cells: [Text], column: Column) -> Text {
   cells.get(position) else ""
 }
 
-// Returns how many of these lines the first row takes, and its cells, which are none if a quotation
-// mark is out of place.
-fn Header.first_row(self, lines: [Text]) -> (Size, List<Text>?) {
-  mark = @separator.mark else return (1, cells_of(lines[0], :spaces))
-  loose = quoting.loose_row(lines, mark)
-  if @separator == :tab { return (loose.line_count, tidied(loose.cells)) }
-
-  // Only a line break in a cell that also has a separator is in doubt.
-  row = quoting.csv_row(lines, mark) else return (loose.line_count, none)
-  if row.line_count > loose.line_count and @hides_a_row(lines[..row.line_count], row.cells, mark) {
-    return (loose.line_count, none)
-  }
-
-  (row.line_count, tidied(row.cells))
-}
-
-// Two stray quotation marks would make a note of the rows between them.
-fn Header.hides_a_row(self, lines: [Text], cells: [Text], mark: Ascii) -> Bool {
-  inner_lines = cells.flat_map(it => it.split('\n').list()[1..].map(line => Text(line)))
-  if inner_lines.any(line => loose_rows([line], mark).any(it => @is_like_a_row(it))) { return true }
-
-  // A note can come before some of its row's cells, which are then on the line that it ends on.
-  // That line is no second row if its shot is kept, and the two lines have too little for two rows.
-  rows = loose_rows(lines, mark)
-  kept = tidied(cells)
-  for index, own in rows {
-    if not @is_like_a_row(own) { continue }
-    if not kept.has(@cell(own, :code)) { return true }
-    if index > 0 and @could_be_two_rows(rows[0], own) { return true }
-  }
-
-  false
-}
-
-// The cells after a note's closing mark are shifted to the left, so one may look like a frame by
-// chance. They only count as a row if they reach the other frame's column too.
-fn Header.could_be_two_rows(self, opening: [Text], later: [Text]) -> Bool {
-  reaches_both = [Column.first, Column.last].all(it => @columns.first_items(later.size).has(it))
-  reaches_both and (@is_like_a_row(opening) or @frames_in(opening) + @frames_in(later) > 2)
-}
-
-// Returns the rows that these lines make if no cell holds a separator.
-fn loose_rows(lines: [Text], mark: Ascii) -> List<List<Text>> {
-  var rows = List<List<Text>>(), start = 0
-  while start < lines.size {
-    row = quoting.loose_row(lines[start..], mark)
-    rows.push(tidied(row.cells))
-    start += row.line_count
-  }
-
-  rows
-}
-
-// One frame is enough, since the other may be mistyped.
-fn Header.is_like_a_row(self, cells: [Text]) -> Bool {
-  shots.read_code(@cell(cells, :code)) is not none and @frames_in(cells) > 0
-}
-
-fn Header.frames_in(self, cells: [Text]) -> Int {
-  [Column.first, Column.last].count(it => @cell(cells, it).to_int() is not none)
-}
-
 // Reads "HBR_010 1009 1056" or "HBR_010 1009-1056", either of which may end with a count.
 fn read_plain_clip(line: Str) -> Clip {
-  separator = separator_in(line)
+  separator = quoting.separator_in(line)
   var cells = cells_of(line.trim().replace("–", "-"), separator)
 
   // A tab at the start is only an indent if what follows can't be a frame.
@@ -327,7 +245,7 @@ pub fn read_rows<T: Owned>(
       if is_comment(line) {
         if header is some(known) { known.check_comment() }
       } else if header is some(known) {
-        (line_count, cells) = known.first_row(lines[index..])
+        (line_count, cells) = quoting.split_row(lines[index..], known.separator, known.clip_columns)
         start = index + line_count
         found.push(read_row(known, cells else fail misplaced_mark, index + 1))
       } else if read_header(line, kind) is some(first) {

@@ -1,3 +1,4 @@
+import csv
 import ./helpers { clip }
 
 fn problems_in(text: Str) -> List<Text> {

@@ -12,13 +12,15 @@ test "a row between commas has the cells that the CSV library finds, or none if 
     :line_break => "\n"
   })
 
-  text = "a,{pieces.join("")}"
+  text = "{each("a,", ",", `"`)}{pieces.join("")}"
   var reader = csv.reader(text, ',')
   expected: List<Text>? = if reader.next() catch _ { false } { reader.row } else { none }
-  expect csv_row(pieces_of(text, '\n'), ',')?.cells == expected
+  expect split_outside_quotes(pieces_of(text, '\n'), ',')?.cells == expected
 }
 
 test "between tabs, only a cell that's wholly in quotation marks, and has no tab, loses them" {
-  expect loose_row(["12\" rope\t\"hero\" gull\t\"a\tb\"\t\"\"\"b\"\"", "c\"\t", "next"], '\t')
-    == QuotedRow { line_count: 2, cells: [`12" rope`, `"hero" gull`, `"a`, `b"`, "\"b\"\nc", ""] }
+  expect split_at_every_separator(
+    ["12\" rope\t\"hero\" gull\t\"a\tb\"\t\"\"\"b\"\"", "c\"\t", "next"],
+    '\t',
+  ) == Split { line_count: 2, cells: [`12" rope`, `"hero" gull`, `"a`, `b"`, "\"b\"\nc", ""] }
 }
