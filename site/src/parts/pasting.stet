@@ -3,7 +3,7 @@ import icons { Icon }
 import uploads
 import extra/code_view { CodeField, Mark }
 import widgets/toasts
-import ../rules/cut_list { Problem }
+import ../rules/row_reader { Problem }
 
 const problems_shown = 20
 
@@ -19,7 +19,7 @@ pub fn text_of(file: File) -> Text? {
 
 // Marks each line that has a problem.
 pub view PasteField(edit text: Text, label: Str, problems: [Problem]) {
-  live lines = cut_list.lines_of(@text)
+  live lines = row_reader.lines_of(@text)
   live marks = problems.map(it => Mark { line: it.line, start: 0, end: @lines[it.line - 1].size })
 
   <CodeField

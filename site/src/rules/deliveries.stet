@@ -1,8 +1,8 @@
 // What the rows of a delivery sheet do to a shot.
 import time { Date }
 import unicode
-import ./cut_list { Problem }
 import ./frames { Span }
+import ./row_reader { Problem }
 import ./sheet { Row, Sheet }
 import ./shots { Brief, Shot, Version, usual_handles, version_name, versions_of }
 

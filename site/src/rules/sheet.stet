@@ -1,6 +1,6 @@
 // Reads the effects house's delivery sheet, which has a row for each version of a shot.
-import ./cut_list { Header, Problem, Unreadable, not_a }
 import ./frames { Span }
+import ./row_reader { Header, Problem, Unreadable, not_a }
 import ./shots { Review, VersionNumber, version_name }
 
 // `line` is the line of the box on which the row begins.
@@ -65,7 +65,7 @@ fn Sheet.add(edit self, code: Str, take row: Row) -> Size? {
 }
 
 pub fn read_sheet(text: Str) -> Reading {
-  (rows, unreadable) = cut_list.read_rows(text, :sheet, read_row, _ => fail Unreadable {
+  (rows, unreadable) = row_reader.read_rows(text, :sheet, read_row, _ => fail Unreadable {
     message: "A sheet needs a header above its rows, such as Shot, Version, In, Out.",
   })
 

@@ -1,3 +1,4 @@
+import ./cut_list
 import ./helpers { Small, between, clip }
 
 fn problems_in(text: Str) -> List<Text> {
