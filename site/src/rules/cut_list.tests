@@ -1,11 +1,7 @@
 import ./frames
-import ./helpers { clip }
+import ./helpers { DrawnClip, clip, in_order, list_problems }
 import ./quoting { Separator }
 import ./row_reader { lines_of }
-
-fn problems_in(text: Str) -> List<Text> {
-  read_list(text).problems.map(it => "{it.line}: {it.message}")
-}
 
 test "a clip can be written in any of the usual ways" {
   line = each(
@@ -38,7 +34,7 @@ test "above a header each line has its own separator, and below it every line ha
     "HBR_010 1009 1104\nHBR_020,1009,1056\nHBR_030;1009;1044\nOut\tIn\tShot\n1070\t1009\tHBR_040"
   reading = read_list(text)
   expect reading.problems == [] and reading.clips.size == 4 and cuts.length(reading.clips) == 242
-  expect problems_in("{text}\nSTM_010,1009,1128") == ["6: A shot code is missing."]
+  expect list_problems("{text}\nSTM_010,1009,1128") == ["6: A shot code is missing."]
 }
 
 test "a header, or a line with none above it, can have quoted cells unless tabs separate them" {
@@ -46,12 +42,12 @@ test "a header, or a line with none above it, can have quoted cells unless tabs 
   text =
     each(all_quoted, `"HBR_020";"1009";"1056"`, "Shot\tIn\tOut\n\"HBR_020\"\t\"1009\"\t\"1056\"")
   expect read_list(text) == Reading { clips: [clip("HBR_020", 1009, 1056)] }
-  expect problems_in(all_quoted.replace(",", "\t"))
+  expect list_problems(all_quoted.replace(",", "\t"))
     == [`1: “"Shot"” isn't a shot code.`, `2: “"HBR_020"” isn't a shot code.`]
 }
 
 test "each bad line is reported by its number" {
-  expect problems_in("A 1 2\n\nB 20 10\nC 1\nD 1O 20\nE! 1 2\nF -5 10\nG 1 100000000\n#REF! 1 2")
+  expect list_problems("A 1 2\n\nB 20 10\nC 1\nD 1O 20\nE! 1 2\nF -5 10\nG 1 100000000\n#REF! 1 2")
     == [
       "3: The last frame, 10, comes before the first, 20.",
       "4: Expected a shot, its first frame and its last frame.",
@@ -64,17 +60,18 @@ test "each bad line is reported by its number" {
 }
 
 test "a count that leaves out the last frame is caught" {
-  expect problems_in("A 1001 1049 48")
+  expect list_problems("A 1001 1049 48")
     == ["1: 1001–1049 is 49 frames, not 48. Both the first frame and the last are counted."]
 }
 
 test "nothing doubtful is guessed at" {
   expect read_list("A 1,001 1,048").clips.is_empty()
-  expect problems_in("shot,in,out\nA,1,001,1,048")
+  expect list_problems("shot,in,out\nA,1,001,1,048")
     == ["2: There are more cells here than in the header."]
-  expect problems_in("shot,in,out\nA,,5\n\"B,1,2")
+  expect list_problems("shot,in,out\nA,,5\n\"B,1,2")
     == ["2: A frame number is missing.", "3: A quotation mark is out of place."]
-  expect problems_in("shot,in,cut in,out") == ["1: More than one column could be the first frame."]
+  expect list_problems("shot,in,cut in,out")
+    == ["1: More than one column could be the first frame."]
 }
 
 test "a list that the page writes reads back the same" (listed: [(u8, frames.Span)]) {
@@ -83,12 +80,12 @@ test "a list that the page writes reads back the same" (listed: [(u8, frames.Spa
 }
 
 test "a line inside a quoted cell belongs to the row before it" {
-  expect problems_in("Notes,Shot,In,Out,Frames\n9,\"\n9\"") == ["2: A frame number is missing."]
+  expect list_problems("Notes,Shot,In,Out,Frames\n9,\"\n9\"") == ["2: A frame number is missing."]
 }
 
 test "only the first header is passed over" {
   expect read_list("9,Shot,In,Out") == Reading {}
-  expect problems_in("9,Shot,In,Out\n9,Shot,In,Out") == ["2: “In” isn't a frame number."]
+  expect list_problems("9,Shot,In,Out\n9,Shot,In,Out") == ["2: “In” isn't a frame number."]
 }
 
 test "a wrong count is caught under each heading that it can have" {
@@ -96,7 +93,7 @@ test "a wrong count is caught under each heading that it can have" {
     each("Frames", "Frame Count", "frame_count", "Count", "Duration", "Cut Duration", "Length")
   text = "Shot,{heading},In,Out\nA,48,1001,1049\nB,49,1001,1049\nC,50,1001,1049\nD,,1,2\nE,two,1,2"
   expect read_list(text).clips == [clip("B", 1001, 1049), clip("D", 1, 2)]
-  expect problems_in(text) == [
+  expect list_problems(text) == [
     "2: 1001–1049 is 49 frames, not 48. Both the first frame and the last are counted.",
     "4: 1001–1049 is 49 frames, not 50.",
     "6: “two” isn't a frame count.",
@@ -114,15 +111,6 @@ test "each heading for a shot, a first frame or a last frame is known" {
   expect read_list("{last};{first};{code}\n9;5;A") == Reading { clips: [clip("A", 5, 9)] }
 }
 
-// `miscount` is added to the line's true count.
-data Row { number: u8, range: frames.Span, miscount: Miscount }
-type Miscount = Int where -1 <= it <= 1
-
-// The cells are given as shot, first, last, count and notes, and are sorted by `places`.
-fn in_order(cells: [Text], places: [u8; 5]) -> List<Text> {
-  List.filled_by(cells.size, it => it).sorted_by(it => places[it]).map(it => cells[it])
-}
-
 fn laid_out(cells: [Text], places: [u8; 5], separator: Separator) -> Text {
   between = match separator {
     :tab => "\t"
@@ -135,7 +123,7 @@ fn laid_out(cells: [Text], places: [u8; 5], separator: Separator) -> Text {
 }
 
 test "a list in any layout gives each line's clip, or a problem if its count is wrong" (
-  rows: [Row],
+  rows: [DrawnClip],
   separator: Separator,
   order: [u8; 5]?,
   ends_as_windows_does: Bool,
@@ -146,18 +134,13 @@ test "a list in any layout gives each line's clip, or a problem if its count is 
   }
 
   for row in rows {
-    (first, last) = (row.range.first, row.range.last)
-    cells: List<Text> = ["s_{row.number}", "{first}", "{last}", "{last - first + 1 + row.miscount}"]
+    cells = row.cells()
     lines.push(match order {
       some(places) => laid_out(cells + ["7"], places, separator)
       none => laid_out(cells, [0, 1, 2, 3, 4], separator)
     })
 
-    if row.miscount == 0 {
-      clips.push(Clip { code: "S_{row.number}", frames: row.range })
-    } else {
-      wrong.push(lines.size)
-    }
+    if row.miscount == 0 { clips.push(row.clip()) } else { wrong.push(lines.size) }
   }
 
   reading = read_list(lines.join(if ends_as_windows_does { "\r\n" } else { "\n" }))
@@ -168,13 +151,13 @@ test "a list in any layout gives each line's clip, or a problem if its count is 
 test "a heading of two words is one column, even where spaces separate the cells" {
   expect read_list("Shot  First Frame  Last Frame  Frames\nA 9 56 48").clips == [clip("A", 9, 56)]
   expect read_list("Shot Cut In Cut Out\nA 1009 1056").clips == [clip("A", 1009, 1056)]
-  expect problems_in("Shot In Out Frame Count\nA 1001 1049 48")
+  expect list_problems("Shot In Out Frame Count\nA 1001 1049 48")
     == ["2: 1001–1049 is 49 frames, not 48. Both the first frame and the last are counted."]
 }
 
 test "a cell that's blank or stray doesn't move the others into the wrong columns" {
   text = each("Shot Reel In Out Frames\nA      1  48  48", "\t1\t48\t48", "A - 1 48 48")
-  expect read_list(text).clips.is_empty() and problems_in(text).size == 1
+  expect read_list(text).clips.is_empty() and list_problems(text).size == 1
 }
 
 const headings: List<List<Text>> = [
@@ -232,7 +215,7 @@ test "an unquoted 1,009 between commas is two cells" {
 
 test "a row that looks like a comment is refused, if the page ignores the first column" {
   text = "Take,Shot,In,Out\n# 3,HBR_020,1009,1056\n1,HBR_010,1009,1104"
-  expect problems_in(text)
+  expect list_problems(text)
     == ["2: This could be a row or a comment. Remove the “#”, or the whole line."]
   expect read_list(text.replace("# 3", "3"))
     == Reading { clips: [clip("HBR_020", 1009, 1056), clip("HBR_010", 1009, 1104)] }
@@ -273,13 +256,13 @@ test "a quoted note can have line breaks, and later lines keep their numbers" {
     """
   expect read_list(text.replace(",", separator))
     == Reading { clips: [clip("HBR_010", 1009, 1104), clip("HBR_020", 1009, 1056)] }
-  expect problems_in("{text}\nHBR_030,ok,1009,10x4".replace(",", separator))
+  expect list_problems("{text}\nHBR_030,ok,1009,10x4".replace(",", separator))
     == ["6: “10x4” isn't a frame number."]
 }
 
 test "two stray quotation marks don't make a note of the row between them" {
   text = "Shot,In,Out,Note\nHBR_010,1009,1104,\"wide gap\nHBR_020,1009,1056,rope 12\""
-  expect problems_in(text)
+  expect list_problems(text)
     == ["2: A quotation mark is out of place.", "3: A quotation mark is out of place."]
   expect read_list(text.replace(",", "\t"))
     == Reading { clips: [clip("HBR_010", 1009, 1104), clip("HBR_020", 1009, 1056)] }
@@ -302,7 +285,7 @@ fn quoted(parts: [NotePart], between: Str) -> Text {
 }
 
 test "a spreadsheet's rows are read whatever their notes hold, and keep their line numbers" (
-  rows: [(Row, List<NotePart>)],
+  rows: [(DrawnClip, List<NotePart>)],
   places: [u8; 5],
   is_all_quoted: Bool,
 ) {
@@ -310,19 +293,9 @@ test "a spreadsheet's rows are read whatever their notes hold, and keep their li
   var text = in_order(["Shot", "In", "Out", "Frames", "Notes"], places).join(between)
   var clips = List<Clip>(), wrong = List<Size>()
   for (row, note) in rows {
-    (first, last) = (row.range.first, row.range.last)
-    if row.miscount == 0 {
-      clips.push(Clip { code: "S_{row.number}", frames: row.range })
-    } else {
-      wrong.push(text.lines().size + 1)
-    }
+    if row.miscount == 0 { clips.push(row.clip()) } else { wrong.push(text.lines().size + 1) }
 
-    var cells: List<Text> = [
-      "S_{row.number}",
-      "{first}",
-      "{last}",
-      "{last - first + 1 + row.miscount}",
-    ]
+    var cells = row.cells()
     if is_all_quoted { cells = cells.map(it => "\"{it}\"") }
     cells.push(quoted(note, between))
     text.add("\n{in_order(cells, places).join(between)}")
@@ -373,7 +346,7 @@ test "a note is read in any column, even where its last line has cells that coul
 test "a note can hold a comma or a semicolon that separates the cells, but not a tab" {
   text = "Note,Shot,In,Out\n\"add smoke, fire\ngull\",A,5,9"
   expect read_list(text.replace(",", each(",", ";"))) == Reading { clips: [clip("A", 5, 9)] }
-  expect problems_in(text.replace(",", "\t")) == ["2: A frame number is missing."]
+  expect list_problems(text.replace(",", "\t")) == ["2: A frame number is missing."]
 }
 
 test "a quoted cell that would swallow a row has each of its lines judged alone" {
@@ -385,20 +358,20 @@ test "a quoted cell that would swallow a row has each of its lines judged alone"
     "Note,Shot,In,Out\n\"wide,A,5,9\nrope 12\",\"A\",1,2",
     "Reel,Note,Shot,In,Out\n1,\"wide,A,5,9\nrope 12\",B,5,9",
   )
-  expect problems_in(text)
+  expect list_problems(text)
     == ["2: A quotation mark is out of place.", "3: A quotation mark is out of place."]
 }
 
 test "the lines of a cell that never closes are judged alone" {
   text = "Shot,In,Out,Note\nA,5,9,\"wide\n\n# a comment\nB,5,9,ok\nsmoke"
-  expect problems_in(text)
+  expect list_problems(text)
     == ["2: A quotation mark is out of place.", "6: A frame number is missing."]
   expect read_list(text.replace(",", "\t")).clips == [clip("A", 5, 9), clip("B", 5, 9)]
 }
 
 test "a quoted cell ends with its line where there's no header, or spaces separate the cells" {
-  expect problems_in("A,5,9,\"\n\"").size == 2
-  expect problems_in("Shot In Out Note\nA 5 9 \"add\nsmoke\"")
+  expect list_problems("A,5,9,\"\n\"").size == 2
+  expect list_problems("Shot In Out Note\nA 5 9 \"add\nsmoke\"")
     == ["3: “smoke\"” isn't a shot code."]
 }
 
@@ -428,7 +401,7 @@ test "stray quotation marks don't hide a row that has one mistyped frame" (
 
 test "a line of a note is taken for a row if it has a shot code and a frame, and not with less" {
   text = "Shot,In,Out,Note\nA,5,9,\"add\nLINE\nthanks\""
-  expect problems_in(text.replace("LINE", "smoke, 2, please"))[1]
+  expect list_problems(text.replace("LINE", "smoke, 2, please"))[1]
     == "3: “please” isn't a frame number."
   expect read_list(text.replace("LINE", each("B,5x,9x", "B 2,5,9")))
     == Reading { clips: [clip("A", 5, 9)] }
@@ -436,12 +409,12 @@ test "a line of a note is taken for a row if it has a shot code and a frame, and
 
 test "the spare columns after a note are taken for a row only if the note has a separator" {
   text = "Take,Shot,In,Out,Note,X,Y,Z\n1,A,5,9,\"wide\n2\",B,5,9x"
-  expect problems_in(text.replace("wide", "wide,gap")).size == 2
+  expect list_problems(text.replace("wide", "wide,gap")).size == 2
   expect read_list(text) == Reading { clips: [clip("A", 5, 9)] }
 }
 
 test "a note with no separator is one cell, even in or after a row that's refused" {
-  expect problems_in(
+  expect list_problems(
     "Shot,In,Out,Note,X\nA,5,9,12\" rope,\"add\nsmoke\"\nB,5,9,\"wide\nC,5,9,\"a\nb\""
   ) == ["2: A quotation mark is out of place.", "4: A quotation mark is out of place."]
 }

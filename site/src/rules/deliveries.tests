@@ -1,5 +1,5 @@
 import json
-import ./helpers { between, clip, day, sheet_of }
+import ./helpers { between, clip, day, numbered, sheet_of }
 import ./register { Refusal, Register }
 import ./sample
 import ./shots { Review }
@@ -65,7 +65,7 @@ test "a retake still rejects an approved version, and a final approves a reopene
 test "a sheet that has other frames for a logged version is refused whole" {
   var film = sample.film()
   delivered = sheet_of("{header}\nA,1,5,9,,Zoe\nHBR_020,1,1001,1070")
-  expect conflicts(film.shots, delivered).map(it => "{it.line}: {it.message}")
+  expect numbered(conflicts(film.shots, delivered))
     == ["3: HBR_020 v001 is logged as 1001–1064, but this row has 1001–1070."]
   expect film.apply_sheet(delivered, day) fails Refusal.other_frames
   expect film == sample.film()

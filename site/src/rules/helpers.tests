@@ -1,7 +1,9 @@
 // Short ways to build the rules' values in tests.
 import time
+import ./cut_list
 import ./cuts { Clip, Cut }
 import ./frames { Span }
+import ./row_reader { Problem }
 import ./sheet { Sheet }
 import ./shots { Brief, Review, Shot, Version }
 
@@ -33,4 +35,27 @@ pub fn shot_with(delivered: [(Int, Int, Review)]) -> Shot {
 // Returns an active cut that uses these ranges of shot A.
 pub fn cut_using(ranges: [(Int, Int)]) -> Cut {
   Cut { name: "Cut", clips: ranges.map(((a, b)) => clip("A", a, b)) }
+}
+
+pub fn numbered(problems: [Problem]) -> List<Text> { problems.map(it => "{it.line}: {it.message}") }
+
+pub fn list_problems(text: Str) -> List<Text> { numbered(cut_list.read_list(text).problems) }
+
+pub fn sheet_problems(text: Str) -> List<Text> { numbered(sheet.read_sheet(text).problems) }
+
+// Sorts a row's cells by their drawn `places`, so that a header and its rows are shuffled alike.
+pub fn in_order(cells: [Text], places: [u8]) -> List<Text> {
+  List.filled_by(cells.size, it => it).sorted_by(it => places[it]).map(it => cells[it])
+}
+
+// A line of a cut list. `miscount` is added to its true count.
+pub data DrawnClip { number: u8, range: Span, miscount: Miscount }
+pub type Miscount = Int where -1 <= it <= 1
+
+pub fn DrawnClip.clip(self) -> Clip { Clip { code: "S_{@number}", frames: @range } }
+
+// Returns the shot, the first frame, the last frame and the count.
+pub fn DrawnClip.cells(self) -> List<Text> {
+  (first, last) = (@range.first, @range.last)
+  ["s_{@number}", "{first}", "{last}", "{last - first + 1 + @miscount}"]
 }

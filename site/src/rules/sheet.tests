@@ -1,9 +1,5 @@
 import ./cut_list
-import ./helpers { Small, between, clip }
-
-fn problems_in(text: Str) -> List<Text> {
-  read_sheet(text).problems.map(it => "{it.line}: {it.message}")
-}
+import ./helpers { Small, between, clip, in_order, sheet_problems }
 
 fn rows_of(code: Str, text: Str) -> List<Row> {
   reading = read_sheet(text)
@@ -35,7 +31,7 @@ test "each bad row is reported at its line" {
     B,1,5,9,5,
     A,1,1,2,2,final
     """
-  expect problems_in(text) == [
+  expect sheet_problems(text) == [
     "3: 5–9 is 5 frames, not 4. Both the first frame and the last are counted.",
     "4: “cbb” isn't a status. Use approved, final, rejected, retake or pending.",
     "5: “v2b” isn't a version from 0 to 9999.",
@@ -48,22 +44,22 @@ test "each bad row is reported at its line" {
 
 test "a sheet needs one column for the shot, each frame and the version" {
   text = each("TWR_020 1 1001 1070", "A 5 9", "Shot,In,Out", "Shot,Version,In", "Version,In,Out")
-  expect problems_in(text)
+  expect sheet_problems(text)
     == ["1: A sheet needs a header above its rows, such as Shot, Version, In, Out."]
-  expect problems_in("Shot,Version,In,Out,Note,Notes")
+  expect sheet_problems("Shot,Version,In,Out,Note,Notes")
     == ["1: More than one column could be the note."]
 }
 
 test "a row that looks like a comment is refused if its first cell could be anything" {
   heading = each("Note", "Artist", "Take")
-  expect problems_in("{heading},Shot,Version,In,Out\n# 3,A,1,5,9")
+  expect sheet_problems("{heading},Shot,Version,In,Out\n# 3,A,1,5,9")
     == ["2: This could be a row or a comment. Remove the “#”, or the whole line."]
   expect rows_of("A", "# Friday\nShot,Version,In,Out,{heading}\n# A,1,5,9") == []
 }
 
 test "between spaces, a blank cell never turns a note into a status or a name" {
   columns = each("Status Note", "Artist Note", "Status Reel", "Artist Reel", "Frames Status")
-  expect problems_in("Shot Version In Out {columns}\nA 1 5 9 final")
+  expect sheet_problems("Shot Version In Out {columns}\nA 1 5 9 final")
     == ["2: A cell is blank, and spaces don't show which. Use commas or tabs between the cells."]
   expect rows_of("A", "Shot Version In Out {columns}\nA 1 5 9")
     == [Row { line: 2, number: 1, frames: between(5, 9) }]
@@ -71,7 +67,7 @@ test "between spaces, a blank cell never turns a note into a status or a name" {
 
 test "stray quotation marks don't hide a row that has one mistyped frame" {
   text = "Shot\tVersion\tIn\tOut\tNote\nA\t1\t5\t9\t\"\nB\t1\t5\t9x\t\""
-  expect problems_in(text) == ["3: “9x” isn't a frame number."]
+  expect sheet_problems(text) == ["3: “9x” isn't a frame number."]
 }
 
 test "the cells after a note aren't taken for a row because one falls under a frame" {
@@ -95,9 +91,8 @@ test "a sheet in any layout gives each row, or a problem if it's the second for 
   places: [u8; 7],
 ) {
   separator = each(",", "\t", ";")
-  order = List.filled_by(7, it => it).sorted_by(it => places[it])
   headings: List<Text> = ["Shot", "Version", "In", "Out", "Status", "Artist", "Note"]
-  var text = order.map(it => headings[it]).join(separator)
+  var text = in_order(headings, places).join(separator)
   var expected = Map<Text, List<Row>>(), repeats = List<Size>()
   for it in drawn {
     code: Text = if it.is_a { "A" } else { "B" }
@@ -130,7 +125,7 @@ test "a sheet in any layout gives each row, or a problem if it's the second for 
       row.artist else "",
       "\"{row.note}\"",
     ]
-    text.add("\n{order.map(at => cells[at]).join(separator)}")
+    text.add("\n{in_order(cells, places).join(separator)}")
   }
 
   reading = read_sheet(text)
@@ -140,7 +135,7 @@ test "a sheet in any layout gives each row, or a problem if it's the second for 
 
 test "two ditto marks between tabs don't hide a row whose code is mistyped" {
   text = "Shot\tVersion\tIn\tOut\tNote\nTWR_020\t1\t1001\t1070\t\"\nHBR 030\t2\t1001\t1052\t\""
-  expect problems_in(text) == ["3: “HBR 030” isn't a shot code."]
+  expect sheet_problems(text) == ["3: “HBR 030” isn't a shot code."]
 }
 
 // What a column that the page ignores may hold, with "," for the separator. Most of these could be
@@ -168,9 +163,8 @@ test "a row means the same wherever its note's lines break, whatever its other c
   places: [u8; 10],
 ) {
   separator = each("\t", ",", ";")
-  order = List.filled_by(10, it => it).sorted_by(it => places[it])
   headings: List<Text> = ["Shot", "Version", "In", "Out", "Status", "Note", "W", "X", "Y", "Z"]
-  var text = order.map(it => headings[it]).join(separator)
+  var text = in_order(headings, places).join(separator)
   var expected = List<Row>(), doubtful = List<Size>()
   for at, (parts, spares) in drawn {
     // A cell can't hold a tab.
@@ -183,7 +177,7 @@ test "a row means the same wherever its note's lines break, whatever its other c
 
     var cells: List<Text> = ["A", "{at}", "5", "9", "retake", "\"{note.replace(`"`, `""`)}\""]
     cells += spares.map(it => it.typed.replace(",", inner))
-    text.add("\n{order.map(it => cells[it]).join(separator)}")
+    text.add("\n{in_order(cells, places).join(separator)}")
   }
 
   // Only a note that has both a separator and a line break may have its row refused.
@@ -204,11 +198,10 @@ test "between tabs, a stray quotation mark is a character of its own cell, and h
   drawn: [(Stray, Stray, Bool)],
   places: [u8; 7],
 ) {
-  order = List.filled_by(7, it => it).sorted_by(it => places[it])
   headings: List<Text> = ["Shot", "Version", "In", "Out", "Status", "Artist", "Note"]
 
   // The reel keeps one row's last mark from making a quoted cell with the next row's first.
-  var text = "Reel\t{order.map(it => headings[it]).join("\t")}"
+  var text = "Reel\t{in_order(headings, places).join("\t")}"
   var expected = List<Row>(), mistyped = List<Size>()
   for at, (first, second, is_mistyped) in drawn {
     (line, artist, note) = (at + 2, strays[first], strays[second])
@@ -228,7 +221,7 @@ test "between tabs, a stray quotation mark is a character of its own cell, and h
       artist,
       note,
     ]
-    text.add("\n1\t{order.map(it => cells[it]).join("\t")}")
+    text.add("\n1\t{in_order(cells, places).join("\t")}")
   }
 
   reading = read_sheet(text)
