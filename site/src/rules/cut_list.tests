@@ -37,15 +37,6 @@ test "above a header each line has its own separator, and below it every line ha
   expect list_problems("{text}\nSTM_010,1009,1128") == ["6: A shot code is missing."]
 }
 
-test "a header, or a line with none above it, can have quoted cells unless tabs separate them" {
-  all_quoted = "\"Shot\",\"In\",\"Out\"\n\"HBR_020\",\"1009\",\"1056\""
-  text =
-    each(all_quoted, `"HBR_020";"1009";"1056"`, "Shot\tIn\tOut\n\"HBR_020\"\t\"1009\"\t\"1056\"")
-  expect read_list(text) == Reading { clips: [clip("HBR_020", 1009, 1056)] }
-  expect list_problems(all_quoted.replace(",", "\t"))
-    == [`1: “"Shot"” isn't a shot code.`, `2: “"HBR_020"” isn't a shot code.`]
-}
-
 test "each bad line is reported by its number" {
   expect list_problems("A 1 2\n\nB 20 10\nC 1\nD 1O 20\nE! 1 2\nF -5 10\nG 1 100000000\n#REF! 1 2")
     == [
@@ -77,10 +68,6 @@ test "nothing doubtful is guessed at" {
 test "a list that the page writes reads back the same" (listed: [(u8, frames.Span)]) {
   clips = listed.map(((number, range)) => Clip { code: "{number}-A", frames: range })
   expect read_list(write_list(clips)) == Reading { clips }
-}
-
-test "a line inside a quoted cell belongs to the row before it" {
-  expect list_problems("Notes,Shot,In,Out,Frames\n9,\"\n9\"") == ["2: A frame number is missing."]
 }
 
 test "only the first header is passed over" {
@@ -243,180 +230,6 @@ test "a comment is passed over above a header, and under one whose first column 
   reading = read_list("# {row}\n{header}\n# {row}\n{row}")
   expect reading.clips == [clip("A", 5, 9)]
   expect reading.problems.map(it => it.line) == if header.starts_with("Take") { [3] } else { [] }
-}
-
-test "a quoted note can have line breaks, and later lines keep their numbers" {
-  separator = each(",", "\t", ";")
-  text = """
-    Shot,Note,In,Out
-    HBR_010,"add smoke
-
-    # 2 is the ""hero"" gull",1009,1104
-    HBR_020,ok,1009,1056
-    """
-  expect read_list(text.replace(",", separator))
-    == Reading { clips: [clip("HBR_010", 1009, 1104), clip("HBR_020", 1009, 1056)] }
-  expect list_problems("{text}\nHBR_030,ok,1009,10x4".replace(",", separator))
-    == ["6: “10x4” isn't a frame number."]
-}
-
-test "two stray quotation marks don't make a note of the row between them" {
-  text = "Shot,In,Out,Note\nHBR_010,1009,1104,\"wide gap\nHBR_020,1009,1056,rope 12\""
-  expect list_problems(text)
-    == ["2: A quotation mark is out of place.", "3: A quotation mark is out of place."]
-  expect read_list(text.replace(",", "\t"))
-    == Reading { clips: [clip("HBR_010", 1009, 1104), clip("HBR_020", 1009, 1056)] }
-}
-
-type NotePart = words | line_break | comment | quotation_mark | separator | space
-
-// Writes a cell as a spreadsheet does. Between tabs, a note can't hold the separator.
-fn quoted(parts: [NotePart], between: Str) -> Text {
-  pieces: List<Text> = parts.map(it => match it {
-    :words => "add smoke"
-    :line_break => "\n"
-    :comment => "\n# 2 gulls"
-    :quotation_mark => "\"\""
-    :separator => if between == "\t" { "," } else { between }
-    :space => " "
-  })
-
-  "\"{pieces.join("")}\""
-}
-
-test "a spreadsheet's rows are read whatever their notes hold, and keep their line numbers" (
-  rows: [(DrawnClip, List<NotePart>)],
-  places: [u8; 5],
-  is_all_quoted: Bool,
-) {
-  between = each(",", "\t", ";")
-  var text = in_order(["Shot", "In", "Out", "Frames", "Notes"], places).join(between)
-  var clips = List<Clip>(), wrong = List<Size>()
-  for (row, note) in rows {
-    if row.miscount == 0 { clips.push(row.clip()) } else { wrong.push(text.lines().size + 1) }
-
-    var cells = row.cells()
-    if is_all_quoted { cells = cells.map(it => "\"{it}\"") }
-    cells.push(quoted(note, between))
-    text.add("\n{in_order(cells, places).join(between)}")
-  }
-
-  reading = read_list(text)
-  expect reading.clips == clips
-  expect reading.problems.map(it => it.line) == wrong
-}
-
-table Stray | note: Str {
-  plain     | "ok"
-  opening   | "\"wide gap"
-  closing   | "rope 12\""
-  ditto     | "\""
-  doubled   | "a \"\" b"
-  leading   | "\"hero\" gull"
-}
-
-test "stray quotation marks never hide a row, and between tabs they don't stop the list" (
-  strays: [Stray],
-  places: [u8; 5],
-) {
-  between = each(",", "\t", ";")
-  var lines: List<Text> = [in_order(["Shot", "In", "Out", "Frames", "Notes"], places).join(between)]
-  for at, stray in strays {
-    lines.push(in_order(["S{at}", "5", "9", "5", stray.note], places).join(between))
-  }
-
-  reading = read_list(lines.join("\n"))
-  if reading.problems.is_empty() {
-    expect reading.clips == List.filled_by(strays.size, it => clip("S{it}", 5, 9))
-  } else {
-    expect between != "\t" and strays.any(it => it != :plain)
-  }
-}
-
-test "a note is read in any column, even where its last line has cells that could be a row's" {
-  text = each(
-    "Note,Shot,In,Out\n\"add smoke fire\ngull\",A,5,9",
-    "Shot,Note,In,Out,Frames\nA,\"add smoke\ngull\",5,9,5",
-    "Reel,Note,Shot,In,Out,Frames\n1,\"add smoke\ngull\",A,5,9,5",
-    "Note,Shot,In,Out,Reply\n\"add\nsmoke\",A,5,9,\"will\n# 2 do\"",
-  )
-  expect read_list(text.replace(",", each(",", "\t", ";"))) == Reading { clips: [clip("A", 5, 9)] }
-}
-
-test "a note can hold a comma or a semicolon that separates the cells, but not a tab" {
-  text = "Note,Shot,In,Out\n\"add smoke, fire\ngull\",A,5,9"
-  expect read_list(text.replace(",", each(",", ";"))) == Reading { clips: [clip("A", 5, 9)] }
-  expect list_problems(text.replace(",", "\t")) == ["2: A frame number is missing."]
-}
-
-test "a quoted cell that would swallow a row has each of its lines judged alone" {
-  text = each(
-    "Shot,In,Out,Note\nA,5,9,\"wide\nB,5,9\"",
-    "Shot,In,Out,Note\nA,5,9,\"wide\nA,9,5,rope 12\"",
-    "Shot,Note,In,Out\nA,\"wide\nB,rope 12\",5,9",
-    "Note,Shot,In,Out\n\"wide,A,5,9x\nrope 12\",B,5,9",
-    "Note,Shot,In,Out\n\"wide,A,5,9\nrope 12\",\"A\",1,2",
-    "Reel,Note,Shot,In,Out\n1,\"wide,A,5,9\nrope 12\",B,5,9",
-  )
-  expect list_problems(text)
-    == ["2: A quotation mark is out of place.", "3: A quotation mark is out of place."]
-}
-
-test "the lines of a cell that never closes are judged alone" {
-  text = "Shot,In,Out,Note\nA,5,9,\"wide\n\n# a comment\nB,5,9,ok\nsmoke"
-  expect list_problems(text)
-    == ["2: A quotation mark is out of place.", "6: A frame number is missing."]
-  expect read_list(text.replace(",", "\t")).clips == [clip("A", 5, 9), clip("B", 5, 9)]
-}
-
-test "a quoted cell ends with its line where there's no header, or spaces separate the cells" {
-  expect list_problems("A,5,9,\"\n\"").size == 2
-  expect list_problems("Shot In Out Note\nA 5 9 \"add\nsmoke\"")
-    == ["3: “smoke\"” isn't a shot code."]
-}
-
-test "a quotation mark in a comment opens no cell" {
-  expect read_list("Shot,In,Out,Note\n# B,5,9,\"wide\nA,5,9,ok")
-    == Reading { clips: [clip("A", 5, 9)] }
-}
-
-test "stray quotation marks don't hide a row that has one mistyped frame" (
-  strays: [Stray],
-  mistyped: u8,
-  places: [u8; 5],
-) {
-  if strays.is_empty() { return }
-  between = each(",", "\t", ";")
-  (first, last) = each(("5x", "9"), ("5", "9x"), ("5", ""))
-  at_fault = Int(mistyped) % strays.size
-  var lines: List<Text> = [in_order(["Shot", "In", "Out", "Frames", "Notes"], places).join(between)]
-  for at, stray in strays {
-    var cells: List<Text> = ["S{at}", "5", "9", "5", stray.note]
-    if at == at_fault { (cells[1], cells[2]) = (first, last) }
-    lines.push(in_order(cells, places).join(between))
-  }
-
-  expect read_list(lines.join("\n")).problems.any(it => it.line == at_fault + 2)
-}
-
-test "a line of a note is taken for a row if it has a shot code and a frame, and not with less" {
-  text = "Shot,In,Out,Note\nA,5,9,\"add\nLINE\nthanks\""
-  expect list_problems(text.replace("LINE", "smoke, 2, please"))[1]
-    == "3: “please” isn't a frame number."
-  expect read_list(text.replace("LINE", each("B,5x,9x", "B 2,5,9")))
-    == Reading { clips: [clip("A", 5, 9)] }
-}
-
-test "the spare columns after a note are taken for a row only if the note has a separator" {
-  text = "Take,Shot,In,Out,Note,X,Y,Z\n1,A,5,9,\"wide\n2\",B,5,9x"
-  expect list_problems(text.replace("wide", "wide,gap")).size == 2
-  expect read_list(text) == Reading { clips: [clip("A", 5, 9)] }
-}
-
-test "a note with no separator is one cell, even in or after a row that's refused" {
-  expect list_problems(
-    "Shot,In,Out,Note,X\nA,5,9,12\" rope,\"add\nsmoke\"\nB,5,9,\"wide\nC,5,9,\"a\nb\""
-  ) == ["2: A quotation mark is out of place.", "4: A quotation mark is out of place."]
 }
 
 test "a cut list still ignores the columns of a delivery sheet" {

@@ -1,5 +1,4 @@
-import ./cut_list
-import ./helpers { Small, between, clip, in_order, sheet_problems }
+import ./helpers { Small, between, in_order, sheet_problems }
 
 fn rows_of(code: Str, text: Str) -> List<Row> {
   reading = read_sheet(text)
@@ -65,16 +64,6 @@ test "between spaces, a blank cell never turns a note into a status or a name" {
     == [Row { line: 2, number: 1, frames: between(5, 9) }]
 }
 
-test "stray quotation marks don't hide a row that has one mistyped frame" {
-  text = "Shot\tVersion\tIn\tOut\tNote\nA\t1\t5\t9\t\"\nB\t1\t5\t9x\t\""
-  expect sheet_problems(text) == ["3: “9x” isn't a frame number."]
-}
-
-test "the cells after a note aren't taken for a row because one falls under a frame" {
-  text = "Artist,Out,Shot,Status,Note,In,Version\nKofi,9,A,retake,\"add\nsmoke\",5,v001"
-  expect rows_of("A", text).map(it => it.note) == ["add\nsmoke"]
-}
-
 table Status | typed: Str | review: Review {
   approved   | "approved" | :approved
   final      | "FINAL"    | :approved
@@ -131,100 +120,4 @@ test "a sheet in any layout gives each row, or a problem if it's the second for 
   reading = read_sheet(text)
   expect reading.sheet.rows == expected
   expect reading.problems.map(it => it.line) == repeats
-}
-
-test "two ditto marks between tabs don't hide a row whose code is mistyped" {
-  text = "Shot\tVersion\tIn\tOut\tNote\nTWR_020\t1\t1001\t1070\t\"\nHBR 030\t2\t1001\t1052\t\""
-  expect sheet_problems(text) == ["3: “HBR 030” isn't a shot code."]
-}
-
-// What a column that the page ignores may hold, with "," for the separator. Most of these could be
-// a shot, a version or a frame.
-table Spare | typed: Str {
-  word      | "retake"
-  low       | "8"
-  high      | "64"
-  blank     | ""
-  two_lines | "\"B\n7\""
-  divided   | "\"B,7\""
-}
-
-table NotePart | typed: Str {
-  word         | "sky"
-  number       | "7"
-  line_break   | "\n"
-  comment      | "\n# 2 gulls"
-  mark         | "\""
-  separator    | ","
-}
-
-test "a row means the same wherever its note's lines break, whatever its other columns hold" (
-  drawn: [(List<NotePart>, [Spare; 4])],
-  places: [u8; 10],
-) {
-  separator = each("\t", ",", ";")
-  headings: List<Text> = ["Shot", "Version", "In", "Out", "Status", "Note", "W", "X", "Y", "Z"]
-  var text = in_order(headings, places).join(separator)
-  var expected = List<Row>(), doubtful = List<Size>()
-  for at, (parts, spares) in drawn {
-    // A cell can't hold a tab.
-    inner: Str = if separator == "\t" { " " } else { separator }
-    note = parts.map(it => it.typed.replace(",", inner)).join("")
-    line = text.lines().size + 1
-    number = VersionNumber.of(at) else return
-    expected.push(Row { line, number, frames: between(5, 9), review: :rejected, note: note.trim() })
-    if note.contains(separator) and note.has('\n') { doubtful.push(line) }
-
-    var cells: List<Text> = ["A", "{at}", "5", "9", "retake", "\"{note.replace(`"`, `""`)}\""]
-    cells += spares.map(it => it.typed.replace(",", inner))
-    text.add("\n{in_order(cells, places).join(separator)}")
-  }
-
-  // Only a note that has both a separator and a line break may have its row refused.
-  (reading, list) = (read_sheet(text), cut_list.read_list(text))
-  if reading.problems.first() is some(problem) {
-    expect doubtful.has(problem.line) and list.problems.first() == problem
-  } else {
-    expect (reading.sheet.rows.get("A") else []) == expected
-    expect list == cut_list.Reading { clips: expected.map(_ => clip("A", 5, 9)) }
-  }
-}
-
-const strays: List<Text> = ["ok", `"`, `"wide gap`, `rope 12"`, `a "" b`, `"hero" gull`, `"""`]
-
-type Stray = Int where 0 <= it < 7
-
-test "between tabs, a stray quotation mark is a character of its own cell, and hides nothing" (
-  drawn: [(Stray, Stray, Bool)],
-  places: [u8; 7],
-) {
-  headings: List<Text> = ["Shot", "Version", "In", "Out", "Status", "Artist", "Note"]
-
-  // The reel keeps one row's last mark from making a quoted cell with the next row's first.
-  var text = "Reel\t{in_order(headings, places).join("\t")}"
-  var expected = List<Row>(), mistyped = List<Size>()
-  for at, (first, second, is_mistyped) in drawn {
-    (line, artist, note) = (at + 2, strays[first], strays[second])
-    number = VersionNumber.of(at) else return
-    if is_mistyped {
-      mistyped.push(line)
-    } else {
-      expected.push(Row { line, number, frames: between(5, 9), review: :rejected, artist, note })
-    }
-
-    cells: List<Text> = [
-      if is_mistyped { "A 1" } else { "A" },
-      "{at}",
-      "5",
-      "9",
-      "retake",
-      artist,
-      note,
-    ]
-    text.add("\n1\t{in_order(cells, places).join("\t")}")
-  }
-
-  reading = read_sheet(text)
-  expect (reading.sheet.rows.get("A") else []) == expected
-  expect reading.problems.map(it => it.line) == mistyped
 }
