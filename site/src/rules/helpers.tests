@@ -4,7 +4,7 @@ import ./cut_list
 import ./cuts { Clip, Cut }
 import ./frames { Span }
 import ./row_reader { Problem }
-import ./sheet { Sheet }
+import ./sheet { Row, Sheet }
 import ./shots { Brief, Review, Shot, Version }
 
 // Small numbers make generated ranges overlap and touch often.
@@ -21,6 +21,8 @@ pub fn sheet_of(text: Str) -> Sheet {
   expect reading.problems == []
   reading.sheet
 }
+
+pub fn rows_of(code: Str, text: Str) -> List<Row> { sheet_of(text).rows.get(code) else [] }
 
 // Returns shot A, which was ordered as 1001–1064 with its handles.
 pub fn shot_with(delivered: [(Int, Int, Review)]) -> Shot {

@@ -2,7 +2,7 @@
 import csv
 import ./cut_list { Reading, read_list }
 import ./cuts { Clip }
-import ./helpers { DrawnClip, between, clip, in_order, list_problems, sheet_problems }
+import ./helpers { DrawnClip, between, clip, in_order, list_problems, rows_of, sheet_problems }
 import ./sheet { Row, read_sheet }
 import ./shots { VersionNumber }
 
@@ -100,8 +100,7 @@ test "a note with no separator is one cell, even in or after a row that's refuse
 
 test "the cells after a note aren't taken for a row because one falls under a frame" {
   text = "Artist,Out,Shot,Status,Note,In,Version\nKofi,9,A,retake,\"add\nsmoke\",5,v001"
-  expect sheet_problems(text) == []
-  expect read_sheet(text).sheet.rows["A"].map(it => it.note) == ["add\nsmoke"]
+  expect rows_of("A", text).map(it => it.note) == ["add\nsmoke"]
 }
 
 // A line of a note can only be taken for a row if some of its parts could be a shot or a frame.

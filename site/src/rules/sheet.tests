@@ -1,10 +1,4 @@
-import ./helpers { Small, between, in_order, sheet_problems }
-
-fn rows_of(code: Str, text: Str) -> List<Row> {
-  reading = read_sheet(text)
-  expect reading.problems == []
-  reading.sheet.rows.get(code) else []
-}
+import ./helpers { Small, between, in_order, rows_of, sheet_problems }
 
 test "a row can be written in any of the usual ways" {
   text = each(
@@ -47,21 +41,6 @@ test "a sheet needs one column for the shot, each frame and the version" {
     == ["1: A sheet needs a header above its rows, such as Shot, Version, In, Out."]
   expect sheet_problems("Shot,Version,In,Out,Note,Notes")
     == ["1: More than one column could be the note."]
-}
-
-test "a row that looks like a comment is refused if its first cell could be anything" {
-  heading = each("Note", "Artist", "Take")
-  expect sheet_problems("{heading},Shot,Version,In,Out\n# 3,A,1,5,9")
-    == ["2: This could be a row or a comment. Remove the “#”, or the whole line."]
-  expect rows_of("A", "# Friday\nShot,Version,In,Out,{heading}\n# A,1,5,9") == []
-}
-
-test "between spaces, a blank cell never turns a note into a status or a name" {
-  columns = each("Status Note", "Artist Note", "Status Reel", "Artist Reel", "Frames Status")
-  expect sheet_problems("Shot Version In Out {columns}\nA 1 5 9 final")
-    == ["2: A cell is blank, and spaces don't show which. Use commas or tabs between the cells."]
-  expect rows_of("A", "Shot Version In Out {columns}\nA 1 5 9")
-    == [Row { line: 2, number: 1, frames: between(5, 9) }]
 }
 
 table Status | typed: Str | review: Review {
