@@ -1,11 +1,12 @@
 // Makes every kind of change to a register in a drawn order, and checks what isn't proved: that an
 // applied edit is the one that was shown, its figures, and what the histories say.
+import json
 import ./approval
 import ./cuts { Clip }
 import ./frames
 import ./helpers { Small, clip, day }
 import ./recut
-import ./register { Register }
+import ./register { Refusal, Register }
 import ./sheet
 import ./shots { Brief, Review, Shot, Status }
 import ./standing { Standing }
@@ -15,10 +16,11 @@ type Name = a | b | c
 type Few = Int where 0 <= it <= 2
 data Use { shot: Name, from: Small, to: Small }
 
+// A delivery with no number takes the one that the page would suggest.
 type Step =
   | paste(cut: Few, uses: List<Use>, handles: Few)
   | switch(cut: Few, is_active: Bool)
-  | deliver(made: Use, number: Small, review: Review)
+  | deliver(made: Use, number: Small?, review: Review)
   | sheet(rows: List<(Use, Few, Review, Name?)>)
   | review(shot: Name, number: Few, review: Review)
   | correct(made: Use, position: Few, number: Few, keeps_frames: Bool)
@@ -37,7 +39,8 @@ fn take_step(edit film: Register, step: Step) {
     :paste(cut, uses, handles) =>
       film.apply_edit(cut, "Edit", uses.map(it => it.clip()), handles, day)
     :switch(cut, is_active) => film.set_active(cut, is_active, day)
-    :deliver(made, number, review) => {
+    :deliver(made, given, review) => {
+      number: Int = given else film.shots.get(made.shot.text())?.next_number() else 1
       film.deliver(made.shot.text(), number, made.clip().frames, "", day)
       film.review(made.shot.text(), number, review, day)
     }
@@ -79,6 +82,21 @@ fn take_step(edit film: Register, step: Step) {
   }
 }
 
+// Only an edit, a switch and a delivery are checked. `film` is as it was before the step.
+fn expect_refused_just_for_cause(film: Register, step: Step, refusal: Refusal?) {
+  due: Refusal? = match step {
+    :paste(cut, _, _) | :switch(cut, _) if cut >= film.cuts.size => :missing
+    :paste(cut, _, _) if not film.cuts[cut].is_active => :retired
+    :deliver(made, _, _) if not film.shots.has(made.shot.text()) => :missing
+    :deliver(made, some(number), _) if film.shots[made.shot.text()].version(number) is not none =>
+      :number_taken
+    :paste(..) | :switch(..) | :deliver(..) => none
+    else => return
+  }
+
+  expect refusal == due
+}
+
 // Lists the frames that a shot's job has to make. No drawn range reaches 33, even with handles.
 fn owed(standing: Standing?) -> List<Int> {
   ranges = standing?.job?.new_frames else []
@@ -91,6 +109,7 @@ fn expect_edit_as_shown(before: Register, after: Register, cut: Size, clips: [Cl
   for change in changes {
     code = change.shot.code
     expect now.get(code) == change.after and after.shots.get(code)?.brief == change.shot.brief
+    expect approval.status(after.shots[code], after.cuts) == change.after.status
     expect change.outcome == :new_shot or was.get(code) == change.before
     keepers = after.cuts.filter(it => it.is_active and it.clips.any(used => used.code == code))
     expect change.kept_by
@@ -145,11 +164,16 @@ fn expect_history_adds_up(shot: Shot, film: Register) {
   expect versions == Map.of(shot.versions, it => (it.number, (it.frames, it.review)))
 }
 
+fn without_shots() -> Register {
+  var film = Register("Film")
+  film.add_cut("Trailer")
+  film
+}
+
 // Shot A starts approved in the feature and the trailer, so that early steps can cost it that.
 fn started() -> Register {
-  var film = Register("Film")
+  var film = without_shots()
   film.add_artist("Ines")
-  film.add_cut("Trailer")
   film.apply_edit(0, "Edit", [clip("A", 4, 12), clip("B", 2, 6)], 2, day)
   film.apply_edit(1, "Edit", [clip("A", 6, 8)], 2, day)
   film.deliver("A", 1, helpers.between(2, 14), "", day)
@@ -158,14 +182,16 @@ fn started() -> Register {
 }
 
 test "any run of changes keeps the figures and the histories true" (steps: List<Step>) {
-  var film = started()
+  var film = if each(true, false) { started() } else { without_shots() }
   for step in steps {
     before = copy film
-    take_step(edit film, step) catch _ {
+    take_step(edit film, step) catch refusal {
+      expect_refused_just_for_cause(before, step, refusal)
       expect film == before
       continue
     }
 
+    expect_refused_just_for_cause(before, step, none)
     if step is :paste(cut, uses, handles) {
       expect_edit_as_shown(before, film, cut, uses.map(it => it.clip()), handles)
     }
@@ -180,4 +206,6 @@ test "any run of changes keeps the figures and the histories true" (steps: List<
       }
     }
   }
+
+  expect register.from_json(json.encode(film)) == film
 }

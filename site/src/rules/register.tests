@@ -81,58 +81,6 @@ test "an artist who leaves keeps the credit for their versions" {
   expect film.set_brief("A", film.shot("A").brief, brief, day) fails Refusal.missing
 }
 
-type Step =
-  | paste(is_trailer: Bool, clips: List<(Bool, Small, Small)>)
-  | switch(is_trailer: Bool, is_active: Bool)
-  | deliver(is_a: Bool, from: Small, to: Small, review: Review)
-
-fn code_for(is_a: Bool) -> Text {
-  if is_a { "A" } else { "B" }
-}
-
-test "an edit does what its comparison said, and a history ends at the present status" (
-  steps: List<Step>,
-) {
-  var film = Register("Film")
-  film.add_cut("Trailer")
-  for step in steps {
-    match step {
-      :paste(is_trailer, listed) => {
-        (index, clips) =
-          (if is_trailer { 1 } else { 0 }, listed.map(((is_a, a, b)) => clip(code_for(is_a), a, b)))
-        if not film.cuts[index].is_active {
-          expect film.apply_edit(index, "Edit", clips, 2, day) fails Refusal.retired
-          continue
-        }
-
-        changes = recut.compare(film.shots, film.cuts, index, clips, 2)
-        film.apply_edit(index, "Edit", clips, 2, day)
-        for change in changes { expect film.status(change.shot.code) == change.after.status }
-      }
-      :switch(is_trailer, is_active) =>
-        film.set_active(if is_trailer { 1 } else { 0 }, is_active, day)
-      :deliver(is_a, a, b, review) => if film.shots.has(code_for(is_a)) {
-        number = film.shot(code_for(is_a)).next_number()
-        film.deliver(code_for(is_a), number, between(a, b), "", day)
-        film.review(code_for(is_a), number, review, day)
-      }
-    }
-  }
-
-  for code, shot in film.shots {
-    var status = Status.not_cut_in
-    for entry in shot.history {
-      :status_changed(before, after) = entry.event else continue
-      expect before == status
-      status = after
-    }
-
-    expect status == film.status(code)
-  }
-
-  expect from_json(json.encode(film)) == film
-}
-
 test "a film of 1,500 shots is compared" {
   set_time_limit(2m)
   var film = Register("Film")
