@@ -7,7 +7,8 @@ import ../state/disk { Disk }
 
 with test_tabs
 
-const case_1 = """
+// For the sample film, this has two new versions, one changed review and one row already known.
+const mixed_sheet = """
   Shot,Version,First,Last,Status
   STM_040,v007,1001,1058,final
   STM_050,2,1001,1100,Approved
@@ -39,7 +40,7 @@ fn counts(tab: BrowserTab) -> Text {
 
 test "a sheet is shown, applied once, and undone in one step" {
   set_time_limit(2m)
-  tab = with_sheet(case_1)
+  tab = with_sheet(mixed_sheet)
   expect tab.texts(css(".tally dt")) == [
     "New versions", "Changed reviews", "Already known", "Approvals gained", "Approvals lost",
     "Short versions",
@@ -63,7 +64,7 @@ test "a sheet is shown, applied once, and undone in one step" {
   expect history(tab) == earlier and tab.texts(css("dialog .badge"))[0] == "Approved"
   tab.click("Close")
 
-  paste(tab, case_1)
+  paste(tab, mixed_sheet)
   expect tally(tab) == "0 0 4 0 0 0" and not tab.is_visible("Apply the sheet")
   tab.click("Undo")
   expect helpers.saved(tab) == json.encode(sample.film()) and tab.is_disabled("Undo")
@@ -225,14 +226,14 @@ test "a sheet of 12,000 rows approves 1,500 shots" {
 }
 
 test "a waiting sheet is shown afresh when another tab reviews one of its versions" {
-  tab = with_sheet(case_1)
+  tab = with_sheet(mixed_sheet)
   open_tab("/?shot=STM_050").click("Approve v002")
   expect tally(tab) == "2 0 2 1 0 0"
 }
 
 test "a sheet isn't applied to a register other than the one that it was shown for"
     with Disk = FakeDisk {} {
-  tab = with_sheet(case_1)
+  tab = with_sheet(mixed_sheet)
   var other = sample.film()
   other.review("STM_050", 2, :rejected, day)
   (Disk.text, Disk.film_id) = (json.encode(other), "sample")
@@ -245,13 +246,13 @@ test "a sheet isn't applied to a register other than the one that it was shown f
 }
 
 test "a sheet that was waiting when the film was replaced isn't compared until it's asked for" {
-  tab = with_sheet(case_1)
+  tab = with_sheet(mixed_sheet)
   start_film(tab, "Night Train")
-  expect tab.value("Delivery sheet") == case_1 and not tab.is_visible("Apply the sheet")
+  expect tab.value("Delivery sheet") == mixed_sheet and not tab.is_visible("Apply the sheet")
   if each(true, false) {
     tab.click("Compare it with Night Train")
   } else {
-    tab.type("Delivery sheet", "{case_1}\n")
+    tab.type("Delivery sheet", "{mixed_sheet}\n")
   }
 
   expect tally(tab) == "4 0 0 0 0 0" and tab.is_visible("Apply the sheet")

@@ -101,7 +101,7 @@ fn Drawn.line(self) -> Text {
 
 fn text_of(rows: [Drawn]) -> Text { "{header}\n{rows.map(it => it.line()).join("\n")}" }
 
-// The ticket's rules, with each name in small letters, and "" for nobody.
+// README.md's rules on what a sheet does, with each name in small letters, and "" for nobody.
 data Model {
   versions: Map<(Text, Int), (Span, Review, Text, Text)> = Map(),
   holders: Map<Text, Text>,

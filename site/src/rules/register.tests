@@ -17,6 +17,8 @@ fn Register.shot(self, code: Str) -> Shot { @shots.get(code) else panic("no such
 
 fn Register.status(self, code: Str) -> Status { approval.status(@shot(code), @cuts) }
 
+// Edits and cuts
+
 test "a dropped shot keeps its history, and is approved again when it returns" {
   var film = finished()
   film.apply_edit(0, "Week 2", [clip("B", 1, 10)], 8, day)
@@ -47,6 +49,30 @@ test "retiring a trailer restores an approval, and drops what only it used" {
   expect film.apply_edit(1, "Second", [clip("C", 1, 10)], 8, day) fails Refusal.retired
 }
 
+test "a retired trailer comes back with its list, whatever the feature did meanwhile" {
+  var film = finished()
+  film.add_cut("Trailer")
+  film.apply_edit(1, "First", [clip("A", 1060, 1070)], 8, day)
+  film.set_active(1, false, day)
+  film.apply_edit(0, "Week 2", [clip("B", 1, 10)], 8, day)
+  expect film.status("A") == :dropped
+  film.set_active(1, true, day)
+  expect film.cuts[1].clips == [clip("A", 1060, 1070)]
+  expect film.status("A") == :needs_extension
+}
+
+test "a film of 1,500 shots is compared" {
+  set_time_limit(2m)
+  var film = Register("Film")
+  film.apply_edit(0, "Week 1", List.filled_by(1500, it => clip("S{it}", 1009, 1056)), 8, day)
+  recut_clips = List.filled_by(1200, it => clip("S{it}", 1009, 1056 + it % 12))
+  changes = recut.compare(film.shots, film.cuts, 0, recut_clips, 8)
+  expect recut.Outcome.all.map(pile => changes.count(it => it.outcome == pile))
+    == [300, 0, 300, 800, 100]
+}
+
+// Shots, artists and names
+
 test "only an untouched shot can be removed" {
   var film = finished()
   film.apply_edit(0, "Week 2", [clip("B", 1, 10)], 8, day)
@@ -55,6 +81,13 @@ test "only an untouched shot can be removed" {
   film.add_shot("C", brief, day)
   film.remove_shot("C")
   expect film.shots.keys() == ["A", "B"]
+}
+
+test "a new order, even for fewer frames, reviews nothing" {
+  var film = finished()
+  film.deliver("A", 2, between(990, 1100), "", day)
+  film.set_brief("A", brief, Brief { ..brief, frames: between(each(1000, 1020), 1056) }, day)
+  expect film.shot("A").versions.map(it => it.review) == [:approved, :pending]
 }
 
 test "names and codes can't be blank or used twice" {
@@ -81,83 +114,7 @@ test "an artist who leaves keeps the credit for their versions" {
   expect film.set_brief("A", film.shot("A").brief, brief, day) fails Refusal.missing
 }
 
-test "a film of 1,500 shots is compared" {
-  set_time_limit(2m)
-  var film = Register("Film")
-  film.apply_edit(0, "Week 1", List.filled_by(1500, it => clip("S{it}", 1009, 1056)), 8, day)
-  recut_clips = List.filled_by(1200, it => clip("S{it}", 1009, 1056 + it % 12))
-  changes = recut.compare(film.shots, film.cuts, 0, recut_clips, 8)
-  expect recut.Outcome.all.map(pile => changes.count(it => it.outcome == pile))
-    == [300, 0, 300, 800, 100]
-}
-
-test "a new order, even for fewer frames, reviews nothing" {
-  var film = finished()
-  film.deliver("A", 2, between(990, 1100), "", day)
-  film.set_brief("A", brief, Brief { ..brief, frames: between(each(1000, 1020), 1056) }, day)
-  expect film.shot("A").versions.map(it => it.review) == [:approved, :pending]
-}
-
-test "a retired trailer comes back with its list, whatever the feature did meanwhile" {
-  var film = finished()
-  film.add_cut("Trailer")
-  film.apply_edit(1, "First", [clip("A", 1060, 1070)], 8, day)
-  film.set_active(1, false, day)
-  film.apply_edit(0, "Week 2", [clip("B", 1, 10)], 8, day)
-  expect film.status("A") == :dropped
-  film.set_active(1, true, day)
-  expect film.cuts[1].clips == [clip("A", 1060, 1070)]
-  expect film.status("A") == :needs_extension
-}
-
-// The smallest register that has one of everything. Its shot is in the feature, with no history.
-const backup = `{"title":"Film","artists":[[1,"Ines"]],"next_artist":2,`
-  + `"cuts":[{"name":"Feature","clips":[{"code":"A","frames":{"first":1,"last":2}}]}],`
-  + `"shots":{"A":{"code":"A","brief":{"frames":{"first":1,"last":2},"handles":0}}}}`
-
-test "a shot that a cut has can't be removed, even if a backup left out its history" {
-  var film = from_json(backup) else panic("that's a register")
-  film.set_active(0, each(true, false), day)
-  expect film.remove_shot("A") fails Refusal.has_history
-}
-
-test "a backup whose parts disagree is refused" {
-  (good, bad) = each(
-    (`[{"name":"Feature","clips":[{"code":"A","frames":{"first":1,"last":2}}]}]`, "[]"),
-    (`{"name":"Feature",`, `{"name":"Feature"},{"name":"Feature",`),
-    (`{"code":"A","frames"`, `{"code":"B","frames"`),
-    (`{"code":"A","brief"`, `{"code":"B","brief"`),
-    (`"next_artist":2`, `"next_artist":1`),
-    (`"last":2},"handles"`, `"last":0},"handles"`),
-  )
-  expect from_json(backup) is not none
-  expect from_json(backup.replace(good, bad)) is none
-}
-
-test "a backup is refused for a code that no list can name, or an artist who isn't there" {
-  (good, bad) = each(
-    (`"A"`, `"a"`),
-    (`"A"`, `" A"`),
-    (`"A"`, `"A B"`),
-    (`"A"`, `""`),
-    (`"handles":0`, `"handles":0,"artist":2`),
-    (`"handles":0`, `"handles":0,"artist":0`),
-  )
-  expect from_backup(backup.replace(`"handles":0`, `"handles":0,"artist":1`)) is not none
-  expect from_backup(backup.replace(good, bad)) is none
-
-  // An earlier page may have accepted it, and saved it.
-  expect from_json(backup.replace(good, bad)) is not none
-}
-
-test "a backup's version numbers may skip, but it's refused if they repeat, fall or are out of range" {
-  var film = finished()
-  film.deliver("A", 5, between(1001, 1064), "", day)
-  saved = json.encode(film)
-  expect from_json(saved) == film
-  (good, bad) = each((1, 5), (1, 6), (1, -1), (5, 10000))
-  expect from_json(saved.replace(`"number":` + "{good}", `"number":` + "{bad}")) is none
-}
+// Versions and their corrections
 
 test "versions are kept in order of number, and a number is never used twice" (numbers: [Small]) {
   var film = finished(), taken: List<Int> = [1]
@@ -225,16 +182,19 @@ test "a correction isn't made to another delivery that has taken its version's n
 test "a correction is refused even if its version has been corrected back to what it was" {
   var film = finished()
   (seen, history) = (film.shot("A").versions[0], film.shot("A").history)
-  film.take_step(:renumber(1, 0))
-  film.take_step(:renumber(0, 1))
+  film.correct("A", seen, history, 0, seen.frames, day)
+  film.correct("A", film.shot("A").versions[0], film.shot("A").history, 1, seen.frames, day)
   expect film.correct("A", seen, history, 3, seen.frames, day) fails Refusal.outdated
 }
 
 type Few = Int where 0 <= it <= 3
+
+// What another tab may do to shot A's versions, before a correction's form opens or while it's
+// open.
 type VersionStep = renumber(from: Few, to: Few) | deliver(Few) | review(Few, Review) | undo
 
-// Every version that these steps deliver is just like the others.
-fn Register.take_step(edit self, step: VersionStep) {
+// Every version that this delivers is just like the others. Undo is left to `after_steps`.
+fn Register.change_versions(edit self, step: VersionStep) {
   shot = @shot("A")
   match step {
     :renumber(from, to) => if shot.version(from) is some(seen) {
@@ -256,7 +216,7 @@ fn after_steps(steps: [VersionStep]) -> (Register, List<VersionStep>) {
     }
 
     before = copy film
-    film.take_step(step) catch _ { continue }
+    film.change_versions(step) catch _ { continue }
     if film == before { continue }
     earlier.push(before)
     taken.push(step)
@@ -289,6 +249,57 @@ test "a correction is refused just if its number has changed hands meanwhile, ev
       film.correct("A", seen, shot.history, 7, between(1, 2), day)
     }
   }
+}
+
+// Backups
+
+// The smallest register that has one of everything. Its shot is in the feature, with no history.
+const backup = `{"title":"Film","artists":[[1,"Ines"]],"next_artist":2,`
+  + `"cuts":[{"name":"Feature","clips":[{"code":"A","frames":{"first":1,"last":2}}]}],`
+  + `"shots":{"A":{"code":"A","brief":{"frames":{"first":1,"last":2},"handles":0}}}}`
+
+test "a shot that a cut has can't be removed, even if a backup left out its history" {
+  var film = from_json(backup) else panic("that's a register")
+  film.set_active(0, each(true, false), day)
+  expect film.remove_shot("A") fails Refusal.has_history
+}
+
+test "a backup whose parts disagree is refused" {
+  (good, bad) = each(
+    (`[{"name":"Feature","clips":[{"code":"A","frames":{"first":1,"last":2}}]}]`, "[]"),
+    (`{"name":"Feature",`, `{"name":"Feature"},{"name":"Feature",`),
+    (`{"code":"A","frames"`, `{"code":"B","frames"`),
+    (`{"code":"A","brief"`, `{"code":"B","brief"`),
+    (`"next_artist":2`, `"next_artist":1`),
+    (`"last":2},"handles"`, `"last":0},"handles"`),
+  )
+  expect from_json(backup) is not none
+  expect from_json(backup.replace(good, bad)) is none
+}
+
+test "a backup is refused for a code that no list can name, or an artist who isn't there" {
+  (good, bad) = each(
+    (`"A"`, `"a"`),
+    (`"A"`, `" A"`),
+    (`"A"`, `"A B"`),
+    (`"A"`, `""`),
+    (`"handles":0`, `"handles":0,"artist":2`),
+    (`"handles":0`, `"handles":0,"artist":0`),
+  )
+  expect from_backup(backup.replace(`"handles":0`, `"handles":0,"artist":1`)) is not none
+  expect from_backup(backup.replace(good, bad)) is none
+
+  // An earlier page may have accepted it, and saved it.
+  expect from_json(backup.replace(good, bad)) is not none
+}
+
+test "a backup's version numbers may skip, but it's refused if they repeat, fall or are out of range" {
+  var film = finished()
+  film.deliver("A", 5, between(1001, 1064), "", day)
+  saved = json.encode(film)
+  expect from_json(saved) == film
+  (good, bad) = each((1, 5), (1, 6), (1, -1), (5, 10000))
+  expect from_json(saved.replace(`"number":` + "{good}", `"number":` + "{bad}")) is none
 }
 
 // The page wrote this before it had corrections.
