@@ -21,8 +21,8 @@ pub action run(command: Command) {
 
   match command {
     :find => @is_finding = true
-    :undo => if await store.step_back() { toasts.show("The last change was undone.", duration: 2s) }
-    :redo => if await store.step_forward() {
+    :undo => if await store.step(:back) { toasts.show("The last change was undone.", duration: 2s) }
+    :redo => if await store.step(:forward) {
       toasts.show("The change was made again.", duration: 2s)
     }
   }

@@ -6,7 +6,7 @@ import uploads
 import widgets/dialog
 import widgets/menus
 import widgets/toasts
-import ./parts/forms { NameDialog }
+import ./parts/forms { FormDialog, NameDialog }
 import ./rules/register { Register }
 import ./rules/sample
 import ./state/store
@@ -39,7 +39,7 @@ action replace_film(seen: Register, other: Register) {
     accept: "Replace",
     is_destructive: true,
   ) {
-    await store.change_or_warn((film, _) => film = other, replacing: seen)
+    await store.replace_film(seen, () => other) catch refusal { store.warn_of(refusal) }
   }
 }
 
@@ -61,20 +61,36 @@ pub view FilmDialogs() {
   asked = @question else return
 
   match asked {
-    :name => <NameDialog
-      key="rename"
-      title="Rename this film"
-      named={:film}
-      on.close={@question = none}
-    />
-    :new_film => <NameDialog
-      title="A new film"
-      named={:new_film}
-      warning={replacement_warning}
-      on.close={@question = none}
-    />
+    :name => <NameDialog title="Rename this film" named={:film} on.close={@question = none}/>
+    :new_film => <NewFilmForm on.close={@question = none}/>
     :backup => <BackupChooser/>
   }
+}
+
+view NewFilmForm(on.close) {
+  var seen = store.film
+  var title = ""
+  var problem = ""
+
+  fn save() {
+    await store.replace_film(@seen, () => register.new_film(@title)) catch refusal {
+      @problem = refusal.message
+      return
+    }
+
+    on.close()
+  }
+
+  <FormDialog
+    title="A new film"
+    accept="Save"
+    problem={@problem}
+    on.submit={await save()}
+    on.close={on.close()}
+  >
+    <p class="alert warning">{replacement_warning}</p>
+    <label>"Name" <input value={edit @title}/></label>
+  </FormDialog>
 }
 
 view BackupChooser() {

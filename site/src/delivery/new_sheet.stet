@@ -6,7 +6,7 @@ import ../layout { Layout }
 import ../parts/pasting { OpenButton, PasteField, Problems }
 import ../rules/deliveries
 import ../rules/preview { Preview }
-import ../rules/register { Refusal, Register }
+import ../rules/register { Register }
 import ../rules/sheet { Sheet }
 import ../state/store
 import ./summary { Summary }
@@ -38,13 +38,8 @@ action open_file(file: File) {
 // What was shown holds only for the register that was `seen` then.
 fn apply(take seen: Register, take delivered: Sheet) {
   applied = copy @text
-  await store.change((film, day) => {
-    if film != seen { fail Refusal.outdated }
-    film.apply_sheet(delivered, day)
-  }) catch refusal {
-    toasts.show(refusal.message, kind: :error)
-    return
-  }
+  is_done = await store.change_or_warn((film, day) => film.apply_sheet(delivered, day), seen: seen)
+  if not is_done { return }
 
   toasts.show("The sheet is now in the register.", kind: :success)
   if @text == applied { @text = "" }

@@ -1,6 +1,7 @@
 import json
 import test_tabs { BrowserTab, css, open_tab }
 import ../rules/helpers as rule_helpers { day }
+import ../rules/register { Refusal }
 import ../rules/sample
 import ../helpers { FakeDisk, choose, correct, history, restore, start_film, tally }
 import ../state/disk { Disk }

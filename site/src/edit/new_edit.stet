@@ -10,7 +10,6 @@ import ../rules/cut_list
 import ../rules/cuts { Cut }
 import ../rules/frames { Frame }
 import ../rules/recut
-import ../rules/register { Refusal }
 import ../rules/shots
 import ../state/store
 import ./comparison { Comparison }
@@ -75,7 +74,7 @@ pub action start(cut: Size, text: Text) {
   }
 
   if store.replacements != replacements_seen {
-    toasts.show(Refusal.outdated.message, kind: :error)
+    store.warn_of(:outdated)
     return
   }
 
@@ -94,12 +93,9 @@ fn apply(label: Str, new_handles: Frame) {
   // The fields can change during the wait.
   cut = @chosen_cut else return
   (text, clips) = (copy @list, copy @reading.clips)
-  await store.change(
-    (film, day) => film.apply_edit(cut, label, clips, new_handles, day)
-  ) catch refusal {
-    toasts.show(refusal.message, kind: :error)
-    return
-  }
+  is_done =
+    await store.change_or_warn((film, day) => film.apply_edit(cut, label, clips, new_handles, day))
+  if not is_done { return }
 
   toasts.show("{label} is now in the register.", kind: :success)
   if @list == text { fill_in("") }

@@ -40,31 +40,26 @@ pub view RangeFields(edit range: TypedRange) {
   </div>
 }
 
-pub type Named = new_film | film | new_cut | cut(index: Size) | new_artist | artist(id: Int)
+pub type Named = film | new_cut | cut(index: Size) | new_artist | artist(id: Int)
 
 fn Named.present_name(self, film: Register) -> Text? {
   match self {
     :film => film.title
     :cut(index) => film.cuts.get(index)?.name
     :artist(id) => film.artist_name(id)
-    :new_film | :new_cut | :new_artist => none
+    :new_cut | :new_artist => none
   }
 }
 
 // Asks for one name. It stays open, with the reason, for as long as the register refuses it.
-pub view NameDialog(title: Str, named: Named, warning: Str = "", on.close) {
+pub view NameDialog(title: Str, named: Named, on.close) {
   var seen = named.present_name(store.film)
-  var replacing: Register? = if named == :new_film { store.film } else { none }
   var name: Text = @seen else ""
   var problem = ""
 
   fn give_name(edit film: Register) {
     if named.present_name(film) != @seen { fail Refusal.outdated }
     match named {
-      :new_film => {
-        film = Register("")
-        film.rename(@name)
-      }
       :film => film.rename(@name)
       :new_cut => film.add_cut(@name)
       :cut(index) => film.rename_cut(index, @name)
@@ -74,7 +69,7 @@ pub view NameDialog(title: Str, named: Named, warning: Str = "", on.close) {
   }
 
   fn save() {
-    await store.change((film, _) => give_name(edit film), replacing: @replacing) catch refusal {
+    await store.change((film, _) => give_name(edit film)) catch refusal {
       @problem = refusal.message
       return
     }
@@ -89,7 +84,6 @@ pub view NameDialog(title: Str, named: Named, warning: Str = "", on.close) {
     on.submit={await save()}
     on.close={on.close()}
   >
-    if not warning.is_empty() { <p class="alert warning">{warning}</p> }
     <label>"Name" <input value={edit @name}/></label>
   </FormDialog>
 }

@@ -104,6 +104,13 @@ pub fn Register.new(title: Str) -> Register {
   Register { title, cuts: [Cut { name: "Feature" }] }
 }
 
+// Starts a film under a title that someone has typed, which is trimmed and can't be blank.
+pub fn new_film(typed_title: Str) -> Register {
+  claim if succeeds { result.is_sound() }
+
+  Register(unused_name(typed_title, []))
+}
+
 // Returns none unless the text is a register whose parts agree, since it may be any file at all.
 pub fn from_json(text: Str) -> Register? { json.try_decode<Register>(text) }
 

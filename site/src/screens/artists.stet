@@ -44,7 +44,7 @@ action remove(id: Int, name: Text) {
     accept: "Remove",
     is_destructive: true,
   ) {
-    await store.change_as_asked(seen, (film, day) => film.remove_artist(id, day))
+    await store.change_or_warn((film, day) => film.remove_artist(id, day), seen: seen)
   }
 }
 

@@ -43,7 +43,7 @@ view CutCard(index: Size, cut: Cut) {
     detail = "No other active cut uses {locale.list(first_few(dropped))}. All versions and history will be kept."
     question = "Retire {cut.name} and drop {dropped.size.with_noun("shot", "shots")}?"
     if dropped.is_empty() or await dialog.confirm(question, detail: detail, accept: "Retire it") {
-      await store.change_as_asked(seen, (film, day) => film.set_active(index, false, day))
+      await store.change_or_warn((film, day) => film.set_active(index, false, day), seen: seen)
     }
   }
 

@@ -1,4 +1,5 @@
-// The register that's saved in this browser. Every change goes through `change`.
+// The register that's saved in this browser. It changes only by `change`, `replace_film` and
+// `step`.
 import json
 import locale
 import page
@@ -13,6 +14,11 @@ import ./turns
 
 // Unless the register is `open`, the sample stands in for it, or nothing while it's `opening`.
 pub type Access = opening | open | unreadable | refused
+
+pub type Direction = back | forward
+
+// Which film the register is of, after a change.
+type Subject = same_film | another_film
 
 type Contents = nothing | found(Saved)
 
@@ -136,64 +142,69 @@ fn save(take newer: Film, is_up_to_date: Bool) {
 }
 
 // Gives `make_change` the newest register and today's date, and saves the result unless it fails.
-// A change that was meant for one film is never made to the next. One that replaces the film gives
-// the register that the person saw as `replacing`, and is refused if that has changed since.
-pub fn change(
+// A change that was meant for one film is never made to the next. One that holds only for the
+// register that the person saw gives that as `seen`, and is refused if it has changed since.
+pub fn change(make_change: fn(edit Register, Date) fails Refusal, seen: read Register? = none) {
+  await change_in_turn(make_change, seen, :same_film)
+}
+
+// Puts another film in place of the one that the person has `seen`, unless that has changed since.
+pub fn replace_film(seen: Register, make_film: fn() -> Register fails Refusal) {
+  await change_in_turn((newest, _) => newest = make_film(), seen, :another_film)
+}
+
+fn change_in_turn(
   make_change: fn(edit Register, Date) fails Refusal,
-  replacing: read Register? = none,
+  seen: read Register?,
+  subject: Subject,
 ) {
   replacements_seen = @replacements
   _turn = await turns.wait(:saving)
   is_up_to_date = await catch_up()
   if @replacements != replacements_seen { fail Refusal.outdated }
-  if replacing is some(seen) and seen != @shown.register { fail Refusal.outdated }
+  if seen is some(expected) and expected != @shown.register { fail Refusal.outdated }
 
   before = copy @shown
   var changed = copy before.register
   make_change(edit changed, today())
   if changed == before.register {
-    if replacing is not none { @replacements += 1 }
+    // There's nothing to save or undo. But the person has still asked to start afresh, as by
+    // loading the sample over itself, so a waiting list or sheet is treated as for any other film.
+    if subject == :another_film { @replacements += 1 }
     return
   }
 
-  id = if replacing is not none { page.uuid() } else { before.id }
+  id = if subject == :another_film { page.uuid() } else { before.id }
   await save(Film { id, register: changed }, is_up_to_date)
   @history.record(before)
 }
 
 // This is for a control that has nowhere of its own to show a refusal.
+pub fn warn_of(refusal: Refusal) { toasts.show(refusal.message, kind: :error) }
+
+// Like `change`, but shows a refusal in a toast, and then returns false.
 pub fn change_or_warn(
   make_change: fn(edit Register, Date) fails Refusal,
-  replacing: read Register? = none,
-) {
-  await change(make_change, replacing: replacing) catch refusal {
-    toasts.show(refusal.message, kind: :error)
+  seen: read Register? = none,
+) -> ignorable Bool {
+  await change(make_change, seen: seen) catch refusal {
+    warn_of(refusal)
+    return false
   }
-}
 
-// This is for the answer to a question, which holds only for the register that was `seen` then.
-pub fn change_as_asked(seen: Register, make_change: fn(edit Register, Date) fails Refusal) {
-  await change_or_warn((newest, day) => {
-    if newest != seen { fail Refusal.outdated }
-    make_change(edit newest, day)
-  })
-}
-
-// These two return false if there's no step to take.
-pub fn step_back() -> Bool {
-  _turn = await turns.wait(:saving)
-  is_up_to_date = await catch_up()
-  var earlier = copy @shown
-  if not @history.undo(edit earlier) { return false }
-  await save(earlier, is_up_to_date)
   true
 }
 
-pub fn step_forward() -> Bool {
+// Undoes or redoes one change. Returns false if there's no step to take.
+pub fn step(direction: Direction) -> Bool {
   _turn = await turns.wait(:saving)
   is_up_to_date = await catch_up()
-  var later = copy @shown
-  if not @history.redo(edit later) { return false }
-  await save(later, is_up_to_date)
-  true
+  var reached = copy @shown
+  has_step = match direction {
+    :back => @history.undo(edit reached)
+    :forward => @history.redo(edit reached)
+  }
+
+  if has_step { await save(reached, is_up_to_date) }
+  has_step
 }
