@@ -70,24 +70,12 @@ pub view FilmDialogs() {
 view NewFilmForm(on.close) {
   var seen = store.film
   var title = ""
-  var problem = ""
 
   fn save() {
-    await store.replace_film(@seen, () => register.new_film(@title)) catch refusal {
-      @problem = refusal.message
-      return
-    }
-
-    on.close()
+    await store.replace_film(@seen, () => register.new_film(@title))
   }
 
-  <FormDialog
-    title="A new film"
-    accept="Save"
-    problem={@problem}
-    on.submit={await save()}
-    on.close={on.close()}
-  >
+  <FormDialog title="A new film" save={save} on.close={on.close()}>
     <p class="alert warning">{replacement_warning}</p>
     <label>"Name" <input value={edit @title}/></label>
   </FormDialog>

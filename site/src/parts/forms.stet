@@ -6,13 +6,38 @@ import ../state/store
 
 pub const bad_range = "Give a first frame and a last frame, in that order."
 
-// A click outside doesn't close it, since that would lose what was typed.
-pub view FormDialog(title: Str, accept: Str, problem: Str, on.submit, on.close, children: view()) {
+// What's wrong with a form's fields, before the register has been asked.
+pub data Mistyped { message: Text }
+
+// Closes once `save` succeeds, and otherwise stays open with the reason. A click outside doesn't
+// close it, since that would lose what was typed.
+pub view FormDialog(
+  title: Str,
+  accept: Str = "Save",
+  save: later fn() fails Mistyped | Refusal,
+  on.close,
+  children: view(),
+) {
+  var problem = ""
+
+  fn submit() {
+    await save() catch failure {
+      @problem = match failure {
+        Mistyped(mistyped) => mistyped.message
+        Refusal(refusal) => refusal.message
+      }
+
+      return
+    }
+
+    on.close()
+  }
+
   <dialog.AlertDialog aria-label={title} on.close={on.close()}>
-    <form on.submit={await on.submit()}>
+    <form on.submit={await submit()}>
       <h2>{title}</h2>
       children()
-      if not problem.is_empty() { <p class="alert danger" role="alert">{problem}</p> }
+      if not @problem.is_empty() { <p class="alert danger" role="alert">{@problem}</p> }
       <footer>
         <button type="button" on.click={on.close()}>"Cancel"</button>
         <button class="primary">{accept}</button>
@@ -51,11 +76,10 @@ fn Named.present_name(self, film: Register) -> Text? {
   }
 }
 
-// Asks for one name. It stays open, with the reason, for as long as the register refuses it.
+// Asks for one name.
 pub view NameDialog(title: Str, named: Named, on.close) {
   var seen = named.present_name(store.film)
   var name: Text = @seen else ""
-  var problem = ""
 
   fn give_name(edit film: Register) {
     if named.present_name(film) != @seen { fail Refusal.outdated }
@@ -68,22 +92,9 @@ pub view NameDialog(title: Str, named: Named, on.close) {
     }
   }
 
-  fn save() {
-    await store.change((film, _) => give_name(edit film)) catch refusal {
-      @problem = refusal.message
-      return
-    }
+  fn save() { await store.change((film, _) => give_name(edit film)) }
 
-    on.close()
-  }
-
-  <FormDialog
-    title={title}
-    accept="Save"
-    problem={@problem}
-    on.submit={await save()}
-    on.close={on.close()}
-  >
+  <FormDialog title={title} save={save} on.close={on.close()}>
     <label>"Name" <input value={edit @name}/></label>
   </FormDialog>
 }

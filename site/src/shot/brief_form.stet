@@ -1,6 +1,6 @@
 // The form for adding a shot, or for changing what was ordered and who has it.
 import unicode
-import ../parts/forms { FormDialog, RangeFields, TypedRange }
+import ../parts/forms { FormDialog, Mistyped, RangeFields, TypedRange }
 import ../rules/frames { Frame }
 import ../rules/shots { Brief, Shot }
 import ../state/opened
@@ -14,7 +14,6 @@ pub view BriefForm(shot: Shot?, on.close) {
   var artist = shot?.brief.artist
   var range = TypedRange(shot?.brief.frames)
   var handles: Frame? = shot?.brief.handles else shots.usual_handles
-  var problem = ""
 
   fn typed_brief() -> Brief? {
     Brief {
@@ -26,28 +25,21 @@ pub view BriefForm(shot: Shot?, on.close) {
   }
 
   fn save() {
-    brief = typed_brief() else {
-      @problem = if @handles is none { "Give the handles, or 0 for none." } else { forms.bad_range }
-      return
+    brief = typed_brief() else fail Mistyped {
+      message: if @handles is none { "Give the handles, or 0 for none." } else { forms.bad_range },
     }
 
     await store.change((film, day) => match @seen {
       some(existing) => film.set_brief(existing.code, existing.brief, brief, day)
       none => film.add_shot(@code, brief, day)
-    }) catch refusal {
-      @problem = refusal.message
-      return
-    }
+    })
 
     if shots.read_code(@code) is some(added) { opened.open(added) }
-    on.close()
   }
 
   <FormDialog
     title={if shot is some(existing) { "Edit {existing.code}" } else { "A new shot" }}
-    accept="Save"
-    problem={@problem}
-    on.submit={await save()}
+    save={save}
     on.close={on.close()}
   >
     if shot is none {

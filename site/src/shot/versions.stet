@@ -1,9 +1,10 @@
 // A shot's versions, with the controls for logging, reviewing and correcting them.
 import icons { Icon }
 import locale
-import ../parts/forms { FormDialog, RangeFields, TypedRange }
+import ../parts/forms { FormDialog, Mistyped, RangeFields, TypedRange }
 import ../rules/frames { Span }
-import ../rules/shots { Entry, Review, Shot, Version, version_name }
+import ../rules/register { Refusal }
+import ../rules/shots { Entry, Review, Shot, Version, VersionNumber, version_name }
 import ../state/store
 
 const bad_number = "Give a version number from 0 to {shots.max_version}."
@@ -111,81 +112,66 @@ view VersionRow(code: Str, version: Version, on.correct) {
 }
 
 view DeliveryForm(code: Str, next_number: Int, expected: Span, on.close) {
-  var typed_number = "{next_number}"
-  var range = TypedRange(expected)
   var note = ""
-  var problem = ""
 
-  fn save() {
-    number = shots.read_version(@typed_number) else {
-      @problem = bad_number
-      return
-    }
-
-    delivered = @range.span() else {
-      @problem = forms.bad_range
-      return
-    }
-
-    await store.change(
-      (film, day) => film.deliver(code, number, delivered, @note, day)
-    ) catch refusal {
-      @problem = refusal.message
-      return
-    }
-
-    on.close()
+  fn deliver(number: VersionNumber, range: Span) {
+    await store.change((film, day) => film.deliver(code, number, range, @note, day))
   }
 
-  <FormDialog
+  <VersionForm
     title="A new version of {code}"
     accept="Log it"
-    problem={@problem}
-    on.submit={await save()}
+    given_number={next_number}
+    given_range={expected}
+    range_advice="Give the whole range that was delivered, including its handles."
+    save={deliver}
     on.close={on.close()}
   >
-    <label>"Version number" <input inputmode="numeric" value={edit @typed_number}/></label>
-    <p class="muted">"Give the whole range that was delivered, including its handles."</p>
-    <RangeFields range={edit @range}/>
     <label>"Note" <input value={edit @note}/></label>
-  </FormDialog>
+  </VersionForm>
 }
 
 view CorrectionForm(code: Str, seen: Version, seen_history: [Entry], on.close) {
-  var typed_number = "{seen.number}"
-  var range = TypedRange(seen.frames)
-  var problem = ""
-
-  fn save() {
-    number = shots.read_version(@typed_number) else {
-      @problem = bad_number
-      return
-    }
-
-    corrected = @range.span() else {
-      @problem = forms.bad_range
-      return
-    }
-
-    await store.change(
-      (film, day) => film.correct(code, seen, seen_history, number, corrected, day)
-    ) catch refusal {
-      @problem = refusal.message
-      return
-    }
-
-    on.close()
+  fn correct(number: VersionNumber, range: Span) {
+    await store.change((film, day) => film.correct(code, seen, seen_history, number, range, day))
   }
 
-  <FormDialog
+  <VersionForm
     title="Correct {code} {version_name(seen.number)}"
     accept="Save"
-    problem={@problem}
-    on.submit={await save()}
+    given_number={seen.number}
+    given_range={seen.frames}
+    save={correct}
     on.close={on.close()}
   >
-    <label>"Version number" <input inputmode="numeric" value={edit @typed_number}/></label>
-    <RangeFields range={edit @range}/>
     <p class="muted">"The version keeps its review, date, artist and note."</p>
+  </VersionForm>
+}
+
+// Asks for a version's number and frames, which start as they're given. Its children come last.
+view VersionForm(
+  title: Str,
+  accept: Str,
+  given_number: Int,
+  given_range: Span,
+  range_advice: Str = "",
+  save: later fn(VersionNumber, Span) fails Refusal,
+  on.close,
+  children: view(),
+) {
+  var typed_number = "{given_number}"
+  var typed_range = TypedRange(given_range)
+
+  fn check_and_save() {
+    number = shots.read_version(@typed_number) else fail Mistyped { message: bad_number }
+    range = @typed_range.span() else fail Mistyped { message: forms.bad_range }
+    await save(number, range)
+  }
+
+  <FormDialog title={title} accept={accept} save={check_and_save} on.close={on.close()}>
+    <label>"Version number" <input inputmode="numeric" value={edit @typed_number}/></label>
+    if not range_advice.is_empty() { <p class="muted">{range_advice}</p> }
+    <RangeFields range={edit @typed_range}/>
+    children()
   </FormDialog>
 }
