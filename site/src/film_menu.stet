@@ -1,14 +1,12 @@
 // What can be done with the register as a whole, such as backing it up or starting another.
-import browser
 import icons { Icon }
-import json
 import uploads
 import widgets/dialog
 import widgets/menus
-import widgets/toasts
 import ./parts/forms { FormDialog, NameDialog }
 import ./rules/register { Register }
 import ./rules/sample
+import ./state/downloads
 import ./state/store
 
 type Question = name | new_film | backup
@@ -19,15 +17,6 @@ const replacement_warning =
 var question: Question? = none
 
 pub fn start_new_film() { @question = :new_film }
-
-fn download_backup() {
-  Files.download(File([json.encode(store.film)], "{store.film.title} {store.today()}.json"))
-}
-
-fn download_unreadable() {
-  saved = store.unreadable() else return
-  Files.download(Files.from_bytes("Unreadable register {store.today()}.json", "", saved.bytes))
-}
 
 action replace_film(seen: Register, other: Register) {
   skip if running
@@ -47,7 +36,7 @@ pub view FilmMenu() {
   <menus.Menu class="ghost icon" aria-label="Film and backups" data-tip="Film and backups">
     view label() { <Icon name={icons.ellipsis}/> }
     <menus.MenuItem on.click={@question = :name}>"Rename this film"</menus.MenuItem>
-    <menus.MenuItem on.click={download_backup()}>"Download a backup"</menus.MenuItem>
+    <menus.MenuItem on.click={downloads.backup()}>"Download a backup"</menus.MenuItem>
     <menus.MenuItem on.click={@question = :backup}>"Restore a backup"</menus.MenuItem>
     <hr/>
     <menus.MenuItem on.click={start_new_film()}>"Start a new film"</menus.MenuItem>
@@ -119,45 +108,4 @@ view BackupChooser() {
       </div>
     </uploads.DropZone>
   </dialog.Dialog>
-}
-
-pub live warning_count = Int(store.is_unsaved) + Int(store.access is :unreadable | :refused)
-
-// Keeps a warning in sight until the caller is stopped. It's a toast, since nothing else can be
-// pressed while a dialog is open, and it comes straight back if it's pressed or dismissed.
-fn keep_warning(text: Str, button: Str, press: fn()) {
-  loop {
-    if await toasts.show_with_button(text, button, kind: :warning, duration: 0s) { press() }
-  }
-}
-
-task warn_of_unsaved_changes {
-  run while store.is_unsaved
-
-  await keep_warning(
-    "This browser couldn't save your latest changes.",
-    "Download them now",
-    () => download_backup(),
-  )
-}
-
-task warn_of_unreadable_register {
-  run while store.access == :unreadable
-
-  await keep_warning(
-    "The saved register can't be read, so this is the sample. Download the register before you change anything, and then restore a backup.",
-    "Download what was saved",
-    () => download_unreadable(),
-  )
-}
-
-// Only a reload ends this one, and it has nothing to press.
-task warn_of_refused_storage {
-  run while store.access == :refused
-
-  toasts.show(
-    "This browser wouldn't open its storage, so this is the sample, and changes won't be saved. Reload to try again.",
-    kind: :warning,
-    duration: 0s,
-  )
 }

@@ -1,3 +1,4 @@
+import json
 import test_tabs { BrowserTab, css, open_tab }
 import ./helpers { choose, is_in_sight, restore, save_elsewhere, saved, start_film, tally }
 

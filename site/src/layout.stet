@@ -9,6 +9,7 @@ import ./commands { ShotFinder, Tools }
 import ./film_menu { FilmDialogs }
 import ./shot/panel { ShotPanel }
 import ./state/opened
+import ./state/storage_warnings
 import ./state/store
 
 pub view Layout(children: view()) {
@@ -20,8 +21,8 @@ pub view Layout(children: view()) {
 
   <div
     class="shell"
-    class.warned={film_menu.warning_count > 0}
-    class.warned-twice={film_menu.warning_count > 1}
+    class.warned={storage_warnings.count > 0}
+    class.warned-twice={storage_warnings.count > 1}
     on.keydown={if @listener.press(event, commands.all) is some(command) { commands.run(command) }}
   >
     <header class="dark">
