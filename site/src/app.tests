@@ -1,9 +1,8 @@
 import json
-import test_tabs { BrowserTab, css, open_tab, wait }
+import test_tabs { css, open_tab }
 import ./rules/register { Register }
 import ./rules/sample
-import ./helpers { FakeDisk, is_in_sight, save_elsewhere, saved, warnings }
-import ./state/disk { Disk }
+import ./helpers { save_elsewhere, saved, warnings }
 
 with test_tabs
 
@@ -204,76 +203,4 @@ test "random use never breaks the page, or saves what it can't read back" {
   tab.run_random_steps(50)
   tab.visit("/")
   expect warnings(tab) == []
-}
-
-table Trouble | words: Str                  | download: Str? {
-  unsaved     | "couldn't save"             | "Download them now"
-  unreadable  | "can't be read"             | "Download what was saved"
-  refused     | "wouldn't open its storage" | none
-}
-
-// Each has the presses that lead to a screen or a dialog, from the place before it.
-const tour: List<List<Text>> = [
-  ["New edit", "Start from the current list"],
-  ["Deliveries"],
-  ["Work"],
-  ["Cuts"],
-  ["Retire Feature"],
-  ["Cancel", "Artists"],
-  ["Film and backups", "Restore a backup"],
-  ["Cancel", "Film and backups", "Start a new film"],
-  ["Cancel", "Shots"],
-  ["STM_020"],
-  ["Edit"],
-  ["Cancel", "Correct v001"],
-  ["Cancel", "Close", "Find a shot"],
-]
-
-fn expect_usable(tab: BrowserTab, trouble: Trouble, width: Int, height: Int) {
-  expect is_in_sight(tab, trouble.words, width, height)
-  download = trouble.download else return
-  earlier = tab.downloads().size
-
-  // Chromium allows only ten downloads a second.
-  wait(1s)
-  tab.click(download)
-  expect tab.downloads().size == earlier + 1 and is_in_sight(tab, trouble.words, width, height)
-}
-
-test "a warning about storage stays in sight and usable, on every screen and over every dialog"
-    with Disk = FakeDisk {} {
-  set_time_limit(6m)
-  (width, height) = each((1366, 700), (360, 640))
-  troubles: List<Trouble> =
-    each([:unsaved], [:unreadable], [:refused], [:unreadable, :unsaved], [:refused, :unsaved])
-  if troubles.has(:unreadable) { Disk.text = "damaged" }
-  Disk.is_refusing = troubles.has(:refused)
-  tab = open_tab("/cuts")
-  tab.resize(width, height)
-  if troubles.has(:unsaved) {
-    Disk.is_refusing = true
-    tab.click("Reactivate Teaser")
-  }
-
-  wait(1m)
-  for presses in tour {
-    for label in presses { tab.click(label) }
-    if tab.count(css("dialog")) == 0 { tab.scroll_by(css("main h1"), 0.0, 9000.0) }
-    for trouble in troubles { expect_usable(tab, trouble, width, height) }
-  }
-}
-
-test "a change that isn't saved never shows without its warning" {
-  tab = open_tab("/cuts")
-  tab.set_storage_full(true)
-  always(
-    () => tab.is_visible("Reactivate Teaser") or tab.is_visible("Download them now"),
-    () => {
-      tab.click("Reactivate Teaser")
-      tab.click("Download them now")
-      wait(1m)
-    },
-  )
-
-  expect tab.is_visible("Retire Teaser")
 }

@@ -1,6 +1,6 @@
 import json
-import test_tabs { BrowserTab, css, open_tab }
-import ./helpers { choose, is_in_sight, restore, save_elsewhere, saved, start_film, tally }
+import test_tabs { css, open_tab }
+import ./helpers { choose, restore, saved, start_film, tally }
 
 with test_tabs
 
@@ -94,90 +94,6 @@ test "a new film with no name doesn't replace the old one" {
   start_film(tab, " ")
   tab.click("Cancel")
   expect tally(tab) == "10 1 1 1 1"
-}
-
-test "changes that can't be saved can still be downloaded" {
-  tab = open_tab("/?shot=STM_040")
-  tab.set_storage_full(true)
-  tab.click("Log a delivery")
-  tab.click("Log it")
-  tab.click("Approve v002")
-  tab.click("Close")
-  tab.click("Download them now")
-  expect register.from_json(tab.downloads()[0].text())?.shots.get("STM_040")?.versions.size == 2
-}
-
-test "the browser asks before changes that couldn't be saved are lost to a reload" {
-  tab = open_tab("/?shot=STM_050")
-  tab.set_storage_full(true)
-  tab.click("Approve v002")
-  tab.reload()
-  expect tab.browser_messages() == ["Leave site?"]
-}
-
-test "once there's room again, the next save has the changes that failed" {
-  tab = open_tab("/?shot=STM_040")
-  tab.set_storage_full(true)
-  tab.click("Log a delivery")
-  tab.click("Log it")
-  tab.set_storage_full(false)
-  tab.click("Approve v002")
-  tab.visit("/")
-  expect tally(tab) == "11 0 1 1 1"
-}
-
-// Saves the text where this page keeps the register, or where earlier pages did.
-fn save_anywhere(tab: BrowserTab, text: Str) {
-  if each(true, false) { save_elsewhere(tab, text) } else { tab.store(:unsent, "register", text) }
-}
-
-test "the page says so when what was saved can't be read" {
-  tab = open_tab("/")
-  save_anywhere(tab, "damaged")
-  expect tab.has_text(css(".toasts"), "The saved register can't be read")
-}
-
-test "what was saved can be downloaded even if it can't be read, and a new film can follow it" {
-  set_time_limit(2m)
-  whole = json.encode(sample.film())
-  damaged = each(
-    whole.first_bytes(5000),
-    whole.replace(`"ordered"`, `"from_a_newer_page"`),
-    whole.replace(`"next_artist":5`, `"next_artist":1`),
-  )
-
-  tab = open_tab("/cuts")
-  save_anywhere(tab, damaged)
-  tab.reload()
-  tab.click("Download what was saved")
-  expect tab.downloads()[0].text() == damaged
-  start_film(tab, "Night Train")
-  expect register.from_json(saved(tab) else "")?.title == "Night Train"
-  expect tab.stored_file("register.unread")?.text() == damaged
-}
-
-test "a review far down the table that can't be saved has its warning and its download in sight" {
-  set_time_limit(2m)
-  width = each(1366, 390)
-  tab = open_tab("/")
-  tab.resize(width, 700)
-  tab.set_storage_full(true)
-  tab.click("STM_050")
-  tab.click("Approve v002")
-  for is_closed in [false, true] {
-    if is_closed { tab.click("Close") }
-    expect is_in_sight(tab, "couldn't save", width, 700)
-    tab.click("Download them now")
-    downloaded = register.from_backup(tab.downloads()[Int(is_closed)].text())
-    expect downloaded?.shots.get("STM_050")?.version(2)?.review == :approved
-  }
-
-  tab.set_storage_full(false)
-  tab.click("HBR_020")
-  tab.click("Reject v001")
-  expect not tab.is_visible("Download them now")
-  tab.reload()
-  expect tally(tab) == "10 1 0 2 1"
 }
 
 test "a new film is refused if another tab has changed the old one since the form was opened" {

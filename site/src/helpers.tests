@@ -1,5 +1,5 @@
 // Steps and questions that the page tests share.
-import test_tabs { BrowserTab, css }
+import test_tabs { BrowserTab, css, open_tab }
 import ./state/disk { Disk, Saved }
 
 // Returns the counts along the top of a screen, from left to right.
@@ -64,10 +64,10 @@ pub FakeDisk is Disk {
 
 pub fn warnings(tab: BrowserTab) -> List<Text> { tab.texts(css(".toast[data-kind=warning] span")) }
 
-// Whether just one warning has these words, and all of it is inside a window of this size.
-pub fn is_in_sight(tab: BrowserTab, words: Str, width: Int, height: Int) -> Bool {
-  warning = css(".toast", showing: words)
-  if tab.count(warning) != 1 { return false }
-  box = tab.bounding_box(warning)
-  0.0 <= box.x <= F64(width) - box.width and 0.0 <= box.y <= F64(height) - box.height
+// Opens the page in a browser that holds this text where the first page saved its register.
+pub fn with_old_copy(text: Str, address: Str = "/") -> BrowserTab {
+  tab = open_tab(address)
+  tab.store(:unsent, "register", text)
+  tab.reload()
+  tab
 }

@@ -1,12 +1,18 @@
+// Tries what's saved, in one tab and in two. storage_warnings.tests tries the warnings themselves,
+// and the scripts in site/test try a slow disk and Chromium's own clearing.
 import json
 import random
 import test_tabs { BrowserTab, css, open_tab, wait }
 import ../rules/cut_list
 import ../rules/frames { Span }
 import ../rules/cuts { Clip }
-import ../helpers { FakeDisk, choose, restore, save_elsewhere, start_film, tally, warnings }
+import ../helpers {
+  FakeDisk, choose, restore, save_elsewhere, saved, start_film, tally, warnings, with_old_copy,
+}
 
 with test_tabs
+
+// Saving
 
 // Returns the backup of a film whose shots each have eight reviewed versions and ten recuts. One
 // shot is made by the rules, and its text is repeated, which is far quicker than making them all.
@@ -28,14 +34,6 @@ fn big_backup(shot_count: Size) -> Text {
   json.encode(big)
     .replace(clip, codes.map(it => clip.replace("CODE", it)).join(","))
     .replace(shot, codes.map(it => shot.replace("CODE", it)).join(","))
-}
-
-// Opens the page in a browser that holds this text where the first page saved its register.
-fn with_old_copy(text: Str, address: Str = "/") -> BrowserTab {
-  tab = open_tab(address)
-  tab.store(:unsent, "register", text)
-  tab.reload()
-  tab
 }
 
 test "a big film is saved, and so is one of twice its size" {
@@ -65,38 +63,18 @@ test "a big film is saved, and so is one of twice its size" {
   }
 }
 
-test "3 MB of text that can't be read is offered as a download, and doesn't block saves" {
-  set_time_limit(2m)
-  text = "x".repeat(3_000_000)
-  tab = with_old_copy(text)
-  expect tab.has_text(css(".toasts"), "The saved register can't be read")
-  tab.click("Download what was saved")
-  is_same = tab.downloads()[0].text() == text
-  expect is_same
-  start_film(tab, "Night Train")
-  expect warnings(tab) == []
-  tab.reload()
-  expect tab.texts(css("h1")) == ["Night Train"] and warnings(tab) == []
+test "once there's room again, the next save has the changes that failed" {
+  tab = open_tab("/?shot=STM_040")
+  tab.set_storage_full(true)
+  tab.click("Log a delivery")
+  tab.click("Log it")
+  tab.set_storage_full(false)
+  tab.click("Approve v002")
+  tab.visit("/")
+  expect tally(tab) == "11 0 1 1 1"
 }
 
-test "one save ends the warnings of both an unreadable register and a failed save" {
-  set_time_limit(2m)
-  tab = open_tab("/cuts")
-  save_elsewhere(tab, "damaged")
-  tab.reload()
-  tab.set_storage_full(true)
-  tab.click("Reactivate Teaser")
-  expect warnings(tab).size == 2
-  expect tab.is_visible("Download what was saved") and tab.is_visible("Download them now")
-  tab.set_storage_full(false)
-  tab.click("Rename Teaser")
-  tab.type("Name", "Promo")
-  tab.click("Save")
-  expect warnings(tab) == []
-  tab.reload()
-  expect tab.texts(css("article h2")) == ["Feature", "Trailer", "Promo"]
-  expect tab.texts(css(".status")) == ["Active", "Active", "Active"]
-}
+// The copy that an earlier page kept in localStorage
 
 // Returns the sample with Week 14 applied.
 fn week_14_applied() -> Text {
@@ -147,6 +125,8 @@ test "a register that an earlier page saved opens, even if it would be refused a
   expect tab.is_visible("hbr_010") and warnings(tab) == []
 }
 
+// Storage that's being opened, or won't open
+
 test "the sample never shows in place of a register that's being opened" {
   tab = open_tab(each("/", "/?shot=STM_050", "/cuts"))
   save_elsewhere(tab, json.encode(Register("Night Train")))
@@ -170,6 +150,55 @@ test "a change isn't saved while the browser won't say what it would replace"
   Disk.is_refusing = true
   tab.click("Reactivate Teaser")
   expect tab.is_visible("Download them now") and Disk.text is none
+}
+
+// Two tabs
+
+fn decide(tab: BrowserTab, code: Str, button: Str) {
+  tab.click(code)
+  tab.click(button)
+  tab.click("Close")
+}
+
+test "two tabs keep each other's changes, and neither can undo the other's" {
+  (first, second) = (open_tab("/"), open_tab("/"))
+  first.click("STM_040")
+  first.click("Log a delivery")
+  decide(second, "STM_050", "Approve v002")
+  first.click("Log it")
+  first.click("Close")
+  expect (tally(first), tally(second)) == ("11 0 1 1 1", "11 0 1 1 1")
+  expect second.is_disabled("Undo")
+  first.press("ctrl+z")
+  expect tally(second) == "11 1 0 1 1" and first.is_disabled("Undo")
+}
+
+test "Undo doesn't erase a change that this tab hasn't heard of yet" with Disk = FakeDisk {} {
+  tab = open_tab("/")
+  decide(tab, "STM_050", "Approve v002")
+  Disk.text = Disk.text?.replace("Lantern", "Lamp")
+  tab.click("Undo")
+  expect tab.texts(css("h1")) == ["The Lamp Keeper"]
+}
+
+test "a tab whose save failed never erases what another tab has saved since" {
+  (first, second) = (open_tab("/"), open_tab("/"))
+  first.set_storage_full(true)
+  decide(first, "STM_050", "Approve v002")
+  decide(first, "STM_040", "Reject v001")
+  first.click("Undo")
+  first.set_storage_full(false)
+  decide(second, "HBR_020", "Reject v001")
+  theirs = saved(second)
+
+  match each(0..3) {
+    0 => decide(first, "STM_050", "Reject v002")
+    1 => first.click("Undo")
+    else => first.click("Redo")
+  }
+
+  expect theirs is not none and saved(second) == theirs
+  expect tally(second) == "9 1 1 2 1" and first.is_visible("Download them now")
 }
 
 type Side = left | right
@@ -281,6 +310,8 @@ test "what's saved outlasts a reload and shows in every tab, and a tab that coul
 
   expect_as_modeled(steps)
 }
+
+// Storage that's cleared
 
 test "after storage is cleared, the first tab to save wins, and only the sample needs no warning" {
   set_time_limit(4m)
