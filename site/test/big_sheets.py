@@ -1,10 +1,10 @@
 #!/usr/bin/env python3
 """Puts sheets of 12,000 rows, in several shapes, through the built page, corrects one of the
 versions that they log, and prints the times."""
-import http.server, json, sys, tempfile, threading, time
+import json, sys, time
 
 sys.dont_write_bytecode = True
-from slow_disk import SCREEN, Browser, Site, Tab, button
+from harness import SCREEN, Tab, button, run
 
 CODES = [f"S_{number:04}" for number in range(1500)]
 USUAL = [
@@ -74,16 +74,5 @@ def try_page(browser):
         print(f"{code}: corrected in", seconds_until(panel, words, lambda: correct(panel, "v001", 3000)))
 
 
-def main():
-    server = http.server.ThreadingHTTPServer(("127.0.0.1", 0), Site)
-    threading.Thread(target=server.serve_forever, daemon=True).start()
-    with tempfile.TemporaryDirectory(ignore_cleanup_errors=True) as profile:
-        browser = Browser(profile, f"http://127.0.0.1:{server.server_port}")
-        try:
-            try_page(browser)
-        finally:
-            browser.close()
-
-
 if __name__ == "__main__":
-    main()
+    run(try_page)

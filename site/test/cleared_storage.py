@@ -4,10 +4,10 @@
 Chromium tells a page that its texts were cleared, sometimes before its files have gone. It says
 nothing if only the files go.
 """
-import http.server, sys, tempfile, threading
+import sys
 
 sys.dont_write_bytecode = True
-from slow_disk import Browser, Site, Tab, button
+from harness import Tab, button, run
 
 WARNING = button("Download them now")
 
@@ -34,16 +34,5 @@ def try_page(browser):
         browser.call("Page.close", other.session)
 
 
-def main():
-    server = http.server.ThreadingHTTPServer(("127.0.0.1", 0), Site)
-    threading.Thread(target=server.serve_forever, daemon=True).start()
-    with tempfile.TemporaryDirectory(ignore_cleanup_errors=True) as profile:
-        browser = Browser(profile, f"http://127.0.0.1:{server.server_port}")
-        try:
-            try_page(browser)
-        finally:
-            browser.close()
-
-
 if __name__ == "__main__":
-    main()
+    run(try_page)
