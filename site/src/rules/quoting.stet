@@ -31,7 +31,8 @@ pub fn separator_in(line: Str) -> Separator {
 pub fn split_line(line: Str, separator: Separator) -> List<Text>? {
   mark = separator.mark else return words_of(line)
   if separator == :tab { return tidied(pieces_of(line, mark)) }
-  tidied(try split_outside_quotes([line], mark)?.cells)
+  row = try split_outside_quotes([line], mark)
+  tidied(row.cells)
 }
 
 // Reads the row that begins on the first of these lines, below a header. Returns how many lines it
@@ -75,10 +76,20 @@ fn tidied(cells: [Text]) -> List<Text> {
 // What a piece of a quoted cell does to that cell.
 type Ending = stays_open | closes | goes_past_its_mark
 
+// A doubled mark is part of the cell's text, so it's the first single one that counts.
 fn ending_of(piece: Str) -> Ending {
-  unpaired = piece.replace(`""`, "")
-  after_mark = unpaired.cut('"').1 else return :stays_open
-  if after_mark.is_empty() { :closes } else { :goes_past_its_mark }
+  var rest = piece
+  while rest.cut('"').1 is some(after_mark) {
+    if after_mark.is_empty() { return :closes }
+    rest = after_mark.strip_prefix(`"`) else return :goes_past_its_mark
+  }
+
+  :stays_open
+}
+
+// Few cells have a mark inside, and looking for one is quicker than replacing none.
+fn undoubled(text: Str) -> Text {
+  if text.has('"') { text.replace(`""`, `"`) } else { text }
 }
 
 // Reads the row that begins on the first of these lines. A quoted cell can hold line breaks but no
@@ -109,7 +120,7 @@ fn lines_to_close(piece: Str, later: [Text], separator: Ascii) -> Size? {
 
 fn unquoted(piece: Str) -> Text {
   rest = piece.strip_prefix(`"`) else return piece
-  if ending_of(rest) == :closes { rest[..rest.size - 1].replace(`""`, `"`) } else { piece }
+  if ending_of(rest) == :closes { undoubled(rest[..rest.size - 1]) } else { piece }
 }
 
 // Reads the same row with quoted cells that can hold separators too. Returns none if a quotation
@@ -134,7 +145,7 @@ fn split_outside_quotes(lines: [Text], separator: Ascii) -> Split? {
       if ending == :goes_past_its_mark { return none }
       is_open = ending == :stays_open
       text = if is_open { quoted } else { quoted[..quoted.size - 1] }
-      cells[cells.size - 1].add(text.replace(`""`, `"`))
+      cells[cells.size - 1].add(undoubled(text))
     }
 
     if not is_open { return Split { line_count: index + 1, cells } }
