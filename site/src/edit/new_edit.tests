@@ -28,6 +28,31 @@ test "a pasted list is sorted into piles" {
     == ["HBR_010", "STM_010", "STM_050", "TWR_020", "TWR_030", "TWR_040"]
 }
 
+test "README.md's example gets the answer that it shows" {
+  tab = with_list("""
+    HBR_010 1009 1104
+    HBR_020 1009 1064
+    HBR_040 1009 1070
+    STM_010 1009 1128
+    STM_020 1009 1101
+    STM_030 1009 1050
+    STM_040 1009 1050
+    STM_050 1009 1092
+    TWR_010 1009 1098
+    TWR_020 1009 1062
+    TWR_030 1005 1074
+    TWR_040 1009 1132
+    """)
+  expect tab.is_visible("This edit costs 1 approval and 21 frames of work.")
+  expect tally(tab) == "2 0 1 1 9"
+  expect pile(tab, :extension, ".shot-code") == ["STM_020", "STM_040"]
+  expect pile(tab, :extension, ".verdict")[0] == "v003 lacks 13 frames in use: 1089–1101."
+  expect pile(tab, :dropped, ".shot-code") == ["HBR_030"]
+  expect pile(tab, :absorbed, ".shot-code") == ["HBR_020"]
+  tab.click("Extra work (2)")
+  expect tab.is_visible("Extend v003: tail 1089–1109") and tab.is_visible("Apply Week 14")
+}
+
 test "each row says what moved, and whether the approval stands" {
   tab = with_list(week_14)
   expect tab.is_visible("This edit costs 2 approvals and 95 frames of work.")
