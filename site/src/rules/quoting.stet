@@ -46,8 +46,7 @@ pub fn split_row(lines: [Text], separator: Separator, columns: ClipColumns) -> (
   if separator == :tab { return (certain.line_count, tidied(certain.cells)) }
 
   // Between commas or semicolons, a cell can hold the separator too. If it has a line break as
-  // well, its marks may be strays. A row that's refused takes only the lines that are certainly
-  // its.
+  // well, its marks may be strays. A refused row takes only the lines that are beyond doubt.
   refused: (Size, List<Text>?) = (certain.line_count, none)
   row = split_outside_quotes(lines, mark) else return refused
   if row.line_count > certain.line_count

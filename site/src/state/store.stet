@@ -1,5 +1,5 @@
-// The register that's saved in this browser. It changes only by `change`, `replace_film` and
-// `step`.
+// The register that's saved in this browser. Every change that this tab makes goes through
+// `change`, `replace_film` or `step`.
 import json
 import locale
 import page
